@@ -1,0 +1,88 @@
+// A spout's measurements, how tea clings to its lip, and how the potter reshapes it.
+import ./cloth { Spill }
+
+// The clay stands this many reshapings, which is enough for one game.
+pub const max_reshapings = 4
+
+// Lengths are in the scene's units, in which a cup is about 100 wide.
+pub type Spout {
+  // The radius of the lip's curve, in tenths of a unit.
+  pub readonly lip: Int,
+  // The width of the opening.
+  pub readonly bore: Int,
+  // How many degrees the end has been bent down.
+  pub readonly droop: Int,
+  // How far the end has been pulled out.
+  pub readonly reach: Int,
+  pub readonly reshapings: Int,
+}
+  // These leave room for every reshaping to make a real change, whatever came before it.
+  claim 0 <= @reshapings <= max_reshapings
+  claim 90 - 18 * @reshapings <= @lip <= 90 + 4 * @reshapings
+  claim 20 - 3 * @reshapings <= @bore <= 20 + 2 * @reshapings
+  claim 0 <= @droop <= 10 * @reshapings
+  claim 0 <= @reach <= 14 * @reshapings
+
+pub fn Spout.new() -> Spout {
+  Spout { lip: 90, bore: 20, droop: 0, reach: 0, reshapings: 0 }
+}
+
+// Tea that's at least this fast, in units a second, leaves the lip cleanly. A round lip is easier
+// to follow than a sharp one, so it holds on to faster tea.
+pub fn Spout.breakaway_speed(self) -> Int { 80 + @lip }
+
+// Below the breakaway speed, the stream splits over this range of speeds, until all of it clings.
+const splitting_range = 50
+
+// How many drops in a hundred cling to the lip.
+pub fn Spout.cling_percent(self, speed: Int) -> Int {
+  claim 0 <= result <= 100
+  claim (result == 0) == (speed >= @breakaway_speed())
+
+  if speed >= @breakaway_speed() { return 0 }
+  if speed <= @breakaway_speed() - splitting_range { return 100 }
+  (@breakaway_speed() - speed) * 100 / splitting_range
+}
+
+pub proof fn slower_tea_and_rounder_lips_cling_more(
+  sharp: Spout,
+  round: Spout,
+  slow: Int,
+  fast: Int,
+) {
+  claim if slow <= fast { round.cling_percent(slow) >= round.cling_percent(fast) }
+  claim if sharp.lip <= round.lip { round.cling_percent(slow) >= sharp.cling_percent(slow) }
+  claim if sharp.lip < round.lip {
+    round.cling_percent(sharp.breakaway_speed()) > sharp.cling_percent(sharp.breakaway_speed())
+  }
+}
+
+pub proof fn every_spout_can_dribble_and_can_pour_cleanly(spout: Spout) {
+  claim spout.cling_percent(45) == 100 and spout.cling_percent(190) == 0
+}
+
+// What it means for a change of shape to address a source of spills.
+pub spec fn addresses(before: Spout, after: Spout, source: Spill) -> Bool {
+  match source {
+    :dribble => after.breakaway_speed() < before.breakaway_speed()
+    :shortfall => after.reach > before.reach and after.droop <= before.droop
+    :overshoot => after.droop > before.droop and after.reach <= before.reach
+    :overflow => after.bore < before.bore
+  }
+}
+
+// Paring the lip also opens the bore, and pinching the bore bunches clay at the lip. So each cure
+// leaves the player something new to learn.
+pub fn Spout.reshaped(self, source: Spill) -> Spout {
+  require @reshapings < max_reshapings
+  claim addresses(self, result, source)
+  claim result.reshapings == @reshapings + 1
+
+  reshapings = @reshapings + 1
+  match source {
+    :dribble => Spout { ..self, reshapings, lip: @lip - 18, bore: @bore + 2 }
+    :shortfall => Spout { ..self, reshapings, reach: @reach + 14 }
+    :overshoot => Spout { ..self, reshapings, droop: @droop + 10 }
+    :overflow => Spout { ..self, reshapings, bore: @bore - 3, lip: @lip + 4 }
+  }
+}
