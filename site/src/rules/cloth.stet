@@ -9,12 +9,19 @@ pub data Stain { x: Int, source: Spill, drops: Size }
 pub type Cloth { pub readonly stains: List<Stain> }
 
 pub fn Cloth.new() -> Cloth {
-  claim result.drops() == 0
+  claim result.soaked() == 0
 
   Cloth { stains: [] }
 }
 
-pub fn Cloth.drops(self) -> Int { @stains.sum(stain => Int(stain.drops)) }
+// Claims count with this, since a spec's sum can't overflow.
+pub spec fn Cloth.soaked(self) -> Int { @stains.sum(stain => Int(stain.drops)) }
+
+pub fn Cloth.drops(self) -> Int {
+  claim result == @soaked()
+
+  @stains.sum(stain => Int(stain.drops))
+}
 
 pub fn Cloth.drops_from(self, source: Spill) -> Int {
   @stains.sum(stain => if stain.source == source { Int(stain.drops) } else { 0 })
@@ -24,7 +31,7 @@ pub fn Cloth.drops_from(self, source: Spill) -> Int {
 const spread = 12
 
 pub fn Cloth.soak_up(edit self, x: Int, source: Spill) {
-  claim @drops() == old @drops() + 1
+  claim @soaked() == old @soaked() + 1
   claim every kind: Spill {
     @drops_from(kind) == old @drops_from(kind) + (if kind == source { 1 } else { 0 })
   }

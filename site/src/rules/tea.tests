@@ -1,0 +1,55 @@
+import ./cloth { Spill }
+import ./cup { Cup }
+import ./drop { Drop, clinging_to }
+import ./pot { Pot }
+import ./spout { Spout }
+import ./vector { Vector }
+
+// The mouth of the first mug runs from 54 to 146, at a height of 93.
+fn table() -> Tea { Tea(500, [Cup(:mug, 100.0, 80), Cup(:mug, 400.0, 80)]) }
+
+// A drop takes half a second to fall from here to a mug's rim, so it goes half its speed across.
+fn level_throw(speed: F64) -> Drop {
+  Drop { number: 0, course: :thrown(100.0), at: Vector(0.0, -293.0), velocity: Vector(speed, 0.0) }
+}
+
+fn settled(drops: [Drop]) -> Tea {
+  var tea = table()
+  pot = Pot(Spout(), 0.0)
+  for drop in drops { tea.pour(drop) }
+  for _ in 0..240 { tea.fall(pot) }
+  expect tea.air.is_empty()
+  tea
+}
+
+fn source_at(speed: F64) -> Spill? { settled([level_throw(speed)]).cloth.largest_source() }
+
+test "a drop falls short, lands in the cup or overshoots, by its speed" {
+  expect [40.0, 104.0].map(source_at) == [some(:shortfall), some(:shortfall)]
+  expect settled([level_throw(112.0), level_throw(288.0)]).cups[0].drops == 2
+  expect [298.0, 450.0].map(source_at) == [some(:overshoot), some(:overshoot)]
+}
+
+test "a drop that hits the side of a cup runs down outside it" {
+  tea = settled([level_throw(96.0)])
+  expect tea.in_cups() == 0 and 48 <= tea.cloth.stains[0].x <= 54
+}
+
+test "a drop that's thrown as far as the next cup counts there" {
+  expect settled([level_throw(800.0)]).cups.map(cup => cup.drops) == [0, 1]
+}
+
+test "a clinging drop lands behind the lip, as a dribble" {
+  [stain] = settled([clinging_to(Pot(Spout(), 0.0), 0)]).cloth.stains else panic("no stain")
+  expect stain.source == :dribble and -90 < stain.x < -30
+}
+
+test "what a full cup can't take runs over" {
+  tea = settled(List.filled(400, level_throw(200.0)))
+  expect (tea.in_pot, tea.cups[0].drops, tea.cloth.drops_from(:overflow)) == (100, 370, 30)
+}
+
+test "an empty pot pours nothing" {
+  tea = settled(List.filled(520, level_throw(40.0)))
+  expect (tea.in_pot, tea.cloth.drops()) == (0, 500)
+}
