@@ -25,9 +25,9 @@ pub type Pot {
 
 pub fn Pot.new(spout: Spout, x: F64) -> Pot { Pot { spout, outline: Outline(spout), x } }
 
-// Where a point of the outline is in the scene. The hand comes down a little as the pot tilts.
+// Where a point of the outline is in the scene. The hand comes in a little as the pot tilts.
 pub fn Pot.place(self, point: Vector) -> Vector {
-  Vector(@x, -262.0 + 60.0 * @tilt) + (point - pivot).turned(@tilt)
+  Vector(@x + 20.0 * @tilt, -262.0 + 60.0 * @tilt) + (point - pivot).turned(@tilt)
 }
 
 // How far below the middle of the bowl the tea's surface is. The bowl is round, so that doesn't
@@ -67,9 +67,9 @@ fn ease(value: F64, wanted: F64, seconds: F64) -> F64 {
 }
 
 // How fast the tea is going at the lip, in units a second.
-pub fn Pot.speed(self) -> Int { (54.0 * @head.sqrt()).to_int_clamped(0, 1000) }
+pub fn Pot.speed(self) -> Int { (16.0 * @head.pow(0.8)).to_int_clamped(0, 1000) }
 
-pub fn Pot.drops_a_second(self) -> F64 { 0.24 * F64(@spout.bore) * @head }
+pub fn Pot.drops_a_second(self) -> F64 { 0.16 * F64(@spout.bore) * @head }
 
 pub fn Pot.cling_percent(self) -> Int { @spout.cling_percent(@speed()) }
 

@@ -12,16 +12,16 @@ pub type Spout {
   pub readonly bore: Int,
   // How many degrees the end has been bent down.
   pub readonly droop: Int,
-  // How far the end has been pulled out.
+  // How far the end has been pulled out. It's negative if it has been cut back.
   pub readonly reach: Int,
   pub readonly reshapings: Int,
 }
   // These leave room for every reshaping to make a real change, whatever came before it.
   claim 0 <= @reshapings <= max_reshapings
-  claim 90 - 18 * @reshapings <= @lip <= 90 + 4 * @reshapings
+  claim [90, 54, 32, 19, 11][@reshapings] <= @lip <= 90 + 4 * @reshapings
   claim 20 - 3 * @reshapings <= @bore <= 20 + 2 * @reshapings
-  claim 0 <= @droop <= 10 * @reshapings
-  claim 0 <= @reach <= 14 * @reshapings
+  claim 0 <= @droop <= 6 * @reshapings
+  claim -7 * @reshapings <= @reach <= 14 * @reshapings
 
 pub fn Spout.new() -> Spout {
   Spout { lip: 90, bore: 20, droop: 0, reach: 0, reshapings: 0 }
@@ -58,7 +58,7 @@ pub proof fn slower_tea_and_rounder_lips_cling_more(
 }
 
 pub proof fn every_spout_can_dribble_and_can_pour_cleanly(spout: Spout) {
-  claim spout.cling_percent(45) == 100 and spout.cling_percent(190) == 0
+  claim spout.cling_percent(40) == 100 and spout.cling_percent(190) == 0
 }
 
 // What it means for a change of shape to address a source of spills.
@@ -71,8 +71,8 @@ pub spec fn addresses(before: Spout, after: Spout, source: Spill) -> Bool {
   }
 }
 
-// Paring the lip also opens the bore, and pinching the bore bunches clay at the lip. So each cure
-// leaves the player something new to learn.
+// Clay that's moved has to go somewhere. Paring the lip leaves the spout shorter and wider, pulling
+// it out narrows it, and pinching it fattens the lip. So a cure brings a new pour to learn.
 pub fn Spout.reshaped(self, source: Spill) -> Spout {
   require @reshapings < max_reshapings
   claim addresses(self, result, source)
@@ -80,9 +80,9 @@ pub fn Spout.reshaped(self, source: Spill) -> Spout {
 
   reshapings = @reshapings + 1
   match source {
-    :dribble => Spout { ..self, reshapings, lip: @lip - 18, bore: @bore + 2 }
-    :shortfall => Spout { ..self, reshapings, reach: @reach + 14 }
-    :overshoot => Spout { ..self, reshapings, droop: @droop + 10 }
+    :dribble => Spout { ..self, reshapings, lip: @lip * 3 / 5, bore: @bore + 2, reach: @reach - 7 }
+    :shortfall => Spout { ..self, reshapings, reach: @reach + 14, bore: @bore - 2 }
+    :overshoot => Spout { ..self, reshapings, droop: @droop + 6 }
     :overflow => Spout { ..self, reshapings, bore: @bore - 3, lip: @lip + 4 }
   }
 }

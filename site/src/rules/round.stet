@@ -1,0 +1,108 @@
+// One pot's test: the potter carries it along a row of cups, and the player pours.
+import ./cup { Cup }
+import ./drop { clinging_to, thrown_from }
+import ./pot { Pot, tick_seconds }
+import ./score { is_filled }
+import ./spout { Spout }
+import ./tea { Tea }
+
+const pot_drops = 1850
+
+// The potter holds the pot this far back from the middle of each cup.
+const standoff = 106.0
+const admiring_ticks = 70
+const moving_ticks = 90
+
+// A cup is `settling` from when it's finished until its last drops have landed.
+pub type Stage = pouring | settling | admiring(ticks: Int) | moving(ticks: Int) | over
+
+pub type Round {
+  pub readonly tea: Tea,
+  pub readonly pot: Pot,
+  pub readonly cup_index: Size = 0,
+  pub readonly stage: Stage = :pouring,
+  // These carry fractions of a drop from one tick to the next.
+  drops_due: F64 = 0.0,
+  cling_due: Int = 0,
+}
+
+pub fn Round.new(spout: Spout, take cups: List<Cup>) -> Round {
+  claim result.pot.spout == spout
+
+  Round { pot: Pot(spout, cups[0].x - standoff), tea: Tea(pot_drops, cups) }
+}
+
+pub fn Round.cup(self) -> Cup { @tea.cups[@cup_index] }
+
+// The cups that have had their verdict.
+pub fn Round.served(self) -> [Cup] {
+  match @stage {
+    :pouring | :settling => @tea.cups[..@cup_index]
+    :admiring(_) | :moving(_) => @tea.cups[..@cup_index + 1]
+    :over => @tea.cups[..]
+  }
+}
+
+// An empty cup can't be served, so a second press doesn't skip the next one.
+pub fn Round.can_serve(self) -> Bool { @stage == :pouring and @cup().drops > 0 }
+
+// Leaves the cup short of its line, and goes on to the next.
+pub fn Round.serve(edit self) {
+  claim identical(@tea, old @tea) and identical(@pot, old @pot)
+
+  if @can_serve() { @stage = :settling }
+}
+
+pub fn Round.tick(edit self, is_held: Bool) {
+  claim @tea.brewed == old @tea.brewed
+  claim @pot.spout == old @pot.spout
+
+  @pot.swing(is_held and @stage == :pouring, @tea.in_pot)
+  @drops_due += @pot.drops_a_second() * tick_seconds
+  while @drops_due >= 1.0 {
+    @drops_due -= 1.0
+    @release_drop()
+  }
+
+  @tea.fall(@pot)
+  @stage = @next_stage(is_held)
+  match @stage {
+    :moving(ticks) => @carry_pot(ticks)
+    else => {}
+  }
+}
+
+// Clinging drops are spread evenly among the others, in the share that the lip decides.
+fn Round.release_drop(edit self) {
+  @cling_due += @pot.cling_percent()
+  number = @tea.brewed - @tea.in_pot
+  if @cling_due >= 100 {
+    @cling_due -= 100
+    @tea.pour(clinging_to(@pot, number))
+  } else {
+    @tea.pour(thrown_from(@pot, number, @cup().x))
+  }
+}
+
+fn Round.next_stage(self, is_held: Bool) -> Stage {
+  is_pot_empty = @tea.in_pot == 0
+  match @stage {
+    :pouring if is_pot_empty or (is_filled(@cup()) and not is_held) => :settling
+    :settling if @pot.has_stopped() and @tea.air.is_empty() => :admiring(0)
+    :admiring(ticks) if ticks < admiring_ticks => :admiring(ticks + 1)
+    :admiring(_) if is_pot_empty or @cup_index == @tea.cups.size - 1 => :over
+    :admiring(_) => :moving(0)
+    :moving(ticks) => :moving(ticks + 1)
+    else => @stage
+  }
+}
+
+fn Round.carry_pot(edit self, ticks: Int) {
+  (from, to) = (@cup().x, @tea.cups[@cup_index + 1].x)
+  share = F64(ticks) / F64(moving_ticks)
+  @pot.x = from + (to - from) * share * share * (3.0 - 2.0 * share) - standoff
+  if ticks == moving_ticks {
+    @cup_index += 1
+    @stage = :pouring
+  }
+}

@@ -1,0 +1,132 @@
+import ./cloth { Spill }
+import ./cup { Cup }
+import ./helpers { Player, spout_after, spouts_after }
+import ./lineup { Glaze, cups_for }
+import ./score { is_filled }
+import ./spout { Spout }
+
+// Its cups each take 240 drops to the line, and 320 to the brim.
+fn first_round() -> Round { Round(Spout(), cups_for(:cobalt)) }
+
+fn run(edit round: Round, is_held: Bool, ticks: Int) {
+  for _ in 0..ticks { round.tick(is_held) }
+}
+
+fn pour_for(edit round: Round, ticks: Int) {
+  run(edit round, true, ticks)
+  run(edit round, false, 300)
+}
+
+test "nothing pours until the button is held" {
+  var round = first_round()
+  run(edit round, false, 600)
+  expect round.tea.in_pot == 1850 and round.stage == :pouring
+}
+
+test "tea is still on its way, from the pot and in the air, when the button is let go" {
+  var round = first_round()
+  run(edit round, true, 190)
+  (in_pot, in_air, in_cup) = (round.tea.in_pot, round.tea.air.size, round.cup().drops)
+  run(edit round, false, 300)
+  expect in_air > 30 and round.tea.in_pot < in_pot - 30 and round.cup().drops > in_cup + 60
+}
+
+test "a slow stream all goes on the cloth, and a fast one overshoots" {
+  var slow = first_round(), fast = first_round()
+  pour_for(edit slow, 70)
+  pour_for(edit fast, 290)
+  expect slow.tea.in_cups() == 0 and slow.tea.cloth.largest_source() == some(:dribble)
+  expect fast.tea.cloth.largest_source() == some(:overshoot)
+}
+
+test "creeping up in short pours spills several times as much as one pour" {
+  var bold = first_round(), timid = first_round()
+  pour_for(edit bold, 215)
+  while timid.cup().drops < bold.cup().drops { pour_for(edit timid, 120) }
+  expect timid.tea.cloth.drops() > 5 * bold.tea.cloth.drops()
+}
+
+test "the same press pours differently once the pot is emptier" {
+  var early = first_round(), late = first_round()
+  for _ in 0..4 { Player { speed: 260 }.pour_cup(edit late) }
+  pour_for(edit early, 180)
+  pour_for(edit late, 180)
+  expect late.cup().drops > early.cup().drops + 25
+}
+
+test "a short cup waits to be topped up or served, and an empty one can't be served" {
+  var round = first_round()
+  round.serve()
+  pour_for(edit round, 180)
+  expect round.stage == :pouring and round.served().is_empty()
+  round.serve()
+  run(edit round, false, 200)
+  round.serve()
+  expect (round.stage, round.cup_index, round.served().size) == (:pouring, 1, 1)
+}
+
+test "a cup that's served in mid-pour gets what was on its way, and the button does nothing" {
+  var round = first_round()
+  run(edit round, true, 180)
+  round.serve()
+  while round.cup_index == 0 { round.tick(true) }
+  var let_go = first_round()
+  pour_for(edit let_go, 180)
+  expect round.tea.cups == let_go.tea.cups
+}
+
+test "a button that's never let go empties the pot and ends the round" (cures: [Spill]) {
+  var round = Round(spout_after(cures), cups_for(:cobalt))
+  for _ in 0..120 * 120 {
+    if round.stage != :over { round.tick(true) }
+  }
+
+  expect round.stage == :over and round.tea.in_pot == 0 and round.tea.air.is_empty()
+  expect round.served().size == 5
+}
+
+test "every spout that a game can reach can fill its row of cups" {
+  for count, glaze in Glaze.all {
+    for spout in spouts_after(count) {
+      expect [250, 200, 300, 170].any(speed => {
+        cups = Player { speed, early: -5 }.play(spout, glaze).tea.cups
+        cups.all(is_filled)
+      })
+    }
+  }
+}
+
+// One cup, poured in a way that invites this kind of spill. The player keeps up a speed, and lets
+// go at a level or, if the cup isn't filling, after six seconds.
+fn spilled_by_habit(spout: Spout, source: Spill) -> Int {
+  (speed, level) = match source {
+    :dribble => (240, 150)
+    :shortfall => (200, 150)
+    :overshoot => (400, 240)
+    :overflow => (260, 195)
+  }
+
+  var round = Round(spout, [Cup(if source == :overflow { :demitasse } else { :beaker }, 0.0, 100)])
+  for _ in 0..720 {
+    if round.cup().drops < level { round.tick(round.pot.speed() < speed) }
+  }
+
+  run(edit round, false, 300)
+  round.tea.cloth.drops_from(source)
+}
+
+test "poured the same way again, a reshaped spout spills less from the source that was cured" {
+  for source in Spill.all {
+    var spouts_that_spilled = 0
+    for spout in [0, 1, 2, 3].flat_map(spouts_after) {
+      before = spilled_by_habit(spout, source)
+      after = spilled_by_habit(spout.reshaped(source), source)
+
+      // With only a few drops, the gain can be less than one.
+      expect if before >= 5 { after < before } else { after <= before }
+      if before >= 5 { spouts_that_spilled += 1 }
+    }
+
+    expect spouts_that_spilled >= 10
+  }
+}
