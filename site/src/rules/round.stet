@@ -2,7 +2,7 @@
 import ./cup { Cup }
 import ./drop { clinging_to, thrown_from }
 import ./pot { Pot, tick_seconds }
-import ./score { is_filled }
+import ./score { is_filled, pot_points }
 import ./spout { Spout }
 import ./tea { Tea }
 
@@ -43,6 +43,8 @@ pub fn Round.served(self) -> [Cup] {
   }
 }
 
+pub fn Round.points(self) -> Int { pot_points(@served(), @tea.cloth.drops()) }
+
 // An empty cup can't be served, so a second press doesn't skip the next one.
 pub fn Round.can_serve(self) -> Bool { @stage == :pouring and @cup().drops > 0 }
 
@@ -66,10 +68,7 @@ pub fn Round.tick(edit self, is_held: Bool) {
 
   @tea.fall(@pot)
   @stage = @next_stage(is_held)
-  match @stage {
-    :moving(ticks) => @carry_pot(ticks)
-    else => {}
-  }
+  if @stage is :moving(ticks) { @carry_pot(ticks) }
 }
 
 // Clinging drops are spread evenly among the others, in the share that the lip decides.

@@ -1,0 +1,69 @@
+// A whole game: five pots, each with a spout that answers the stains of the one before.
+import ./cloth { Spill }
+import ./lineup { Glaze, cups_for }
+import ./round { Round }
+import ./spout { Spout, addresses, max_reshapings }
+
+pub const pot_count = max_reshapings + 1
+
+pub type Game { pub readonly earlier: List<Round>, pub readonly round: Round }
+  claim @round.pot.spout.reshapings <= @earlier.size < pot_count
+
+pub fn Game.new() -> Game {
+  Game { earlier: [], round: Round(Spout(), cups_for(:cobalt)) }
+}
+
+pub fn Game.glaze(self) -> Glaze { Glaze.all[@earlier.size] }
+
+pub fn Game.points(self) -> Int { @earlier.sum(round => round.points()) + @round.points() }
+
+pub fn Game.is_between_pots(self) -> Bool {
+  @round.stage == :over and @earlier.size < pot_count - 1
+}
+
+pub fn Game.is_over(self) -> Bool { @round.stage == :over and @earlier.size == pot_count - 1 }
+
+pub fn Game.tick(edit self, is_held: Bool) {
+  claim @round.pot.spout == old @round.pot.spout
+
+  @round.tick(is_held)
+}
+
+pub fn Game.serve(edit self) {
+  claim @round.pot.spout == old @round.pot.spout
+
+  @round.serve()
+}
+
+// What the potter makes of this round's spout. A clean cloth gives no reason to change it.
+pub fn Game.next_spout(self) -> Spout {
+  require @is_between_pots()
+
+  spout = @round.pot.spout
+  source = @round.tea.cloth.largest_source() else return spout
+  spout.reshaped(source)
+}
+
+// Does nothing in the middle of a round, or after the last.
+pub fn Game.next_pot(edit self) {
+  spec before = old @round
+  claim if old @is_between_pots() {
+    @earlier.size == old @earlier.size + 1 and answers_stains(before, @round.pot.spout)
+  } else {
+    identical(self, old self)
+  }
+
+  if not @is_between_pots() { return }
+  next = Round(@next_spout(), cups_for(Glaze.all[@earlier.size + 1]))
+  @earlier.push(replace(edit @round, next))
+}
+
+// The brief's rule, said without the code that picks a source or a cure.
+spec fn answers_stains(before: Round, after: Spout) -> Bool {
+  cloth = before.tea.cloth
+  if every source: Spill { cloth.drops_from(source) == 0 } { return after == before.pot.spout }
+  any source: Spill {
+    addresses(before.pot.spout, after, source)
+      and every other: Spill { cloth.drops_from(other) <= cloth.drops_from(source) }
+  }
+}

@@ -1,0 +1,57 @@
+import ./helpers { Player }
+import ./spout { Spout }
+
+fn finish_round(edit game: Game, player: Player) {
+  while game.round.stage != :over { player.pour_cup(edit game.round) }
+}
+
+fn second_spout(player: Player) -> Spout {
+  var game = Game()
+  finish_round(edit game, player)
+  game.next_pot()
+  game.round.pot.spout
+}
+
+test "different ways of pouring get different spouts" {
+  expect second_spout(Player { speed: 200 }) == Spout().reshaped(:dribble)
+  expect second_spout(Player { speed: 500 }) == Spout().reshaped(:overshoot)
+  expect second_spout(Player { speed: 280, early: -110 }) == Spout().reshaped(:overflow)
+}
+
+test "a game is five pots, each with a full brew and a clean cloth" {
+  var game = Game(), points = 0
+  for title in ["Cobalt", "Celadon", "Oxblood", "Honey", "Tenmoku"] {
+    expect not game.is_over()
+    game.next_pot()
+    game.next_pot()
+    expect game.glaze().title == title
+    expect game.round.tea.in_pot == 1850 and game.round.tea.cloth.stains.is_empty()
+    finish_round(edit game, Player { speed: 260 })
+    points += game.round.points()
+  }
+
+  game.next_pot()
+  expect game.is_over() and game.points() == points and points > 1500
+}
+
+type Move = hold(ticks: u8) | wait(ticks: u8) | serve | next_pot
+
+test "whatever is pressed, the drops add up and served cups stay as they were" (moves: [Move]) {
+  var game = Game()
+  for move in moves {
+    served = copy game.round.served()
+    match move {
+      :hold(ticks) => for _ in 0..ticks { game.tick(true) }
+      :wait(ticks) => for _ in 0..ticks { game.tick(false) }
+      :serve => game.serve()
+      :next_pot => {
+        game.next_pot()
+        continue
+      }
+    }
+
+    tea = game.round.tea
+    expect tea.in_pot + tea.air.size + tea.in_cups() + tea.cloth.drops() == 1850
+    expect tea.cups[..served.size] == served
+  }
+}
