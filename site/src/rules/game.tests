@@ -20,7 +20,7 @@ test "different ways of pouring get different spouts" {
 
 test "a game is five pots, each with a full brew and a clean cloth" {
   var game = Game(), points = 0
-  for title in ["Cobalt", "Celadon", "Oxblood", "Honey", "Tenmoku"] {
+  for title in ["Cobalt", "Celadon", "Oxblood", "Plum", "Shino"] {
     expect not game.is_over()
     game.next_pot()
     game.next_pot()

@@ -7,8 +7,8 @@ pub table Glaze | title: Str {
   cobalt        | "Cobalt"
   celadon       | "Celadon"
   oxblood       | "Oxblood"
-  honey         | "Honey"
-  tenmoku       | "Tenmoku"
+  plum          | "Plum"
+  shino         | "Shino"
 }
 
 // Later rows have narrower cups, and lines that are nearer the brim.
@@ -17,8 +17,8 @@ pub fn cups_for(glaze: Glaze) -> List<Cup> {
     :cobalt => row([(:teacup, 75), (:teacup, 75), (:teacup, 75), (:teacup, 75), (:teacup, 75)])
     :celadon => row([(:bowl, 80), (:teacup, 60), (:bowl, 70), (:teacup, 85), (:bowl, 80)])
     :oxblood => row([(:mug, 80), (:beaker, 70), (:teacup, 88), (:beaker, 80), (:mug, 70)])
-    :honey => row([(:demitasse, 80), (:mug, 90), (:demitasse, 88), (:mug, 85), (:beaker, 88)])
-    :tenmoku => row([(:beaker, 92), (:demitasse, 90), (:mug, 94), (:bowl, 92), (:teacup, 93)])
+    :plum => row([(:demitasse, 80), (:mug, 90), (:demitasse, 88), (:mug, 85), (:beaker, 88)])
+    :shino => row([(:beaker, 92), (:demitasse, 90), (:mug, 94), (:bowl, 92), (:teacup, 93)])
   }
 }
 
