@@ -29,3 +29,4 @@ h1 { margin: 0 auto 0 0; font-size: 1.6rem; font-weight: 600; font-style: italic
 
 .stage { position: relative; flex: 1; min-height: 11rem }
 .stage canvas { position: absolute; width: 100%; height: 100% }
+.stage { touch-action: none; user-select: none; -webkit-user-select: none; cursor: pointer }

@@ -1,28 +1,19 @@
-// The page's frame.
-import browser
-import ./picture/scene
-import ./rules/game { Game }
-
-var game = Game()
-
-fn keep_drawing(canvas: HTMLCanvasElement) {
-  pen = canvas.get_context("2d") else return
-  loop {
-    scene.draw(pen, @game)
-    _ = await Window.next_frame()
-  }
-}
+// The page's frame, and its keys.
+import ./play
+import ./stage { Stage }
 
 view Page() {
-  <main class="dark">
+  <main
+    class="dark"
+    on.keydown={
+      if event.key == " " {
+        event.prevent_default()
+        play.hold(:key(event.key))
+      }
+    }
+    on.keyup={play.let_go(:key(event.key))}
+  >
     <header><h1>"The Dribbling Spout"</h1></header>
-    <div class="stage">
-      <canvas
-        id="scene"
-        role="img"
-        aria-label="A row of cups"
-        on.mount={await keep_drawing(element)}
-      ></canvas>
-    </div>
+    <Stage/>
   </main>
 }

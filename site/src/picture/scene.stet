@@ -4,8 +4,11 @@ import ../rules/game { Game }
 import ./camera
 import ./cups
 import ./paint { Pen, fit }
+import ./potter
+import ./stream
 import ./studio
 import ./table
+import ./teapot
 
 pub fn draw(pen: Pen, game: Game) {
   pixels = fit(pen)
@@ -16,6 +19,12 @@ pub fn draw(pen: Pen, game: Game) {
   pen.translate(-shot.corner.x, -shot.corner.y)
   studio.draw(pen, shot)
   table.draw(pen, shot)
-  for cup in game.round.tea.cups { cups.draw_inside(pen, cup) }
-  for cup in game.round.tea.cups { cups.draw_front(pen, cup) }
+  (pot, tea) = (game.round.pot, game.round.tea)
+  for stain in tea.cloth.stains { table.draw_stain(pen, stain) }
+  for cup in tea.cups { cups.draw_inside(pen, cup) }
+  potter.draw_arm(pen, pot)
+  teapot.draw_pouring(pen, pot, game.glaze(), tea.in_pot)
+  potter.draw_hand(pen, pot)
+  stream.draw(pen, pot, tea.air)
+  for cup in tea.cups { cups.draw_front(pen, cup) }
 }

@@ -1,7 +1,10 @@
 // The tablecloth, which is seen from a little above, and hangs down in front.
 import browser
+import math { tau }
+import ../rules/cloth { Stain }
+import ../rules/vector { Vector }
 import ./camera { Camera }
-import ./paint { Pen, scatter }
+import ./paint { Pen, fill, scatter, stroke, stroke_line }
 
 const back_edge = -24.0
 const front_edge = 34.0
@@ -37,4 +40,32 @@ fn draw_fold(pen: Pen, x: F64, bottom: F64) {
   shade.add_color_stop(1, "rgb(110 90 60 / 0)")
   pen.fill_style = shade
   pen.fill_rect(x - 30.0, front_edge, 60, bottom - front_edge)
+}
+
+// A stain's area grows with its drops. A large one reaches the edge, and runs down the front.
+pub fn draw_stain(pen: Pen, stain: Stain) {
+  radius = 3.0 + 5.0 * F64(stain.drops).sqrt()
+  center = Vector(F64(stain.x), 5.0)
+  depth = min(radius * 0.42, 27.0)
+  pen.begin_path()
+  for step in 0..36 {
+    angle = tau * F64(step) / 36.0
+    ragged = 1.0 + 0.07 * (3.0 * angle + center.x).sin() + 0.05 * (7.0 * angle - center.x).sin()
+    pen.line_to(center.x + radius * ragged * angle.cos(), center.y + depth * ragged * angle.sin())
+  }
+
+  pen.close_path()
+  fill(pen, "rgb(190 115 40 / 0.5)")
+  stroke(pen, 1.0, "rgb(135 72 22 / 0.45)")
+
+  for run in 0..min(stain.drops / 30, 6) {
+    x = center.x + (scatter(stain.x + run) - 0.5) * 56.0
+    length = min(F64(stain.drops - 30 * (run + 1)), 30.0 + 40.0 * scatter(stain.x - run))
+    stroke_line(
+      pen,
+      [Vector(x, 30.0), Vector(x, front_edge + length)],
+      7.0,
+      "rgb(175 102 35 / 0.4)",
+    )
+  }
 }

@@ -1,0 +1,32 @@
+// The game that's being played, and what the player is holding.
+import ./rules/game { Game }
+import ./rules/pot { ticks_a_second }
+
+// The pot tilts for as long as any of these is down, so a second finger doesn't interrupt a pour.
+pub type Grip = key(Text) | pointer(Int)
+
+pub var game = Game()
+var grips = Set<Grip>()
+var ticks_due = 0.0
+
+pub live is_held = not @grips.is_empty()
+
+pub fn hold(grip: Grip) { _ = @grips.add(grip) }
+
+pub fn let_go(grip: Grip) { _ = @grips.swap_remove(grip) }
+
+// A key or a button that's let go in another window is never reported.
+task let_go_on_leaving {
+  loop {
+    await Window.wait_for(["blur", "visibilitychange"])
+    @grips = Set<Grip>()
+  }
+}
+
+pub fn advance(seconds: F64) {
+  @ticks_due += seconds * F64(ticks_a_second)
+  while @ticks_due >= 1.0 {
+    @ticks_due -= 1.0
+    @game.tick(@is_held)
+  }
+}

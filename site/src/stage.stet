@@ -1,0 +1,45 @@
+// The canvas, and the loop that moves the game on and draws it.
+import browser
+import ./picture/scene
+import ./play
+
+// A hidden tab gets no frames, so a longer gap than this counts as this much.
+const longest_frame_seconds = 0.25
+
+fn run(canvas: HTMLCanvasElement) {
+  pen = canvas.get_context("2d") else return
+  var last_frame = await Window.next_frame()
+  loop {
+    scene.draw(pen, play.game)
+    now = await Window.next_frame()
+    play.advance(min((now - last_frame) / 1000.0, longest_frame_seconds))
+    last_frame = now
+  }
+}
+
+pub view Stage() {
+  <Holdable class="stage">
+    <canvas
+      id="scene"
+      role="img"
+      aria-label="A teapot over a row of cups"
+      on.mount={await run(element)}
+    ></canvas>
+  </Holdable>
+}
+
+// Pressing anywhere in this tilts the pot.
+pub view Holdable(children: view(), ...div) {
+  <div
+    ...
+    on.pointerdown={if event.button == 0 { play.hold(:pointer(event.id)) }}
+    // With this handler, the element hears a release that happens outside it.
+    on.pointermove={}
+    on.pointerup={play.let_go(:pointer(event.id))}
+    on.pointercancel={play.let_go(:pointer(event.id))}
+    // A long press on a phone would open a menu in the middle of a pour.
+    on.contextmenu.prevent={}
+  >
+    children()
+  </div>
+}
