@@ -30,3 +30,78 @@ h1 { margin: 0 auto 0 0; font-size: 1.6rem; font-weight: 600; font-style: italic
 .stage { position: relative; flex: 1; min-height: 11rem }
 .stage canvas { position: absolute; width: 100%; height: 100% }
 .stage { touch-action: none; user-select: none; -webkit-user-select: none; cursor: pointer }
+
+main > header p { margin: 0; color: var(--faded); white-space: nowrap }
+.total b { font: 600 1.4rem var(--font-heading); color: var(--tea) }
+
+/* Pouring */
+
+.controls {
+  display: grid;
+  grid-template-columns: 1fr auto 1fr;
+  align-items: start;
+  gap: 0.7rem 2.5rem;
+  box-sizing: border-box;
+  width: min(100%, 80rem);
+  margin-inline: auto;
+  padding: 0.8rem 1.5rem 0.9rem;
+}
+
+.remark { margin: 0; font: italic 1.25rem/1.3 var(--font-heading) }
+.remark::before { content: "“"; color: var(--tea) }
+.remark::after { content: "”"; color: var(--tea) }
+.controls .remark { grid-column: 1 / -1; text-align: center }
+
+.buttons { display: grid; grid-template-columns: 13rem auto; gap: 0.35rem 0.6rem; text-align: center }
+.buttons button { width: 100%; height: 3.5rem; font-size: 1rem }
+.buttons small { color: var(--faded) }
+.grip, .grip button { touch-action: none; user-select: none; -webkit-user-select: none }
+#pour { font-size: 1.15rem; font-weight: 600; box-shadow: 0 4px 0 #94591c }
+#pour.held { translate: 0 3px; box-shadow: 0 1px 0 #94591c }
+
+.scorecard { display: flex; gap: 0.35rem; margin: 0; padding: 0; list-style: none }
+
+.scorecard li {
+  display: grid;
+  flex: 1;
+  place-content: center;
+  height: 3.5rem;
+  margin: 0;
+  border: 1px solid var(--rule);
+  border-radius: 4px 4px 20px 20px;
+  color: var(--faded);
+  text-align: center;
+  white-space: nowrap;
+}
+
+.scorecard b { font: 600 1.25rem/1.1 var(--font-heading) }
+.scorecard small { font-size: 0.72rem; color: inherit }
+.scorecard [aria-current] { border-color: var(--tea) }
+.scorecard .served { background: var(--panel); color: var(--cream) }
+.scorecard .perfect { border-color: var(--tea); background: var(--tea); color: var(--wall) }
+
+.ledger .bar { display: flex; height: 0.5rem; overflow: hidden; border-radius: 1rem }
+.ledger :is(span, dl > div):nth-child(1) { --place: #d9822b }
+.ledger :is(span, dl > div):nth-child(2) { --place: #ffe2ad }
+.ledger :is(span, dl > div):nth-child(3) { --place: #8fc9ad }
+.ledger :is(span, dl > div):nth-child(4) { --place: #f2837a }
+.ledger span { background: var(--place) }
+.ledger dl { display: grid; grid-template-columns: repeat(4, 1fr); gap: 0; margin: 0.4rem 0 0 }
+.ledger dt { font-size: 0.75rem; color: var(--faded); white-space: nowrap }
+.ledger dd { margin: 0; font: 600 1.25rem/1.2 var(--font-heading); color: var(--place) }
+
+@media (max-width: 62rem) {
+  .controls { grid-template-columns: 1fr 1fr; column-gap: 1.5rem }
+  .buttons { grid-column: 1 / -1; grid-template-columns: 2fr 1fr; order: 1 }
+}
+
+@media (max-width: 40rem) {
+  main > header { gap: 0.7rem; padding: 0.5rem 0.8rem; font-size: 0.8rem }
+  h1 { font-size: 1.05rem }
+  .total b { font-size: 1.1rem }
+  .controls { grid-template-columns: 1fr; padding-inline: 0.8rem }
+  .remark { font-size: 1.05rem }
+
+  /* There's always room for two lines, so that the picture doesn't jump in the middle of a pour. */
+  .controls .remark { display: block; align-content: center; height: 2.6em }
+}

@@ -1,13 +1,126 @@
-import test_tabs { css, open_tab, wait }
+import test_tabs { BrowserTab, css, wait }
+import ./helpers { Drops, hold_space, ledger, numbers, open_game, remark }
 
 with test_tabs
 
-test "holding Space pours tea into the first cup" {
-  tab = open_tab("/")
-  tab.resize(1280, 800)
-  wait(100ms)
-  expect tab.color_at(css("#scene"), 785.0, 570.0).b > 200
+fn is_tilting(tab: BrowserTab) -> Bool { tab.count(css("#pour.held")) == 1 }
+
+test "the page opens on a full pot, and says what to do" {
+  tab = open_game()
+  expect tab.texts(css(".ledger dt")) == ["In the pot", "In the air", "In cups", "On the cloth"]
+  expect ledger(tab) == Drops { pot: 1850, air: 0, cups: 0, cloth: 0 }
+  expect remark(tab).starts_with("Fill it to the red line.")
+  expect tab.is_visible("Pot 1 of 5") and tab.is_disabled("Move on")
+}
+
+test "the ledger adds up all through a pour" {
+  tab = open_game()
   tab.key_down("space")
-  wait(1800ms)
-  expect tab.color_at(css("#scene"), 785.0, 575.0).b < 80
+  var most_in_air = 0
+  for step in 0..20 {
+    if step == 9 { tab.key_up("space") }
+    wait(200ms)
+    drops = ledger(tab)
+    expect drops.pot + drops.air + drops.cups + drops.cloth == 1850
+    most_in_air = max(most_in_air, drops.air)
+  }
+
+  expect most_in_air > 40 and ledger(tab).air == 0 and ledger(tab).cups > 100
+}
+
+test "a short cup is scored by how short it is, less what was spilled" {
+  tab = open_game()
+  for _ in 0..2 {
+    hold_space(tab, 1600ms)
+    wait(2500ms)
+  }
+
+  short = 240 - ledger(tab).cups
+  expect 5 < short < 40
+  expect remark(tab) == "{short} drops short. Top it up and risk a dribble, or move on?"
+  tab.click("Move on")
+  wait(200ms)
+  points = 100 - 2 * (short - 5)
+  expect tab.texts(css(".scorecard li"))[..2] == ["{points} {short} short", "– Cup 2"]
+  expect numbers(tab, ".total b") == [points - ledger(tab).cloth]
+}
+
+test "a cup that reaches the line gets full marks, and the pot moves on by itself" {
+  tab = open_game()
+  for _ in 0..2 {
+    hold_space(tab, 1700ms)
+    wait(2s)
+  }
+
+  expect 235 <= ledger(tab).cups <= 245 and remark(tab) == "Right on the line. Lovely."
+  wait(2s)
+  expect tab.texts(css(".perfect")) == ["100 On the line"]
+  expect tab.texts(css(".scorecard [aria-current]")) == ["– Cup 2"]
+}
+
+test "a timid press stains the cloth and leaves nothing to serve" {
+  tab = open_game()
+  hold_space(tab, 600ms)
+  wait(3s)
+  expect ledger(tab).cups == 0 and ledger(tab).cloth > 5
+  expect remark(tab).starts_with("Too timid.") and tab.is_disabled("Move on")
+}
+
+test "moving on again and again serves just one cup" {
+  tab = open_game()
+  hold_space(tab, 1500ms)
+  wait(2s)
+  for _ in 0..8 {
+    tab.press("right")
+    wait(400ms)
+  }
+
+  expect tab.count(css(".served")) == 1
+  expect tab.texts(css(".scorecard [aria-current]")) == ["– Cup 2"]
+}
+
+test "the button and the picture can both be held, and let go anywhere" {
+  tab = open_game()
+  for target in ["#pour", "#scene"] {
+    before = ledger(tab).pot
+    tab.hover(css(target))
+    tab.pointer_down()
+    wait(1s)
+    tab.point_at(css("h1"), 5.0, 5.0)
+    expect is_tilting(tab)
+    tab.pointer_up()
+    wait(2s)
+    expect not is_tilting(tab) and ledger(tab).pot < before - 20
+  }
+}
+
+test "Enter holds the button that has the focus" {
+  tab = open_game()
+  tab.focus("Hold to pour")
+  tab.key_down("enter")
+  expect is_tilting(tab)
+  tab.key_up("enter")
+  expect not is_tilting(tab)
+}
+
+test "a second finger doesn't interrupt a pour" {
+  tab = open_game()
+  tab.finger_down(css("#scene"), 100.0, 100.0)
+  tab.finger_down(css("#scene"), 300.0, 100.0, finger: 2)
+  tab.finger_up(finger: 2)
+  expect is_tilting(tab)
+  tab.finger_up()
+  expect not is_tilting(tab)
+}
+
+test "leaving the tab lets go of the pot" {
+  tab = open_game()
+  tab.key_down("space")
+  wait(1s)
+  expect is_tilting(tab)
+  tab.hide()
+  wait(30s)
+  tab.show()
+  wait(2s)
+  expect not is_tilting(tab) and ledger(tab).pot > 1750
 }

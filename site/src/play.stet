@@ -15,6 +15,8 @@ pub fn hold(grip: Grip) { _ = @grips.add(grip) }
 
 pub fn let_go(grip: Grip) { _ = @grips.swap_remove(grip) }
 
+pub fn serve() { @game.serve() }
+
 // A key or a button that's let go in another window is never reported.
 task let_go_on_leaving {
   loop {

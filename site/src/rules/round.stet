@@ -21,6 +21,7 @@ pub type Round {
   pub readonly pot: Pot,
   pub readonly cup_index: Size = 0,
   pub readonly stage: Stage = :pouring,
+  in_pot_on_arrival: Int = pot_drops,
   // These carry fractions of a drop from one tick to the next.
   drops_due: F64 = 0.0,
   cling_due: Int = 0,
@@ -33,6 +34,9 @@ pub fn Round.new(spout: Spout, take cups: List<Cup>) -> Round {
 }
 
 pub fn Round.cup(self) -> Cup { @tea.cups[@cup_index] }
+
+// How many drops have left the pot at this cup, wherever they ended up.
+pub fn Round.poured_here(self) -> Int { @in_pot_on_arrival - @tea.in_pot }
 
 // The cups that have had their verdict.
 pub fn Round.served(self) -> [Cup] {
@@ -102,6 +106,7 @@ fn Round.carry_pot(edit self, ticks: Int) {
   @pot.x = from + (to - from) * share * share * (3.0 - 2.0 * share) - standoff
   if ticks == moving_ticks {
     @cup_index += 1
+    @in_pot_on_arrival = @tea.in_pot
     @stage = :pouring
   }
 }

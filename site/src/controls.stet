@@ -1,0 +1,70 @@
+// What's under the picture while the player pours.
+import icons { Icon }
+import ./play
+import ./rules/score { cup_points, is_on_the_line }
+import ./stage { Holdable }
+import ./words
+
+pub view Controls() {
+  <section class="controls" aria-label="Pouring">
+    <p class="remark" role="status">{words.remark(play.game)}</p>
+    <Scorecard/>
+    <div class="buttons">
+      <Holdable class="grip">
+        <button
+          id="pour"
+          class="primary"
+          class.held={play.is_held}
+          on.keydown.enter={play.hold(:key(event.key))}
+        >
+          "Hold to pour"
+        </button>
+      </Holdable>
+      <button disabled={not play.game.round.can_serve()} on.click={play.serve()}>
+        "Move on" <Icon name={icons.arrow_right}/>
+      </button>
+      <small class="wide-only">"Hold " <kbd>"Space"</kbd> " or the picture"</small>
+      <small class="wide-only"><kbd>"→"</kbd></small>
+    </div>
+    <Ledger/>
+  </section>
+}
+
+pub view Scorecard() {
+  live round = play.game.round
+
+  <ol class="scorecard" aria-label="Cups">
+    for index in 0..@round.tea.cups.size {
+      if @round.served().get(index) is some(cup) {
+        <li class="served" class.perfect={is_on_the_line(cup)}>
+          <b>"{cup_points(cup)}"</b> " " <small>{words.verdict(cup)}</small>
+        </li>
+      } else {
+        <li aria-current={if index == @round.cup_index { some("step") } else { none }}>
+          <b>"–"</b> " " <small>"Cup {index + 1}"</small>
+        </li>
+      }
+    }
+  </ol>
+}
+
+view Ledger() {
+  live tea = play.game.round.tea
+  live places = [
+    ("In the pot", @tea.in_pot),
+    ("In the air", @tea.air.size),
+    ("In cups", @tea.in_cups()),
+    ("On the cloth", @tea.cloth.drops()),
+  ]
+
+  <div class="ledger" role="group" aria-label="Where the drops are">
+    <div class="bar" aria-hidden="true">
+      for index, (_, drops) in @places key index { <span style.flex-grow="{drops}"></span> }
+    </div>
+    <dl>
+      for index, (place, drops) in @places key index {
+        <div><dt>{place}</dt><dd>{drops.with_commas()}</dd></div>
+      }
+    </dl>
+  </div>
+}

@@ -1,0 +1,29 @@
+import test_tabs { BrowserTab, css, open_tab, wait }
+
+// At ten frames a second, a test runs quickly, and each frame is exactly twelve ticks.
+pub fn open_game() -> BrowserTab {
+  tab = open_tab("/")
+  tab.resize(1280, 800)
+  tab.set_frame_rate(10)
+  wait(500ms)
+  tab
+}
+
+pub fn hold_space(tab: BrowserTab, time: Duration) {
+  tab.key_down("space")
+  wait(time)
+  tab.key_up("space")
+}
+
+pub fn numbers(tab: BrowserTab, selector: Str) -> List<Int> {
+  tab.texts(css(selector)).map(text => text.replace(",", "").to_int() else panic("not a number"))
+}
+
+pub data Drops { pot: Int, air: Int, cups: Int, cloth: Int }
+
+pub fn ledger(tab: BrowserTab) -> Drops {
+  [pot, air, cups, cloth] = numbers(tab, ".ledger dd") else panic("the ledger has four places")
+  Drops { pot, air, cups, cloth }
+}
+
+pub fn remark(tab: BrowserTab) -> Text { tab.texts(css(".remark")).join("") }

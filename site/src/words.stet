@@ -1,0 +1,51 @@
+// What the page says about cups, and what the potter says while the player pours.
+import ./rules/cup { Cup }
+import ./rules/game { Game }
+import ./rules/round { Round }
+import ./rules/score { excess, is_on_the_line }
+
+pub fn verdict(cup: Cup) -> Text {
+  if is_on_the_line(cup) { return "On the line" }
+  if cup.drops == 0 { return "Empty" }
+  if excess(cup) < 0 { "{-excess(cup)} short" } else { "{excess(cup)} over" }
+}
+
+pub fn remark(game: Game) -> Text {
+  round = game.round
+  match round.stage {
+    :pouring if is_waiting_for_more(round) => on_pause(round)
+    :pouring | :settling => advice(game)
+    :admiring(_) | :moving(_) | :over => on_served(round)
+  }
+}
+
+// The potter doesn't chatter between the taps of a single pour.
+fn is_waiting_for_more(round: Round) -> Bool {
+  round.pot.has_stopped() and round.tea.air.is_empty() and round.poured_here() > 0
+}
+
+fn on_pause(round: Round) -> Text {
+  if round.cup().drops == 0 { return "Too timid. It all missed the cup. Hold for longer." }
+  "{(-excess(round.cup())).with_noun("drop", "drops")} short. Top it up and risk a dribble, or move on?"
+}
+
+fn advice(game: Game) -> Text {
+  match (game.earlier.size, game.round.cup_index) {
+    (0, 0) => "Fill it to the red line. Let go early, since some tea will still be on its way."
+    (0, 1) => "Too slow and it clings, too fast and it overshoots. Quick taps keep it steady."
+    (_, 0) => "Fresh from the kiln. Let's see how this one pours."
+    (_, 1) => "One bold pour dribbles less than two careful ones."
+    (_, 2) => "The pot's getting lighter. It'll tip faster now."
+    (_, 3) => "It has to tip further now, so the stream comes down closer."
+    else => "Last cup. Steady."
+  }
+}
+
+fn on_served(round: Round) -> Text {
+  cup = round.cup()
+  if round.tea.in_pot == 0 { return "And that's the pot empty." }
+  if is_on_the_line(cup) { return "Right on the line. Lovely." }
+  if excess(cup) < 0 { return "{verdict(cup)}. We'll say that it's room for milk." }
+  if cup.drops == cup.style.capacity { return "Full to the brim! Let go much sooner." }
+  "{verdict(cup)}. Let go a little sooner."
+}
