@@ -10,7 +10,7 @@ fn run(canvas: HTMLCanvasElement) {
   pen = canvas.get_context("2d") else return
   var last_frame = await Window.next_frame()
   loop {
-    scene.draw(pen, play.game)
+    scene.draw(pen, play.game, last_frame / 1000.0)
     now = await Window.next_frame()
     play.advance(min((now - last_frame) / 1000.0, longest_frame_seconds))
     last_frame = now

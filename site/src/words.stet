@@ -20,9 +20,7 @@ pub fn remark(game: Game) -> Text {
 }
 
 // The potter doesn't chatter between the taps of a single pour.
-fn is_waiting_for_more(round: Round) -> Bool {
-  round.pot.has_stopped() and round.tea.air.is_empty() and round.poured_here() > 0
-}
+fn is_waiting_for_more(round: Round) -> Bool { round.is_still() and round.poured_here() > 0 }
 
 fn on_pause(round: Round) -> Text {
   if round.cup().drops == 0 { return "Too timid. It all missed the cup. Hold for longer." }
@@ -31,8 +29,9 @@ fn on_pause(round: Round) -> Text {
 
 fn advice(game: Game) -> Text {
   match (game.earlier.size, game.round.cup_index) {
-    (0, 0) => "Fill it to the red line. Let go early, since some tea will still be on its way."
-    (0, 1) => "Too slow and it clings, too fast and it overshoots. Quick taps keep it steady."
+    (0, 0) => "Fill it to the red line. Let go early: the pale band is tea that's still on its way."
+    (0, 1) => "Too slow and it clings, too fast and it overshoots. Tap to keep it steady."
+    (0, 3) => "No more pale band. From here on, you judge it by eye."
     (_, 0) => "Fresh from the kiln. Let's see how this one pours."
     (_, 1) => "One bold pour dribbles less than two careful ones."
     (_, 2) => "The pot's getting lighter. It'll tip faster now."

@@ -17,6 +17,6 @@ const drape_height = 112.0
 pub fn close_up(round: Round, pixels: Vector) -> Camera {
   zoom = min(pixels.x / close_size.x, pixels.y / close_size.y)
   size = pixels / zoom
-  left = round.pot.x - 310.0 - (size.x - close_size.x) * 0.36
+  left = round.pot.x - 292.0 - (size.x - close_size.x) * 0.39
   Camera { corner: Vector(left, drape_height - size.y), zoom, pixels }
 }

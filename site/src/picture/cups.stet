@@ -80,3 +80,30 @@ fn draw_line(pen: Pen, cup: Cup) {
     fill_shape(pen, [Vector(edge, y - 4.0), Vector(point, y), Vector(edge, y + 4.0)], line_color)
   }
 }
+
+// A pale band, up to where the tea that's on its way would come.
+pub fn draw_forecast(pen: Pen, cup: Cup, drops: Int) {
+  if drops > cup.drops {
+    fill_shape(pen, profile(cup, cup.level_y(drops), 0.0), "#f7d9a6")
+  }
+}
+
+pub fn draw_steam(pen: Pen, cup: Cup, seconds: F64) {
+  warmth = min(F64(cup.drops) / F64(cup.line), 1.0)
+  if warmth == 0.0 { return }
+  fade = pen.create_linear_gradient(0, cup.rim_y(), 0, cup.rim_y() - 90.0)
+  fade.add_color_stop(0, "rgb(255 255 255 / 0)")
+  fade.add_color_stop(0.3, "rgb(255 255 255 / {(0.16 * warmth).to_fixed(3)})")
+  fade.add_color_stop(1, "rgb(255 255 255 / 0)")
+  pen.stroke_style = fade
+  pen.line_width = 6
+  for offset in [-20.0, 0.0, 20.0] {
+    outline(pen, List.filled_by(16, step => {
+      rise = 6.0 * F64(step)
+      sway = (rise / 15.0 - 1.6 * seconds + offset + cup.x).sin() * (2.0 + rise / 11.0)
+      Vector(cup.x + offset + sway, cup.rim_y() - rise)
+    }))
+
+    pen.stroke()
+  }
+}

@@ -5,6 +5,7 @@ import ./round { Round }
 import ./spout { Spout, addresses, max_reshapings }
 
 pub const pot_count = max_reshapings + 1
+const practice_cups = 3
 
 pub type Game { pub readonly earlier: List<Round>, pub readonly round: Round }
   claim @round.pot.spout.reshapings <= @earlier.size < pot_count
@@ -22,6 +23,11 @@ pub fn Game.is_between_pots(self) -> Bool {
 }
 
 pub fn Game.is_over(self) -> Bool { @round.stage == :over and @earlier.size == pot_count - 1 }
+
+// While the player learns how early to let go, the first cups show where the tea would end up.
+pub fn Game.forecast(self) -> Int? {
+  if @earlier.is_empty() and @round.cup_index < practice_cups { @round.forecast() } else { none }
+}
 
 pub fn Game.tick(edit self, is_held: Bool) {
   claim @round.pot.spout == old @round.pot.spout

@@ -34,6 +34,17 @@ test "a game is five pots, each with a full brew and a clean cloth" {
   expect game.is_over() and game.points() == points and points > 1500
 }
 
+test "only the first three cups of a game have a forecast" {
+  var game = Game(), has_forecast = List<Bool>()
+  for _ in 0..6 {
+    has_forecast.push(game.forecast() is not none)
+    Player { speed: 260 }.pour_cup(edit game.round)
+    game.next_pot()
+  }
+
+  expect has_forecast == [true, true, true, false, false, false]
+}
+
 type Move = hold(ticks: u8) | wait(ticks: u8) | serve | next_pot
 
 test "whatever is pressed, the drops add up and served cups stay as they were" (moves: [Move]) {

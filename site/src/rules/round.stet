@@ -75,6 +75,15 @@ pub fn Round.tick(edit self, is_held: Bool) {
   if @stage is :moving(ticks) { @carry_pot(ticks) }
 }
 
+// How many drops the cup would end up with, if the button were let go now.
+pub fn Round.forecast(self) -> Int {
+  var future = copy self
+  while not future.is_still() { future.tick(false) }
+  future.tea.cups[@cup_index].drops
+}
+
+pub fn Round.is_still(self) -> Bool { @pot.has_stopped() and @tea.air.is_empty() }
+
 // Clinging drops are spread evenly among the others, in the share that the lip decides.
 fn Round.release_drop(edit self) {
   @cling_due += @pot.cling_percent()
@@ -91,7 +100,7 @@ fn Round.next_stage(self, is_held: Bool) -> Stage {
   is_pot_empty = @tea.in_pot == 0
   match @stage {
     :pouring if is_pot_empty or (is_filled(@cup()) and not is_held) => :settling
-    :settling if @pot.has_stopped() and @tea.air.is_empty() => :admiring(0)
+    :settling if @is_still() => :admiring(0)
     :admiring(ticks) if ticks < admiring_ticks => :admiring(ticks + 1)
     :admiring(_) if is_pot_empty or @cup_index == @tea.cups.size - 1 => :over
     :admiring(_) => :moving(0)

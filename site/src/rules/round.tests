@@ -31,6 +31,14 @@ test "tea is still on its way, from the pot and in the air, when the button is l
   expect in_air > 30 and round.tea.in_pot < in_pot - 30 and round.cup().drops > in_cup + 60
 }
 
+test "the forecast is where the cup ends up" (ticks: u8) {
+  var round = first_round()
+  run(edit round, true, 60 + Int(ticks))
+  forecast = round.forecast()
+  run(edit round, false, 400)
+  expect round.tea.cups[0].drops == forecast
+}
+
 test "a slow stream all goes on the cloth, and a fast one overshoots" {
   var slow = first_round(), fast = first_round()
   pour_for(edit slow, 70)
