@@ -90,7 +90,45 @@ main > header p { margin: 0; color: var(--faded); white-space: nowrap }
 .ledger dt { font-size: 0.75rem; color: var(--faded); white-space: nowrap }
 .ledger dd { margin: 0; font: 600 1.25rem/1.2 var(--font-heading); color: var(--place) }
 
+/* Between pots */
+
+.review {
+  display: grid;
+  grid-template-columns: 1.35fr 0.85fr 1.7fr;
+  gap: 1.25rem 2.5rem;
+  box-sizing: border-box;
+  width: min(100%, 80rem);
+  margin-inline: auto;
+  padding: 1.25rem 1.5rem;
+  outline: none;
+}
+
+.review h2 { margin: 0 0 0.8rem; font: 600 1.4rem var(--font-heading) }
+.review dl { display: block; margin: 0 }
+.review dl div { display: flex; justify-content: space-between; align-items: baseline; gap: 1rem }
+.review dt { color: var(--faded) }
+.review dd { margin: 0; white-space: nowrap }
+
+.review .sum { margin-top: 0.9rem }
+.sum div { padding-block: 0.25rem }
+.sum div:last-child { margin-top: 0.4rem; border-top: 1px solid var(--rule) }
+.sum div:last-child dd { font: 600 2rem var(--font-heading); color: var(--tea) }
+
+.spills ul { display: grid; gap: 0.3rem; margin: 0; padding: 0; list-style: none }
+.spills li { margin: 0; padding: 0.3rem 0.7rem 0.45rem; border-radius: 8px; color: var(--faded) }
+.spills .largest { background: var(--panel); color: var(--cream); outline: 1px solid var(--rule) }
+.spills i { display: block; min-width: 0.35rem; height: 0.35rem; margin-top: 0.15rem; border-radius: 1rem }
+
+.reshaping { display: grid; grid-template: auto 1fr auto / 1.15fr 1fr; gap: 0.7rem 1.25rem }
+.reshaping .remark { grid-column: 1 / -1 }
+.reshaping canvas { grid-row: span 2; width: 100%; height: 11rem; border-radius: var(--radius); background: var(--panel) }
+.changes div { padding-block: 0.15rem; color: var(--faded) }
+.changes .changed > * { color: var(--tea); font-weight: 600 }
+.review button { height: 3rem; font-weight: 600 }
+
 @media (max-width: 62rem) {
+  .review { grid-template-columns: 1.5fr 1fr }
+  .reshaping { grid-column: 1 / -1 }
   .controls { grid-template-columns: 1fr 1fr; column-gap: 1.5rem }
   .buttons { grid-column: 1 / -1; grid-template-columns: 2fr 1fr; order: 1 }
 }
@@ -101,6 +139,12 @@ main > header p { margin: 0; color: var(--faded); white-space: nowrap }
   .total b { font-size: 1.1rem }
   .controls { grid-template-columns: 1fr; padding-inline: 0.8rem }
   .remark { font-size: 1.05rem }
+  .review { grid-template-columns: 1fr; gap: 1rem; padding: 0.8rem }
+  .review h2 { margin-bottom: 0.4rem; font-size: 1.15rem }
+  .spills ul { grid-template-columns: 1fr 1fr }
+  .reshaping { grid-template-columns: 1fr 1.25fr; column-gap: 0.8rem }
+  .reshaping canvas { grid-row: auto; height: 7rem }
+  .reshaping button { grid-column: 1 / -1 }
 
   /* There's always room for two lines, so that the picture doesn't jump in the middle of a pour. */
   .controls .remark { display: block; align-content: center; height: 2.6em }

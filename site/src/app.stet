@@ -1,11 +1,12 @@
 // The page's frame, and its keys.
 import ./controls { Controls }
 import ./play
+import ./review { Review }
 import ./rules/game { pot_count }
 import ./stage { Stage }
 
 fn press(event: KeyEvent) {
-  if event.ctrl or event.alt or event.meta { return }
+  if not play.is_pouring or event.ctrl or event.alt or event.meta { return }
   match event.key {
     " " => play.hold(:key(event.key))
     "ArrowRight" => play.serve()
@@ -15,14 +16,21 @@ fn press(event: KeyEvent) {
   event.prevent_default()
 }
 
+fn release(event: KeyEvent) {
+  play.let_go(:key(event.key))
+
+  // Some browsers would click whichever button has the focus.
+  if play.is_pouring and event.key == " " { event.prevent_default() }
+}
+
 view Page() {
-  <main class="dark" on.keydown={press(event)} on.keyup={play.let_go(:key(event.key))}>
+  <main class="dark" on.keydown={press(event)} on.keyup={release(event)}>
     <header>
       <h1>"The Dribbling Spout"</h1>
       <p class="pot">"Pot {play.game.earlier.size + 1} of {pot_count}"</p>
       <p class="total">"Score " <b>{play.game.points().with_commas()}</b></p>
     </header>
     <Stage/>
-    <Controls/>
+    if play.is_pouring { <Controls/> } else { <Review/> }
   </main>
 }

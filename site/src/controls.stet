@@ -15,7 +15,8 @@ pub view Controls() {
           id="pour"
           class="primary"
           class.held={play.is_held}
-          on.keydown.enter={play.hold(:key(event.key))}
+          autofocus
+          on.keydown.enter={if not event.repeat { play.hold(:key(event.key)) }}
         >
           "Hold to pour"
         </button>

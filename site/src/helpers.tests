@@ -1,9 +1,9 @@
 import test_tabs { BrowserTab, css, open_tab, wait }
 
-// At ten frames a second, a test runs quickly, and each frame is exactly twelve ticks.
+// A small window at ten frames a second keeps a test quick, and each frame is exactly twelve ticks.
 pub fn open_game() -> BrowserTab {
   tab = open_tab("/")
-  tab.resize(1280, 800)
+  tab.resize(640, 600)
   tab.set_frame_rate(10)
   wait(500ms)
   tab
@@ -27,3 +27,12 @@ pub fn ledger(tab: BrowserTab) -> Drops {
 }
 
 pub fn remark(tab: BrowserTab) -> Text { tab.texts(css(".remark")).join("") }
+
+// Pours each of the five cups with one press, and serves it.
+pub fn play_round(tab: BrowserTab, press: Duration) {
+  for _ in 0..5 {
+    hold_space(tab, press)
+    tab.press("right")
+    wait(4s)
+  }
+}

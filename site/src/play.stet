@@ -9,6 +9,7 @@ pub var game = Game()
 var grips = Set<Grip>()
 var ticks_due = 0.0
 
+pub live is_pouring = @game.round.stage != :over
 pub live is_held = not @grips.is_empty()
 
 pub fn hold(grip: Grip) { _ = @grips.add(grip) }
@@ -16,6 +17,13 @@ pub fn hold(grip: Grip) { _ = @grips.add(grip) }
 pub fn let_go(grip: Grip) { _ = @grips.swap_remove(grip) }
 
 pub fn serve() { @game.serve() }
+
+pub fn next_pot() {
+  @game.next_pot()
+
+  // If the last pot ran dry while the button was held, the button went before it was let go.
+  @grips = Set<Grip>()
+}
 
 // A key or a button that's let go in another window is never reported.
 task let_go_on_leaving {

@@ -5,15 +5,21 @@ import ./play
 
 // A hidden tab gets no frames, so a longer gap than this counts as this much.
 const longest_frame_seconds = 0.25
+const pull_back_seconds = 0.8
 
 fn run(canvas: HTMLCanvasElement) {
   pen = canvas.get_context("2d") else return
   var last_frame = await Window.next_frame()
+  var pull_back = 0.0
+  is_calm = Window.matches_media("(prefers-reduced-motion: reduce)")
   loop {
-    scene.draw(pen, play.game, last_frame / 1000.0)
+    scene.draw(pen, play.game, pull_back, if is_calm { 0.0 } else { last_frame / 1000.0 })
     now = await Window.next_frame()
-    play.advance(min((now - last_frame) / 1000.0, longest_frame_seconds))
+    seconds = min((now - last_frame) / 1000.0, longest_frame_seconds)
     last_frame = now
+    play.advance(seconds)
+    step = if is_calm { 1.0 } else { seconds / pull_back_seconds }
+    pull_back = (pull_back + (if play.is_pouring { -step } else { step })).clamp(0.0, 1.0)
   }
 }
 

@@ -1,8 +1,18 @@
-// What the page says about cups, and what the potter says while the player pours.
+// What the page says about cups and spills, and what the potter says while the player pours.
+import ./rules/cloth { Spill }
 import ./rules/cup { Cup }
 import ./rules/game { Game }
 import ./rules/round { Round }
 import ./rules/score { excess, is_on_the_line }
+
+pub data SpillName { text: Text, color: Literal }
+
+pub table name_of(source: Spill) -> SpillName {
+  :dribble   => SpillName { text: "dribbled", color: "#f2a097" }
+  :shortfall => SpillName { text: "fell short", color: "#f3cf72" }
+  :overshoot => SpillName { text: "overshot", color: "#96c4f0" }
+  :overflow  => SpillName { text: "ran over", color: "#c9aeea" }
+}
 
 pub fn verdict(cup: Cup) -> Text {
   if is_on_the_line(cup) { return "On the line" }

@@ -1,13 +1,59 @@
 // Words that are pinned to things in the scene. These are drawn in pixels.
 import browser
+import ../rules/cloth { Cloth, Spill }
 import ../rules/cup { Cup }
+import ../rules/lineup { cup_spacing }
+import ../rules/round { Round }
 import ../rules/score { is_on_the_line }
 import ../rules/vector { Vector }
 import ../words
 import ./camera { Camera }
 import ./paint { Pen, label }
 
-pub fn draw_verdict(pen: Pen, shot: Camera, cup: Cup) {
+pub fn draw(pen: Pen, shot: Camera, round: Round) {
+  for tag in tags(round.tea.cloth) { draw_tag(pen, shot, tag) }
+  if round.stage is :admiring(_) | :moving(_) { draw_verdict(pen, shot, round.cup()) }
+  if round.stage == :over and has_room_for_words(shot) {
+    for cup in round.served() { draw_verdict(pen, shot, cup) }
+  }
+}
+
+fn has_room_for_words(shot: Camera) -> Bool { shot.zoom > 0.65 }
+
+fn draw_verdict(pen: Pen, shot: Camera, cup: Cup) {
   at = shot.to_pixels(Vector(cup.x, cup.rim_y())) - Vector(0.0, 22.0)
   label(pen, words.verdict(cup), at, if is_on_the_line(cup) { "#ffcf70" } else { "#f6efdf" })
+}
+
+// One kind of spill at one cup. It hangs under the middle of its stains.
+data Tag { source: Spill, x: F64, drops: Int }
+
+// About how far from its cup each kind of spill lands.
+table usual_offset(source: Spill) -> F64 {
+  :dribble   => -150.0
+  :shortfall => -60.0
+  :overshoot => 110.0
+  :overflow  => 0.0
+}
+
+fn tags(cloth: Cloth) -> List<Tag> {
+  var found = Map<(Int, Spill), Tag>()
+  for stain in cloth.stains {
+    (x, source) = (F64(stain.x), stain.source)
+    cup = ((x - usual_offset(source)) / cup_spacing).round().to_int_clamped()
+    edit tag = found.get_or_insert((cup, source), Tag { source, x, drops: 0 })
+    tag.drops += stain.drops
+    tag.x += (x - tag.x) * F64(stain.drops) / F64(tag.drops)
+  }
+
+  found.values()
+}
+
+// Kinds that land side by side take different lines, so their tags don't cover each other.
+fn draw_tag(pen: Pen, shot: Camera, tag: Tag) {
+  name = words.name_of(tag.source)
+  line = if tag.source is :dribble | :overflow { 0.0 } else { 1.0 }
+  at = shot.to_pixels(Vector(tag.x, 44.0)) + Vector(0.0, 12.0 + 25.0 * line)
+  text = if has_room_for_words(shot) { "{tag.drops} {name.text}" } else { "{tag.drops}" }
+  label(pen, text, at, name.color)
 }

@@ -91,3 +91,9 @@ pub fn fit(pen: Pen) -> Vector {
   pen.set_transform(density, 0, 0, density, 0, 0)
   size
 }
+
+// Goes from 0 to 1 as `share` does, but starts and stops gently.
+pub fn gently(share: F64) -> F64 {
+  t = share.clamp(0.0, 1.0)
+  t * t * (3.0 - 2.0 * t)
+}

@@ -5,48 +5,52 @@ import ./camera { Camera }
 import ./cups
 import ./loupe
 import ./notes
-import ./paint { Pen, fit, layer }
+import ./paint { Pen, fit, gently, layer }
 import ./potter
 import ./stream
 import ./studio
 import ./table
 import ./teapot
 
-pub fn draw(pen: Pen, game: Game, seconds: F64) {
+// `pull_back` goes from 0, for a close view of the pour, to 1, when the potter has taken the pot
+// away and the whole cloth shows.
+pub fn draw(pen: Pen, game: Game, pull_back: F64, seconds: F64) {
   pixels = fit(pen)
   if pixels.x == 0.0 or pixels.y == 0.0 { return }
 
-  shot = camera.close_up(game.round, pixels)
+  (round, away) = (game.round, gently(pull_back))
+  shot = camera.close_up(round, pixels).toward(camera.overview(round, pixels), away)
   layer(pen, () => {
     pen.scale(shot.zoom, shot.zoom)
     pen.translate(-shot.corner.x, -shot.corner.y)
     studio.draw(pen, shot)
-    table.draw(pen, shot)
-    draw_pour(pen, game, seconds)
+    draw_table(pen, shot, game, seconds)
+    if away < 1.0 { draw_pot(pen, game, away * away * shot.size().y) }
+    stream.draw(pen, round.pot, round.tea.air)
+    for cup in round.tea.cups { cups.draw_front(pen, cup) }
   })
 
-  draw_notes(pen, shot, game)
-  loupe.draw(pen, shot, game)
+  notes.draw(pen, shot, round)
+  if away == 0.0 { loupe.draw(pen, shot, game) }
 }
 
-fn draw_pour(pen: Pen, game: Game, seconds: F64) {
-  (pot, tea) = (game.round.pot, game.round.tea)
-  for stain in tea.cloth.stains { table.draw_stain(pen, stain) }
-  for cup in tea.cups {
+fn draw_table(pen: Pen, shot: Camera, game: Game, seconds: F64) {
+  table.draw(pen, shot)
+  for stain in game.round.tea.cloth.stains { table.draw_stain(pen, stain) }
+  for cup in game.round.tea.cups {
     cups.draw_steam(pen, cup, seconds)
     cups.draw_inside(pen, cup)
   }
 
   if game.forecast() is some(drops) { cups.draw_forecast(pen, game.round.cup(), drops) }
-  potter.draw_arm(pen, pot)
-  teapot.draw_pouring(pen, pot, game.glaze(), tea.in_pot)
-  potter.draw_hand(pen, pot)
-  stream.draw(pen, pot, tea.air)
-  for cup in tea.cups { cups.draw_front(pen, cup) }
 }
 
-fn draw_notes(pen: Pen, shot: Camera, game: Game) {
-  if game.round.stage is :admiring(_) | :moving(_) {
-    notes.draw_verdict(pen, shot, game.round.cup())
-  }
+fn draw_pot(pen: Pen, game: Game, lift: F64) {
+  pot = game.round.pot
+  layer(pen, () => {
+    pen.translate(0, -lift)
+    potter.draw_arm(pen, pot)
+    teapot.draw_pouring(pen, pot, game.glaze(), game.round.tea.in_pot)
+    potter.draw_hand(pen, pot)
+  })
 }

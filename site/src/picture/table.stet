@@ -59,11 +59,11 @@ pub fn draw_stain(pen: Pen, stain: Stain) {
   stroke(pen, 1.0, "rgb(135 72 22 / 0.45)")
 
   for run in 0..min(stain.drops / 30, 6) {
-    x = center.x + (scatter(stain.x + run) - 0.5) * 56.0
+    x = center.x + (scatter(stain.x + run) - 0.5) * min(radius, 60.0)
     length = min(F64(stain.drops - 30 * (run + 1)), 30.0 + 40.0 * scatter(stain.x - run))
     stroke_line(
       pen,
-      [Vector(x, 30.0), Vector(x, front_edge + length)],
+      [Vector(x, center.y + 0.8 * depth), Vector(x, front_edge + length)],
       7.0,
       "rgb(175 102 35 / 0.4)",
     )

@@ -16,6 +16,8 @@ pub fn Game.new() -> Game {
 
 pub fn Game.glaze(self) -> Glaze { Glaze.all[@earlier.size] }
 
+pub fn Game.next_glaze(self) -> Glaze { Glaze.all[@earlier.size + 1] }
+
 pub fn Game.points(self) -> Int { @earlier.sum(round => round.points()) + @round.points() }
 
 pub fn Game.is_between_pots(self) -> Bool {
@@ -60,7 +62,7 @@ pub fn Game.next_pot(edit self) {
   }
 
   if not @is_between_pots() { return }
-  next = Round(@next_spout(), cups_for(Glaze.all[@earlier.size + 1]))
+  next = Round(@next_spout(), cups_for(@next_glaze()))
   @earlier.push(replace(edit @round, next))
 }
 

@@ -26,7 +26,7 @@ pub data Outline {
 pub fn Outline.new(spout: Spout) -> Outline {
   (droop, reach) = (F64(spout.droop), F64(spout.reach))
   aim = heading((droop - 22.0).to_radians())
-  tip = pivot + Vector(reach, 0.4 * droop - 0.1 * reach)
+  tip = pivot + Vector(reach, 0.7 * droop - 0.1 * reach)
   top = tip + aim.normal() * (0.75 * F64(spout.bore)) - aim * 5.0
   radius = F64(spout.lip) / 10.0
   floor = curve(Vector(70.0, 52.0), Vector(150.0, 48.0), tip - aim * 62.0, tip)

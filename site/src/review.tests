@@ -1,0 +1,64 @@
+import test_tabs { BrowserTab, css, wait }
+import ./helpers { Drops, hold_space, ledger, numbers, open_game, play_round, remark }
+
+with test_tabs
+
+fn changes(tab: BrowserTab) -> List<Text> { tab.texts(css(".changes dd")) }
+
+test "gentle pours get the lip pared, and the review's figures add up" {
+  set_time_limit(2m)
+  tab = open_game()
+  for press in [2000ms, 2000ms, 2100ms, 2100ms] {
+    hold_space(tab, press)
+    tab.press("right")
+    wait(4s)
+  }
+
+  hold_space(tab, 2000ms)
+  wait(2s)
+  spilled = ledger(tab).cloth
+  tab.press("right")
+  wait(1s)
+
+  expect tab.texts(css(".spills li"))
+    == ["{spilled - 5} dribbled", "0 fell short", "5 overshot", "0 ran over"]
+  cups = numbers(tab, ".scorecard b").sum()
+  expect cups > spilled and numbers(tab, ".sum dd") == [cups, -spilled, cups - spilled]
+  expect remark(tab).starts_with("Dribbles are the worst of it.")
+  expect changes(tab) == ["9.0 mm → 5.4 mm", "110 mm → 103 mm", "20 mm → 22 mm", "0°"]
+
+  tab.click("Try the Celadon pot")
+  expect tab.is_visible("Pot 2 of 5") and numbers(tab, ".total b") == [cups - spilled]
+  expect ledger(tab) == Drops { pot: 1850, air: 0, cups: 0, cloth: 0 }
+  expect tab.is_focused("Hold to pour")
+}
+
+test "hard pours get the spout bent, and a late tap doesn't skip the review" {
+  set_time_limit(2m)
+  tab = open_game()
+  play_round(tab, 2300ms)
+  tab.press("space")
+  tab.press("right")
+  expect tab.texts(css(".largest span")) == ["overshot"]
+  expect remark(tab).starts_with("Overshooting is the worst of it.")
+  expect changes(tab) == ["9.0 mm", "110 mm", "20 mm", "0° → 6°"]
+
+  tab.key_down("enter")
+  tab.key_repeat("enter")
+  wait(2s)
+  expect tab.is_visible("Pot 2 of 5") and ledger(tab).pot == 1850
+}
+
+test "a button that's held until the pot runs dry doesn't stay held for the next pot" {
+  set_time_limit(2m)
+  tab = open_game()
+  tab.hover("Hold to pour")
+  tab.pointer_down()
+  wait(25s)
+  expect tab.texts(css(".scorecard small"))[2..] == ["Empty", "Empty", "Empty"]
+  expect numbers(tab, ".sum dd")[2] == 0
+  tab.pointer_up()
+  tab.click("Try the Celadon pot")
+  wait(2s)
+  expect ledger(tab).pot == 1850
+}
