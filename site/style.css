@@ -124,11 +124,16 @@ main > header p { margin: 0; color: var(--faded); white-space: nowrap }
 .reshaping canvas { grid-row: span 2; width: 100%; height: 11rem; border-radius: var(--radius); background: var(--panel) }
 .changes div { padding-block: 0.15rem; color: var(--faded) }
 .changes .changed > * { color: var(--tea); font-weight: 600 }
+.finale { display: flex; flex-direction: column; gap: 0.4rem }
+.finale :is(h2, p) { margin: 0 }
+.finale h2 b { font-size: 2.2rem; line-height: 1; color: var(--tea) }
+.finale :is(.tally, .best) { color: var(--faded) }
+.finale button { margin-top: auto }
 .review button { height: 3rem; font-weight: 600 }
 
 @media (max-width: 62rem) {
   .review { grid-template-columns: 1.5fr 1fr }
-  .reshaping { grid-column: 1 / -1 }
+  .reshaping, .finale { grid-column: 1 / -1 }
   .controls { grid-template-columns: 1fr 1fr; column-gap: 1.5rem }
   .buttons { grid-column: 1 / -1; grid-template-columns: 2fr 1fr; order: 1 }
 }

@@ -1,4 +1,5 @@
 // The game that's being played, and what the player is holding.
+import storage
 import ./rules/game { Game }
 import ./rules/pot { ticks_a_second }
 
@@ -8,7 +9,9 @@ pub type Grip = key(Text) | pointer(Int)
 pub var game = Game()
 var grips = Set<Grip>()
 var ticks_due = 0.0
+pub var is_new_best = false
 
+pub live best = storage.slot("best-score", 0)
 pub live is_pouring = @game.round.stage != :over
 pub live is_held = not @grips.is_empty()
 
@@ -18,11 +21,25 @@ pub fn let_go(grip: Grip) { _ = @grips.swap_remove(grip) }
 
 pub fn serve() { @game.serve() }
 
+// If the last pot ran dry while the button was held, the button went before it was let go. So each
+// pot starts with nothing held.
 pub fn next_pot() {
   @game.next_pot()
-
-  // If the last pot ran dry while the button was held, the button went before it was let go.
   @grips = Set<Grip>()
+}
+
+pub fn start_over() {
+  @game = Game()
+  @grips = Set<Grip>()
+  @is_new_best = false
+}
+
+task keep_best_score {
+  run while @game.is_over()
+
+  points = @game.points()
+  @is_new_best = points > @best.value
+  @best.change(it => it = max(it, points))
 }
 
 // A key or a button that's let go in another window is never reported.

@@ -2,6 +2,7 @@
 import browser
 import icons { Icon }
 import ./controls { Scorecard }
+import ./finale { Finale }
 import ./picture/bench
 import ./picture/paint { gently }
 import ./play
@@ -51,6 +52,8 @@ pub view Review() {
         after={play.game.next_spout()}
         glaze={play.game.next_glaze()}
       />
+    } else {
+      <Finale/>
     }
   </section>
 }

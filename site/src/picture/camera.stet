@@ -21,10 +21,10 @@ pub fn close_up(round: Round, pixels: Vector) -> Camera {
   Camera { corner: Vector(left, drape_height - size.y), zoom, pixels }
 }
 
-// Takes in the whole row, with room under it for two lines of tags.
+// Takes in the whole row and the rack above it, with room under it for two lines of tags.
 pub fn overview(round: Round, pixels: Vector) -> Camera {
   width = round.tea.cups[round.tea.cups.size - 1].x + 440.0
-  zoom = min(pixels.x / width, pixels.y / 330.0)
+  zoom = min(pixels.x / width, pixels.y / 480.0)
   size = pixels / zoom
   below = max(drape_height, 40.0 + 62.0 / zoom)
   Camera { corner: Vector(-260.0 - (size.x - width) / 2.0, below - size.y), zoom, pixels }

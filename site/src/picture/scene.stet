@@ -7,6 +7,7 @@ import ./loupe
 import ./notes
 import ./paint { Pen, fit, gently, layer }
 import ./potter
+import ./rack
 import ./stream
 import ./studio
 import ./table
@@ -24,6 +25,11 @@ pub fn draw(pen: Pen, game: Game, pull_back: F64, seconds: F64) {
     pen.scale(shot.zoom, shot.zoom)
     pen.translate(-shot.corner.x, -shot.corner.y)
     studio.draw(pen, shot)
+    layer(pen, () => {
+      pen.global_alpha = away
+      if away > 0.0 { rack.draw(pen, game) }
+    })
+
     draw_table(pen, shot, game, seconds)
     if away < 1.0 { draw_pot(pen, game, away * away * shot.size().y) }
     stream.draw(pen, round.pot, round.tea.air)
@@ -32,6 +38,7 @@ pub fn draw(pen: Pen, game: Game, pull_back: F64, seconds: F64) {
 
   notes.draw(pen, shot, round)
   if away == 0.0 { loupe.draw(pen, shot, game) }
+  if away == 1.0 { rack.draw_points(pen, shot, game) }
 }
 
 fn draw_table(pen: Pen, shot: Camera, game: Game, seconds: F64) {

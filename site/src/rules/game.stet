@@ -18,6 +18,10 @@ pub fn Game.glaze(self) -> Glaze { Glaze.all[@earlier.size] }
 
 pub fn Game.next_glaze(self) -> Glaze { Glaze.all[@earlier.size + 1] }
 
+pub fn Game.finished(self) -> List<Round> {
+  if @round.stage == :over { @earlier + [@round] } else { @earlier }
+}
+
 pub fn Game.points(self) -> Int { @earlier.sum(round => round.points()) + @round.points() }
 
 pub fn Game.is_between_pots(self) -> Bool {
