@@ -18,32 +18,31 @@ pub fn draw(pen: Pen, shot: Camera, round: Round) {
   }
 }
 
-fn has_room_for_words(shot: Camera) -> Bool { shot.zoom > 0.65 }
+fn has_room_for_words(shot: Camera) -> Bool { shot.zoom > 0.75 }
 
 fn draw_verdict(pen: Pen, shot: Camera, cup: Cup) {
   at = shot.to_pixels(Vector(cup.x, cup.rim_y())) - Vector(0.0, 22.0)
   label(pen, words.verdict(cup), at, if is_on_the_line(cup) { "#ffcf70" } else { "#f6efdf" })
 }
 
-// One kind of spill at one cup. It hangs under the middle of its stains.
+// One kind of spill at one cup.
 data Tag { source: Spill, x: F64, drops: Int }
 
-// About how far from its cup each kind of spill lands.
-table usual_offset(source: Spill) -> F64 {
-  :dribble   => -150.0
-  :shortfall => -60.0
-  :overshoot => 110.0
+// A tag hangs about where its kind of spill lands. The places are fixed, so tags keep apart.
+table offset_from_cup(source: Spill) -> F64 {
+  :dribble   => -140.0
+  :shortfall => -70.0
+  :overshoot => 70.0
   :overflow  => 0.0
 }
 
 fn tags(cloth: Cloth) -> List<Tag> {
   var found = Map<(Int, Spill), Tag>()
   for stain in cloth.stains {
-    (x, source) = (F64(stain.x), stain.source)
-    cup = ((x - usual_offset(source)) / cup_spacing).round().to_int_clamped()
-    edit tag = found.get_or_insert((cup, source), Tag { source, x, drops: 0 })
-    tag.drops += stain.drops
-    tag.x += (x - tag.x) * F64(stain.drops) / F64(tag.drops)
+    (source, offset) = (stain.source, offset_from_cup(stain.source))
+    cup = ((F64(stain.x) - offset) / cup_spacing).round().to_int_clamped()
+    x = F64(cup) * cup_spacing + offset
+    found.get_or_insert((cup, source), Tag { source, x, drops: 0 }).drops += stain.drops
   }
 
   found.values()
