@@ -34,6 +34,12 @@ h1 { margin: 0 auto 0 0; font-size: 1.6rem; font-weight: 600; font-style: italic
 main > header p { margin: 0; color: var(--faded); white-space: nowrap }
 .total b { font: 600 1.4rem var(--font-heading); color: var(--tea) }
 
+.tools { display: flex }
+.help { max-width: min(34rem, 92vw); border-color: var(--rule); background: var(--panel); color: var(--cream) }
+.help h2 { font: 600 1.5rem var(--font-heading) }
+.help li { margin-block: 0.5rem }
+.help li b { color: var(--tea) }
+
 /* Pouring */
 
 .controls {
@@ -54,6 +60,8 @@ main > header p { margin: 0; color: var(--faded); white-space: nowrap }
 
 .buttons { display: grid; grid-template-columns: 13rem auto; gap: 0.35rem 0.6rem; text-align: center }
 .buttons button { width: 100%; height: 3.5rem; font-size: 1rem }
+.buttons > button { border-color: var(--rule); background: var(--panel) }
+.buttons kbd { border-color: var(--rule); color: inherit }
 .buttons small { color: var(--faded) }
 .grip, .grip button { touch-action: none; user-select: none; -webkit-user-select: none }
 #pour { font-size: 1.15rem; font-weight: 600; box-shadow: 0 4px 0 #94591c }
@@ -139,8 +147,8 @@ main > header p { margin: 0; color: var(--faded); white-space: nowrap }
 }
 
 @media (max-width: 40rem) {
-  main > header { gap: 0.7rem; padding: 0.5rem 0.8rem; font-size: 0.8rem }
-  h1 { font-size: 1.05rem }
+  main > header { gap: 0.5rem; padding: 0.3rem 0.2rem 0.3rem 0.8rem; font-size: 0.75rem }
+  h1 { font-size: 1rem; line-height: 1.1 }
   .total b { font-size: 1.1rem }
   .controls { grid-template-columns: 1fr; padding-inline: 0.8rem }
   .remark { font-size: 1.05rem }

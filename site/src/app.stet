@@ -1,11 +1,15 @@
 // The page's frame, and its keys.
+import icons { Icon }
 import ./controls { Controls }
+import ./help { Help }
 import ./play
 import ./review { Review }
 import ./rules/game { pot_count }
+import ./sound
 import ./stage { Stage }
 
 fn press(event: KeyEvent) {
+  sound.wake()
   if not play.is_pouring or event.ctrl or event.alt or event.meta { return }
   match event.key {
     " " => play.hold(:key(event.key))
@@ -24,13 +28,50 @@ fn release(event: KeyEvent) {
 }
 
 view Page() {
-  <main class="dark" on.keydown={press(event)} on.keyup={release(event)}>
-    <header>
-      <h1>"The Dribbling Spout"</h1>
-      <p class="pot">"Pot {play.game.earlier.size + 1} of {pot_count}"</p>
-      <p class="total">"Score " <b>{play.game.points().with_commas()}</b></p>
-    </header>
+  <main
+    class="dark"
+    on.keydown={press(event)}
+    on.keyup={release(event)}
+    // A mouse allows sound when it goes down, and a finger when it comes up.
+    on.pointerdown={if not event.touch { sound.wake() }}
+    on.pointerup={sound.wake()}
+  >
+    <Header/>
     <Stage/>
     if play.is_pouring { <Controls/> } else { <Review/> }
   </main>
+}
+
+view Header() {
+  var shows_help = false
+
+  <header>
+    <h1>"The Dribbling Spout"</h1>
+    <p>"Pot {play.game.earlier.size + 1} of {pot_count}"</p>
+    <p class="total">"Score " <b>{play.game.points().with_commas()}</b></p>
+    <div class="tools">
+      <button
+        class="ghost icon"
+        aria-label={if sound.is_on.value { "Turn the sound off" } else { "Turn the sound on" }}
+        on.click={sound.toggle()}
+      >
+        if sound.is_on.value {
+          <Icon name={icons.volume_2}/>
+        } else {
+          <Icon name={icons.volume_x}/>
+        }
+      </button>
+      <button
+        class="ghost icon"
+        aria-label="How to play"
+        on.click={
+          play.let_go_of_all()
+          @shows_help = true
+        }
+      >
+        <Icon name={icons.circle_question_mark}/>
+      </button>
+    </div>
+  </header>
+  if @shows_help { <Help on.close={@shows_help = false}/> }
 }

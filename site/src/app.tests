@@ -124,3 +124,23 @@ test "leaving the tab lets go of the pot" {
   wait(2s)
   expect not is_tilting(tab) and ledger(tab).pot > 1750
 }
+
+test "the sound stays off after a reload, and Space still pours after it's clicked" {
+  tab = open_game()
+  tab.click("Turn the sound off")
+  hold_space(tab, 1s)
+  expect ledger(tab).pot < 1850 and tab.is_visible("Turn the sound on")
+  tab.reload()
+  expect tab.is_visible("Turn the sound on")
+}
+
+test "opening the help lets go of the pot, and nothing pours behind it" {
+  tab = open_game()
+  tab.key_down("space")
+  tab.click("How to play")
+  expect not is_tilting(tab) and tab.has_text(css("dialog"), "within 5 drops of the line")
+  tab.key_repeat("space")
+  wait(2s)
+  tab.click("Back to the tea")
+  expect tab.count(css("dialog")) == 0 and ledger(tab).pot == 1850
+}

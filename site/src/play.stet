@@ -19,18 +19,20 @@ pub fn hold(grip: Grip) { _ = @grips.add(grip) }
 
 pub fn let_go(grip: Grip) { _ = @grips.swap_remove(grip) }
 
+pub fn let_go_of_all() { @grips = Set<Grip>() }
+
 pub fn serve() { @game.serve() }
 
 // If the last pot ran dry while the button was held, the button went before it was let go. So each
 // pot starts with nothing held.
 pub fn next_pot() {
   @game.next_pot()
-  @grips = Set<Grip>()
+  let_go_of_all()
 }
 
 pub fn start_over() {
   @game = Game()
-  @grips = Set<Grip>()
+  let_go_of_all()
   @is_new_best = false
 }
 
@@ -46,7 +48,7 @@ task keep_best_score {
 task let_go_on_leaving {
   loop {
     await Window.wait_for(["blur", "visibilitychange"])
-    @grips = Set<Grip>()
+    let_go_of_all()
   }
 }
 

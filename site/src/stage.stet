@@ -2,6 +2,7 @@
 import browser
 import ./picture/scene
 import ./play
+import ./sound
 
 // A hidden tab gets no frames, so a longer gap than this counts as this much.
 const longest_frame_seconds = 0.25
@@ -17,7 +18,9 @@ fn run(canvas: HTMLCanvasElement) {
     now = await Window.next_frame()
     seconds = min((now - last_frame) / 1000.0, longest_frame_seconds)
     last_frame = now
+    heard = sound.progress_of(play.game.round)
     play.advance(seconds)
+    sound.play_since(heard, play.game.round)
     step = if is_calm { 1.0 } else { seconds / pull_back_seconds }
     pull_back = (pull_back + (if play.is_pouring { -step } else { step })).clamp(0.0, 1.0)
   }

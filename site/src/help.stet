@@ -1,0 +1,28 @@
+// The rules, in a dialog.
+import widgets/dialog
+import ./rules/game { pot_count }
+import ./rules/score { full_marks, points_a_missed_drop, tolerance }
+
+pub view Help(on.close) {
+  <dialog.Dialog class="help" aria-label="How to play" on.close={on.close()}>
+    <h2>"How to play"</h2>
+    <p>"The potter has {pot_count} homemade pots to test. Fill each cup exactly to its red line."</p>
+    <ul>
+      <li>
+        <b>"Hold"</b> " the button, the picture or Space to tilt the pot. "
+        "When you let go, it swings back, with some tea still on its way."
+      </li>
+      <li>
+        <b>"Slow"</b> " tea clings to the lip and dribbles. " <b>"Fast"</b> " tea overshoots. "
+        "Let go for a blink now and then to stay between the two."
+      </li>
+      <li>
+        "A cup within {tolerance} drops of the line is worth {full_marks} points, and each drop "
+        "beyond that costs {points_a_missed_drop}. Each drop on the cloth costs 1."
+      </li>
+      <li>"If a cup is short, you can top it up or move on. Every fresh start dribbles again."</li>
+      <li>"Between pots, the potter reshapes the spout to cure whatever spilled the most."</li>
+    </ul>
+    <button class="primary" on.click={on.close()}>"Back to the tea"</button>
+  </dialog.Dialog>
+}
