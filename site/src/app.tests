@@ -144,3 +144,8 @@ test "opening the help lets go of the pot, and nothing pours behind it" {
   tab.click("Back to the tea")
   expect tab.count(css("dialog")) == 0 and ledger(tab).pot == 1850
 }
+
+test "random clicks and keys don't break the page" {
+  set_time_limit(2m)
+  open_game().run_random_steps(40)
+}

@@ -1,0 +1,99 @@
+// These read pixels back from the canvas. The places are in the scene's units, and were worked out
+// by hand from the shapes of the cup, the bowl and the lip.
+import test_tabs { BrowserTab, TestColor, css, wait }
+import ./helpers { hold_space, ledger, open_game, play_round }
+import ./picture/camera
+import ./rules/game { Game }
+import ./rules/vector { Vector }
+
+with test_tabs
+
+fn enlarge(tab: BrowserTab) {
+  tab.resize(1400, 1000)
+  wait(1s)
+}
+
+// This holds while the pot is at the first cup.
+fn color(tab: BrowserTab, x: F64, y: F64) -> TestColor {
+  box = tab.bounding_box(css("#scene"))
+  at = camera.close_up(Game().round, Vector(box.width, box.height)).to_pixels(Vector(x, y))
+  tab.color_at(css("#scene"), at.x, at.y)
+}
+
+fn is_tea(color: TestColor) -> Bool { color.r > 130 and 60 < color.g < 150 and color.b < 70 }
+
+fn is_red(color: TestColor) -> Bool { color.r > 150 and color.g < 60 }
+
+fn is_china(color: TestColor) -> Bool { color.r > 190 and color.b > 200 }
+
+fn is_pale_band(color: TestColor) -> Bool { color.r > 240 and 150 < color.b < 180 }
+
+fn is_stained(color: TestColor) -> Bool { color.r - color.b > 70 }
+
+fn is_dark(color: TestColor) -> Bool { max(color.r, max(color.g, color.b)) < 100 }
+
+test "the line and the tea are drawn at the heights that the numbers give" {
+  tab = open_game()
+  enlarge(tab)
+
+  // 240 drops stand 62.3 above the table in a teacup, and 1,850 stand 238 above it in the pot.
+  expect is_red(color(tab, -51.0, -62.3)) and is_china(color(tab, -45.0, -66.0))
+  expect is_tea(color(tab, -288.0, -234.0)) and is_dark(color(tab, -288.0, -241.0))
+
+  hold_space(tab, 1700ms)
+  wait(3s)
+
+  // These leave the cup's surface 39 above the table, and the pot's 230 above it.
+  expect 114 <= ledger(tab).cups <= 120 and 1710 <= ledger(tab).pot <= 1725
+  expect is_tea(color(tab, 0.0, -37.0)) and is_china(color(tab, 0.0, -41.0))
+  expect is_tea(color(tab, -288.0, -226.0)) and is_dark(color(tab, -288.0, -233.0))
+}
+
+test "the pale band reaches the level that the tea then rises to" {
+  tab = open_game()
+  enlarge(tab)
+  hold_space(tab, 1700ms)
+  expect is_pale_band(color(tab, -25.0, -37.0)) and is_china(color(tab, -25.0, -41.0))
+  wait(3s)
+  expect is_tea(color(tab, -25.0, -37.0)) and is_china(color(tab, -25.0, -41.0))
+}
+
+test "a dribble stains the cloth behind the lip, and an overshoot beyond the cup" {
+  tab = open_game()
+  enlarge(tab)
+  expect not is_stained(color(tab, -165.0, 8.0))
+  hold_space(tab, 800ms)
+  wait(3s)
+  expect is_stained(color(tab, -165.0, 8.0)) and not is_stained(color(tab, 75.0, 12.0))
+  hold_space(tab, 2400ms)
+  wait(3s)
+  expect is_stained(color(tab, 75.0, 12.0))
+}
+
+test "the lip that's drawn is as round as the review says" {
+  set_time_limit(2m)
+  tab = open_game()
+  enlarge(tab)
+
+  // These are 7.5 and 11 from the middle of a lip whose radius is 9.
+  expect not is_dark(color(tab, -95.7, -256.5)) and is_dark(color(tab, -92.4, -257.8))
+
+  tab.resize(640, 600)
+  play_round(tab, 1500ms)
+  expect tab.is_visible("9.0 mm → 5.4 mm")
+  tab.click("Try the Celadon pot")
+  enlarge(tab)
+
+  // These are 4 and 7.5 from the middle of the pared lip.
+  expect not is_dark(color(tab, -107.3, -257.8)) and is_dark(color(tab, -104.0, -259.1))
+}
+
+test "the page fits a phone, with the button in reach" {
+  set_time_limit(2m)
+  tab = open_game()
+  tab.resize(360, 640)
+  button = tab.bounding_box("Hold to pour")
+  expect button.y + button.height <= 640.0 and not tab.overflows_horizontally(css("html"))
+  play_round(tab, 1500ms)
+  expect tab.is_visible("On the cloth") and not tab.overflows_horizontally(css("html"))
+}
