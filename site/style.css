@@ -29,9 +29,9 @@ h1 { margin: 0 auto 0 0; font-size: 1.6rem; font-weight: 600; font-style: italic
 
 .stage { position: relative; flex: 1; min-height: 11rem }
 .stage canvas { position: absolute; width: 100%; height: 100% }
-.stage { touch-action: none; user-select: none; -webkit-user-select: none; cursor: pointer }
 
-main > header p { margin: 0; color: var(--faded); white-space: nowrap }
+.standing { display: flex; align-items: baseline; gap: inherit }
+.standing p { margin: 0; color: var(--faded); white-space: nowrap }
 .total b { font: 600 1.4rem var(--font-heading); color: var(--tea) }
 
 .tools { display: flex }
@@ -63,7 +63,7 @@ main > header p { margin: 0; color: var(--faded); white-space: nowrap }
 .buttons > button { border-color: var(--rule); background: var(--panel) }
 .buttons kbd { border-color: var(--rule); color: inherit }
 .buttons small { color: var(--faded) }
-.grip, .grip button { touch-action: none; user-select: none; -webkit-user-select: none }
+.grip, .grip button { touch-action: none; user-select: none; -webkit-user-select: none; cursor: pointer }
 #pour { font-size: 1.15rem; font-weight: 600; box-shadow: 0 4px 0 #94591c }
 #pour.held { translate: 0 3px; box-shadow: 0 1px 0 #94591c }
 
@@ -146,6 +146,11 @@ main > header p { margin: 0; color: var(--faded); white-space: nowrap }
   .buttons { grid-column: 1 / -1; grid-template-columns: 2fr 1fr; order: 1 }
 }
 
+/* There's always room for two lines, so that the picture doesn't jump in the middle of a pour. */
+@media (max-width: 52rem) {
+  .controls .remark { align-content: center; min-height: 2.6em }
+}
+
 @media (max-width: 40rem) {
   main > header { gap: 0.5rem; padding: 0.3rem 0.2rem 0.3rem 0.8rem; font-size: 0.75rem }
   h1 { font-size: 1rem; line-height: 1.1 }
@@ -158,7 +163,13 @@ main > header p { margin: 0; color: var(--faded); white-space: nowrap }
   .reshaping { grid-template-columns: 1fr 1.25fr; column-gap: 0.8rem }
   .reshaping canvas { grid-row: auto; height: 7rem }
   .reshaping button { grid-column: 1 / -1 }
+}
 
-  /* There's always room for two lines, so that the picture doesn't jump in the middle of a pour. */
-  .controls .remark { display: block; align-content: center; height: 2.6em }
+/* A phone on its side has the controls beside the picture. */
+@media (max-height: 30rem) and (orientation: landscape) {
+  main:has(.controls) { display: grid; grid-template: auto 1fr / 1fr 19rem }
+  main > header { grid-column: 1 / -1; padding-block: 0.2rem }
+  .controls { grid-template-columns: 1fr; align-content: space-between; gap: 0.4rem; padding: 0 0.7rem 0.7rem }
+  .controls .remark { font-size: 1rem }
+  .controls .buttons small { display: none }
 }

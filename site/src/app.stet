@@ -47,8 +47,10 @@ view Header() {
 
   <header>
     <h1>"The Dribbling Spout"</h1>
-    <p>"Pot {play.game.earlier.size + 1} of {pot_count}"</p>
-    <p class="total">"Score " <b>{play.game.points().with_commas()}</b></p>
+    <div class="standing">
+      <p>"Pot {play.game.earlier.size + 1} of {pot_count}"</p>
+      <p class="total">"Score " <b>{play.game.points().with_commas()}</b></p>
+    </div>
     <div class="tools">
       <button
         class="ghost icon"

@@ -6,7 +6,9 @@ import ./rules/score { full_marks, points_a_missed_drop, tolerance }
 pub view Help(on.close) {
   <dialog.Dialog class="help" aria-label="How to play" on.close={on.close()}>
     <h2>"How to play"</h2>
-    <p>"The potter has {pot_count} homemade pots to test. Fill each cup exactly to its red line."</p>
+    <p>
+      "The potter has {pot_count} homemade pots to test. Fill each cup exactly to its red line."
+    </p>
     <ul>
       <li>
         <b>"Hold"</b> " the button, the picture or Space to tilt the pot. "

@@ -23,7 +23,11 @@ pub action wake() {
 pub data Progress { in_cups: Int, on_cloth: Int, served: Int }
 
 pub fn progress_of(round: Round) -> Progress {
-  Progress { in_cups: round.tea.in_cups(), on_cloth: round.tea.cloth.drops(), served: round.served().size }
+  Progress {
+    in_cups: round.tea.in_cups(),
+    on_cloth: round.tea.cloth.drops(),
+    served: round.served().size,
+  }
 }
 
 pub fn play_since(before: Progress, round: Round) {
@@ -33,7 +37,10 @@ pub fn play_since(before: Progress, round: Round) {
   (now, cup) = (progress_of(round), round.cup())
   fullness = F64(cup.drops) / F64(cup.style.capacity)
   for _ in 0..min(now.in_cups - before.in_cups, 3) { bubble(context, fullness) }
-  if now.on_cloth / 2 > before.on_cloth / 2 { play(context, Tone { pitch: 170.0, bend: 0.5, volume: 0.09 }) }
+  if now.on_cloth / 2 > before.on_cloth / 2 {
+    play(context, Tone { pitch: 170.0, bend: 0.5, volume: 0.09 })
+  }
+
   if now.served > before.served { chime(context, is_on_the_line(cup)) }
 }
 

@@ -27,7 +27,7 @@ fn run(canvas: HTMLCanvasElement) {
 }
 
 pub view Stage() {
-  <Holdable class="stage">
+  <Holdable class={if play.is_pouring { "stage grip" } else { "stage" }}>
     <canvas
       id="scene"
       role="img"

@@ -88,12 +88,15 @@ test "the lip that's drawn is as round as the review says" {
   expect not is_dark(color(tab, -107.3, -257.8)) and is_dark(color(tab, -104.0, -259.1))
 }
 
-test "the page fits a phone, with the button in reach" {
+test "the page fits a phone either way up, with the button in reach" {
   set_time_limit(2m)
   tab = open_game()
-  tab.resize(360, 640)
-  button = tab.bounding_box("Hold to pour")
-  expect button.y + button.height <= 640.0 and not tab.overflows_horizontally(css("html"))
+  for (width, height) in [(740, 340), (360, 640)] {
+    tab.resize(width, height)
+    button = tab.bounding_box("Hold to pour")
+    expect button.y + button.height <= F64(height) and not tab.overflows_horizontally(css("html"))
+  }
+
   play_round(tab, 1500ms)
   expect tab.is_visible("On the cloth") and not tab.overflows_horizontally(css("html"))
 }

@@ -10,7 +10,9 @@ import ./teapot
 const plank_y = -178.0
 const pot_scale = 0.52
 
-fn center_of(index: Int) -> Vector { Vector(cup_spacing * F64(index), plank_y - 104.0 * pot_scale) }
+fn center_of(index: Int) -> Vector {
+  Vector(cup_spacing * F64(index), plank_y - 104.0 * pot_scale)
+}
 
 pub fn draw(pen: Pen, game: Game) {
   width = cup_spacing * F64(pot_count)
@@ -25,7 +27,8 @@ pub fn draw(pen: Pen, game: Game) {
   }
 }
 
-// The pen should be in pixels. A small picture has the points above the pots, so as not to hide them.
+// The pen should be in pixels. A small picture has the points above the pots, so as not to hide
+// them.
 pub fn draw_points(pen: Pen, shot: Camera, game: Game) {
   for index, round in game.finished() {
     rise = if shot.zoom < 0.5 { 13.0 + 72.0 * shot.zoom } else { 0.0 }

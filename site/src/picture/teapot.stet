@@ -115,14 +115,14 @@ fn draw_tea(pen: Pen, pot: Pot, drops: Int) {
       stroke_line(
         pen,
         shape.floor[max(shape.crest(pot.tilt) - 1, 0)..],
-        4.0 * pot.head.sqrt(),
+        4.0 + 1.5 * pot.head,
         tea_color,
       )
     })
   }
 
   layer(pen, () => {
-    trace_hollow(pen, shape, shape.crest(pot.tilt) + 1)
+    trace_hollow(pen, shape, max(shape.crest(pot.tilt) + 1, 4))
     pen.clip()
     pen.rotate(-pot.tilt)
     depth = pen.create_linear_gradient(0, surface + 30.0, 0, surface + 160.0)
