@@ -1,6 +1,6 @@
 // These read pixels back from the canvas. The places are in the scene's units, and were worked out
 // by hand from the shapes of the cup, the bowl and the lip.
-import test_tabs { BrowserTab, TestColor, css, wait }
+import test_tabs { BrowserTab, TestColor, becomes_true, css, wait }
 import ./helpers { hold_space, ledger, open_game, play_round }
 import ./picture/camera
 import ./rules/game { Game }
@@ -58,6 +58,29 @@ test "the pale band reaches the level that the tea then rises to" {
   expect is_tea(color(tab, -25.0, -37.0)) and is_china(color(tab, -25.0, -41.0))
 }
 
+// Whether there's tea about 150 above the table, between two points. Drips are far apart, so this
+// looks at several heights.
+fn is_tea_falling(tab: BrowserTab, from: Int, to: Int) -> Bool {
+  for y in -160..-130 by 6 {
+    for x in from..to by 4 {
+      if is_tea(color(tab, F64(x), F64(y))) { return true }
+    }
+  }
+
+  false
+}
+
+test "a slow stream falls from behind the lip, and a faster one arcs toward the cup" {
+  set_time_limit(2m)
+  tab = open_game()
+  enlarge(tab)
+  tab.key_down("space")
+  wait(1400ms)
+  expect is_tea_falling(tab, -180, -130) and not is_tea_falling(tab, -30, 30)
+  wait(800ms)
+  expect is_tea_falling(tab, -30, 30) and not is_tea_falling(tab, -180, -130)
+}
+
 test "a dribble stains the cloth behind the lip, and an overshoot beyond the cup" {
   tab = open_game()
   enlarge(tab)
@@ -86,6 +109,28 @@ test "the lip that's drawn is as round as the review says" {
 
   // These are 4 and 7.5 from the middle of the pared lip.
   expect not is_dark(color(tab, -107.3, -257.8)) and is_dark(color(tab, -104.0, -259.1))
+}
+
+test "the spout on the bench goes from its old shape to its new one" {
+  set_time_limit(2m)
+  tab = open_game()
+  for _ in 0..5 {
+    wait(3s)
+    hold_space(tab, 1500ms)
+    tab.press("right")
+    wait(1s)
+  }
+
+  expect becomes_true(3s, () => tab.count(css("#bench")) == 1)
+  wait(300ms)
+
+  // This was the middle of the old lip, and paring leaves nothing there.
+  bench = tab.bounding_box(css("#bench"))
+  zoom = min(bench.width / 120.0, bench.height / 80.0)
+  (x, y) = (bench.width / 2.0 + 23.0 * zoom, bench.height / 2.0)
+  expect tab.color_at(css("#bench"), x, y).a == 255
+  wait(3s)
+  expect tab.color_at(css("#bench"), x, y).a == 0
 }
 
 test "the page fits a phone either way up, with the button in reach" {
