@@ -1,0 +1,22 @@
+import ./rules/cup { Cup }
+import ./rules/game { Game }
+
+// A teacup whose line is at 240 drops.
+fn verdict_at(drops: Int) -> Text {
+  var cup = Cup(:teacup, 0.0, 75)
+  for _ in 0..drops { _ = cup.take_drop() }
+  verdict(cup)
+}
+
+test "a verdict says how far a cup is from its line" {
+  expect [0, 234, 235, 245, 246].map(verdict_at)
+    == ["Empty", "6 short", "On the line", "On the line", "6 over"]
+}
+
+test "the potter doesn't call a cup missed before anything has been poured at it" {
+  var game = Game()
+  for _ in 0..200 { game.tick(true) }
+  game.serve()
+  for _ in 0..600 { game.tick(false) }
+  expect game.round.cup_index == 1 and remark(game).starts_with("Too slow and it clings")
+}
