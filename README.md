@@ -49,7 +49,7 @@ closer cup never scores less, and that spilling more never scores more. The exac
 totals are only tested.
 
 The proofs say nothing about a call that panics or never ends. The tests also cover the pot's swing,
-that every spout a game can reach can fill its cups, the controls, the figures on the page, and the
+that every spout a game can reach can fill a row of cups, the controls, the page's figures, and the
 levels, stream, stains and lip on the canvas. The scenery and the rack of finished pots have only
 been looked at. The sounds run in the tests, but nobody has listened to them.
 
