@@ -9,7 +9,8 @@ pub data Stain { x: Int, source: Spill, drops: Size }
 pub type Cloth { pub readonly stains: List<Stain> }
 
 pub fn Cloth.new() -> Cloth {
-  claim result.soaked() == 0
+  claim result.stains.is_empty()
+  claim result.soaked() == 0 and every kind: Spill { result.drops_from(kind) == 0 }
 
   Cloth { stains: [] }
 }
@@ -19,6 +20,11 @@ pub spec fn Cloth.soaked(self) -> Int { @stains.sum(stain => Int(stain.drops)) }
 
 pub fn Cloth.drops(self) -> Int {
   claim result == @soaked()
+  claim result
+    == @drops_from(:dribble)
+      + @drops_from(:shortfall)
+      + @drops_from(:overshoot)
+      + @drops_from(:overflow)
 
   @stains.sum(stain => Int(stain.drops))
 }
@@ -44,12 +50,14 @@ pub fn Cloth.soak_up(edit self, x: Int, source: Spill) {
   }
 }
 
-// A clean cloth has no largest source. A tie goes to the one that Spill lists first.
+// A clean cloth has no largest source.
 pub fn Cloth.largest_source(self) -> Spill? {
   claim (result is none) == every kind: Spill { @drops_from(kind) == 0 }
   claim if result is some(largest) {
     every kind: Spill { @drops_from(kind) <= @drops_from(largest) }
   }
+
+  claim every kind: Spill { (result == some(kind)) == @is_worst(kind) }
 
   var largest = Spill.dribble
   for source in [Spill.shortfall, :overshoot, :overflow] {
@@ -57,4 +65,17 @@ pub fn Cloth.largest_source(self) -> Spill? {
   }
 
   if @drops_from(largest) > 0 { largest } else { none }
+}
+
+// Whether this source spilled the most. The order for ties is README.md's, and is spelled out so
+// that it doesn't depend on the order of Spill's cases.
+pub spec fn Cloth.is_worst(self, source: Spill) -> Bool {
+  (dribbled, short) = (@drops_from(:dribble), @drops_from(:shortfall))
+  (overshot, ran_over) = (@drops_from(:overshoot), @drops_from(:overflow))
+  match source {
+    :dribble => dribbled > 0 and dribbled >= short and dribbled >= overshot and dribbled >= ran_over
+    :shortfall => short > dribbled and short >= overshot and short >= ran_over
+    :overshoot => overshot > dribbled and overshot > short and overshot >= ran_over
+    :overflow => ran_over > dribbled and ran_over > short and ran_over > overshot
+  }
 }

@@ -27,3 +27,14 @@ test "the largest source is the one with the most drops, and not the biggest sta
 expect stained_by([]).largest_source() is none
 expect stained_by([:overflow, :shortfall]).largest_source() == some(:shortfall)
 expect stained_by([:overflow, :dribble, :overflow]).largest_source() == some(:overflow)
+
+test "a tie goes to the first of dribbled, fell short, overshot and ran over, whichever fell first" {
+  order = [Spill.dribble, :shortfall, :overshoot, :overflow]
+  for index, winner in order {
+    for loser in order[index + 1..] {
+      expect stained_by([winner, loser]).largest_source() == some(winner)
+      expect stained_by([loser, winner]).largest_source() == some(winner)
+      expect stained_by([winner, loser, loser]).largest_source() == some(loser)
+    }
+  }
+}
