@@ -2,13 +2,19 @@
 import ./cloth { Spill }
 import ./lineup { Glaze, cups_for }
 import ./round { Round }
-import ./spout { Spout, addresses, max_reshapings }
+import ./spout { Spout, addresses, follows_table, max_reshapings }
 
 pub const pot_count = max_reshapings + 1
 const practice_cups = 3
 
 pub type Game { pub readonly earlier: List<Round>, pub readonly round: Round }
   claim @round.pot.spout.reshapings <= @earlier.size < pot_count
+  // Each pot's spout answers the stains that the pot before it left at the end of its round.
+  claim every earlier in @earlier { earlier.stage == :over }
+  claim every index in 1..@earlier.size {
+    answers_stains(@earlier[index - 1], @earlier[index].pot.spout)
+  }
+  claim if @earlier.last() is some(previous) { answers_stains(previous, @round.pot.spout) }
 
 pub fn Game.new() -> Game {
   Game { earlier: [], round: Round(Spout(), cups_for(:cobalt)) }
@@ -50,6 +56,7 @@ pub fn Game.serve(edit self) {
 // What the potter makes of this round's spout. A clean cloth gives no reason to change it.
 pub fn Game.next_spout(self) -> Spout {
   require @is_between_pots()
+  claim answers_stains(@round, result)
 
   spout = @round.pot.spout
   source = @round.tea.cloth.largest_source() else return spout
@@ -65,17 +72,25 @@ pub fn Game.next_pot(edit self) {
     identical(self, old self)
   }
 
+  // The player gets the spout that the review showed, and the round that it showed is kept.
+  claim if old @is_between_pots() {
+    @round.pot.spout == old @next_spout() and identical(@earlier, old @earlier + [before])
+  }
+
   if not @is_between_pots() { return }
   next = Round(@next_spout(), cups_for(@next_glaze()))
   @earlier.push(replace(edit @round, next))
 }
 
-// The brief's rule, said without the code that picks a source or a cure.
+// The brief's rule, with README.md's ties and side effects, said without the code that picks a
+// source or a cure.
 spec fn answers_stains(before: Round, after: Spout) -> Bool {
   cloth = before.tea.cloth
   if every source: Spill { cloth.drops_from(source) == 0 } { return after == before.pot.spout }
   any source: Spill {
     addresses(before.pot.spout, after, source)
       and every other: Spill { cloth.drops_from(other) <= cloth.drops_from(source) }
+      and cloth.is_worst(source)
+      and follows_table(before.pot.spout, after, source)
   }
 }

@@ -71,11 +71,24 @@ pub spec fn addresses(before: Spout, after: Spout, source: Spill) -> Bool {
   }
 }
 
+// The table in README.md: a cure, its side effects, and what it leaves alone.
+pub spec fn follows_table(before: Spout, after: Spout, source: Spill) -> Bool {
+  (rounder, wider) = (after.lip - before.lip, after.bore - before.bore)
+  (longer, lower) = (after.reach - before.reach, after.droop - before.droop)
+  match source {
+    :dribble => rounder < 0 and longer < 0 and wider > 0 and lower == 0
+    :shortfall => longer > 0 and wider < 0 and rounder == 0 and lower == 0
+    :overshoot => lower > 0 and rounder == 0 and wider == 0 and longer == 0
+    :overflow => wider < 0 and rounder > 0 and longer == 0 and lower == 0
+  }
+}
+
 // Clay that's moved has to go somewhere. Paring the lip leaves the spout shorter and wider, pulling
 // it out narrows it, and pinching it fattens the lip. So a cure brings a new pour to learn.
 pub fn Spout.reshaped(self, source: Spill) -> Spout {
   require @reshapings < max_reshapings
   claim addresses(self, result, source)
+  claim follows_table(self, result, source)
   claim result.reshapings == @reshapings + 1
 
   reshapings = @reshapings + 1
