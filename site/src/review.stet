@@ -13,14 +13,6 @@ import ./rules/score { cup_points }
 import ./rules/spout { Spout }
 import ./words
 
-table diagnosis(source: Spill?) -> Str {
-  some(:dribble)   => "Dribbles are the worst of it. That lip's too round, so I'll pare it thinner."
-  some(:shortfall) => "Falling short is the worst of it. I'll pull the spout out further."
-  some(:overshoot) => "Overshooting is the worst of it. I'll bend the spout down."
-  some(:overflow)  => "Running over is the worst of it. I'll pinch the bore, so that less comes at once."
-  none             => "Not a drop on the cloth! I won't touch that spout."
-}
-
 // A unit of the scene is about a millimeter.
 fn measurements(spout: Spout) -> List<(Text, Text)> {
   [
@@ -110,7 +102,7 @@ fn animate(canvas: HTMLCanvasElement, before: Spout, after: Spout, glaze: Glaze)
 
 view Reshaping(before: Spout, after: Spout, glaze: Glaze) {
   <div class="reshaping">
-    <p class="remark">{diagnosis(play.game.round.tea.cloth.largest_source())}</p>
+    <p class="remark">{words.diagnosis(play.game)}</p>
     <canvas
       id="bench"
       role="img"

@@ -49,6 +49,34 @@ test "hard pours get the spout bent, and a late tap doesn't skip the review" {
   expect tab.is_visible("Pot 2 of 5") and ledger(tab).pot == 1850
 }
 
+test "a round that falls short gets the spout pulled out, and one that runs over gets it pinched" {
+  set_time_limit(3m)
+  tab = open_game()
+  tab.set_frame_rate(4)
+
+  // Only a lip that's been pared twice lets go of tea that's slow enough to fall short.
+  for _ in 0..2 {
+    play_round(tab, 2s)
+    tab.press("enter")
+  }
+
+  play_round(tab, 2s)
+  [dribbled, short, 0, 0] = numbers(tab, ".spills b") else panic("nothing was poured hard")
+  expect short > dribbled and tab.texts(css(".largest")) == ["{short} fell short"]
+  expect remark(tab) == "Falling short is the worst of it. I'll pull the spout out further."
+  expect tab.texts(css(".changes dt")) == ["Lip", "Length", "Bore", "Bend"]
+  expect changes(tab) == ["3.2 mm", "96 mm → 110 mm", "24 mm → 22 mm", "0°"]
+  expect tab.texts(css(".changed dt")) == ["Length", "Bore"]
+  tab.press("enter")
+
+  play_round(tab, 3s)
+  most = numbers(tab, ".spills b").max() else panic("no spills are listed")
+  expect tab.texts(css(".largest")) == ["{most} ran over"]
+  expect remark(tab)
+    == "Running over is the worst of it. I'll pinch the bore, so that less comes at once."
+  expect changes(tab) == ["3.2 mm → 3.6 mm", "110 mm", "22 mm → 19 mm", "0°"]
+}
+
 test "a button that's held until the pot runs dry doesn't stay held for the next pot" {
   set_time_limit(2m)
   tab = open_game()

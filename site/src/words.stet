@@ -4,6 +4,7 @@ import ./rules/cup { Cup }
 import ./rules/game { Game }
 import ./rules/round { Round }
 import ./rules/score { excess, is_on_the_line }
+import ./rules/spout { follows_table }
 
 pub data SpillName { text: Text, color: Literal }
 
@@ -57,4 +58,39 @@ fn on_served(round: Round) -> Text {
   if excess(cup) < 0 { return "{verdict(cup)}. We'll say that it's room for milk." }
   if cup.drops == cup.style.capacity { return "Full to the brim! Let go much sooner." }
   "{verdict(cup)}. Let go a little sooner."
+}
+
+// What the potter says about the stains, between two pots.
+pub fn diagnosis(game: Game) -> Str {
+  require game.is_between_pots()
+
+  // It blames the source that spilled the most.
+  spec cloth = game.round.tea.cloth
+  claim result.starts_with("Dribbles") == cloth.is_worst(:dribble)
+  claim result.starts_with("Falling short") == cloth.is_worst(:shortfall)
+  claim result.starts_with("Overshooting") == cloth.is_worst(:overshoot)
+  claim result.starts_with("Running over") == cloth.is_worst(:overflow)
+  claim result.starts_with("Not a drop") == every kind: Spill { cloth.drops_from(kind) == 0 }
+
+  // It promises what's then done to the spout. Pulling it out narrows it too, but isn't a pinch.
+  spec before = game.round.pot.spout
+  spec after = game.next_spout()
+  claim result.ends_with("pare it thinner.") == (after.lip < before.lip)
+  claim result.ends_with("pull the spout out further.") == (after.reach > before.reach)
+  claim result.ends_with("bend the spout down.") == (after.droop > before.droop)
+  claim result.ends_with("pinch the bore, so that less comes at once.")
+    == (after.bore < before.bore and after.reach == before.reach)
+  claim result.ends_with("won't touch that spout.") == (after == before)
+
+  source = game.round.tea.cloth.largest_source()
+  prove if source is some(worst) { follows_table(before, after, worst) } else { after == before }
+  on_stains(source)
+}
+
+table on_stains(source: Spill?) -> Str {
+  some(:dribble)   => "Dribbles are the worst of it. That lip's too round, so I'll pare it thinner."
+  some(:shortfall) => "Falling short is the worst of it. I'll pull the spout out further."
+  some(:overshoot) => "Overshooting is the worst of it. I'll bend the spout down."
+  some(:overflow)  => "Running over is the worst of it. I'll pinch the bore, so that less comes at once."
+  none             => "Not a drop on the cloth! I won't touch that spout."
 }
