@@ -7,6 +7,15 @@ pub type Spill = dribble | shortfall | overshoot | overflow
 pub data Stain { x: Int, source: Spill, drops: Size }
 
 pub type Cloth { pub readonly stains: List<Stain> }
+  claim every method { @keeps(old self) }
+
+// No stain has moved, shrunk or changed its kind.
+pub spec fn Cloth.keeps(self, earlier: Cloth) -> Bool {
+  @stains.size >= earlier.stains.size and every index, was in earlier.stains {
+    now = @stains[index]
+    now.x == was.x and now.source == was.source and now.drops >= was.drops
+  }
+}
 
 pub fn Cloth.new() -> Cloth {
   claim result.stains.is_empty()
@@ -41,6 +50,9 @@ pub fn Cloth.soak_up(edit self, x: Int, source: Spill) {
   claim every kind: Spill {
     @drops_from(kind) == old @drops_from(kind) + (if kind == source { 1 } else { 0 })
   }
+
+  // The drop's stain is within 12 units of where it fell.
+  claim any stain in @stains { stain.source == source and x - 12 <= stain.x <= x + 12 }
 
   nearby = @stains.find_where(stain => stain.source == source and (stain.x - x).abs() <= spread)
   if nearby is some(index) {

@@ -21,6 +21,15 @@ pub type Cup {
 }
   claim 0 <= @drops <= @style.capacity
   claim 0 < @line <= @style.capacity
+  claim every method { @keeps(old self) }
+
+// It's the same cup in the same place, and has lost no tea.
+pub spec fn Cup.keeps(self, earlier: Cup) -> Bool {
+  @style == earlier.style
+    and identical(@x, earlier.x)
+    and @line == earlier.line
+    and @drops >= earlier.drops
+}
 
 pub type Percent = Int where 1 <= it <= 100
 

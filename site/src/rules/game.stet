@@ -15,6 +15,15 @@ pub type Game { pub readonly earlier: List<Round>, pub readonly round: Round }
     answers_stains(@earlier[index - 1], @earlier[index].pot.spout)
   }
   claim if @earlier.last() is some(previous) { answers_stains(previous, @round.pot.spout) }
+  // Whatever the page calls, finished rounds are left alone, and this round's tea stays where it
+  // is.
+  claim every method {
+    if @earlier.size == old @earlier.size {
+      identical(@earlier, old @earlier) and @round.tea.keeps(old @round.tea)
+    } else {
+      identical(@earlier, old @earlier + [old @round])
+    }
+  }
 
 pub fn Game.new() -> Game {
   Game { earlier: [], round: Round(Spout(), cups_for(:cobalt)) }
@@ -42,6 +51,7 @@ pub fn Game.forecast(self) -> Int? {
 }
 
 pub fn Game.tick(edit self, is_held: Bool) {
+  claim @round.tea.keeps(old @round.tea)
   claim @round.pot.spout == old @round.pot.spout
 
   @round.tick(is_held)
@@ -72,9 +82,11 @@ pub fn Game.next_pot(edit self) {
     identical(self, old self)
   }
 
-  // The player gets the spout that the review showed, and the round that it showed is kept.
+  // The player gets the spout that the review showed, with a full pot and a clean cloth.
   claim if old @is_between_pots() {
-    @round.pot.spout == old @next_spout() and identical(@earlier, old @earlier + [before])
+    @round.pot.spout == old @next_spout()
+      and @round.tea.in_pot == 1850
+      and @round.tea.cloth.stains.is_empty()
   }
 
   if not @is_between_pots() { return }

@@ -26,9 +26,13 @@ pub type Round {
   drops_due: F64 = 0.0,
   cling_due: Int = 0,
 }
+  claim every method { @tea.keeps(old @tea) }
 
 pub fn Round.new(spout: Spout, take cups: List<Cup>) -> Round {
   claim result.pot.spout == spout
+  claim result.tea.in_pot == 1850
+    and result.tea.air.is_empty()
+    and result.tea.cloth.stains.is_empty()
 
   Round { pot: Pot(spout, cups[0].x - standoff), tea: Tea(pot_drops, cups) }
 }
@@ -66,6 +70,8 @@ pub fn Round.tick(edit self, is_held: Bool) {
   @pot.swing(is_held and @stage == :pouring, @tea.in_pot)
   @drops_due += @pot.drops_a_second() * tick_seconds
   while @drops_due >= 1.0 {
+    invariant @tea.keeps(old @tea)
+
     @drops_due -= 1.0
     @release_drop()
   }
