@@ -70,7 +70,7 @@ pub fn diagnosis(game: Game) -> Str {
   claim result.starts_with("Falling short") == cloth.is_worst(:shortfall)
   claim result.starts_with("Overshooting") == cloth.is_worst(:overshoot)
   claim result.starts_with("Running over") == cloth.is_worst(:overflow)
-  claim result.starts_with("Not a drop") == every kind: Spill { cloth.drops_from(kind) == 0 }
+  claim result.starts_with("Not a drop") == every kind: Spill { cloth.soaked_by(kind) == 0 }
 
   // It promises what's then done to the spout. Pulling it out narrows it too, but isn't a pinch.
   spec before = game.round.pot.spout

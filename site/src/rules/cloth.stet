@@ -19,26 +19,32 @@ pub spec fn Cloth.keeps(self, earlier: Cloth) -> Bool {
 
 pub fn Cloth.new() -> Cloth {
   claim result.stains.is_empty()
-  claim result.soaked() == 0 and every kind: Spill { result.drops_from(kind) == 0 }
+  claim result.soaked() == 0 and every kind: Spill { result.soaked_by(kind) == 0 }
 
   Cloth { stains: [] }
 }
 
-// Claims count with this, since a spec's sum can't overflow.
+// Claims count with these, since a spec's sum can't overflow.
 pub spec fn Cloth.soaked(self) -> Int { @stains.sum(stain => Int(stain.drops)) }
+
+pub spec fn Cloth.soaked_by(self, source: Spill) -> Int {
+  @stains.sum(stain => if stain.source == source { Int(stain.drops) } else { 0 })
+}
 
 pub fn Cloth.drops(self) -> Int {
   claim result == @soaked()
   claim result
-    == @drops_from(:dribble)
-      + @drops_from(:shortfall)
-      + @drops_from(:overshoot)
-      + @drops_from(:overflow)
+    == @soaked_by(:dribble)
+      + @soaked_by(:shortfall)
+      + @soaked_by(:overshoot)
+      + @soaked_by(:overflow)
 
   @stains.sum(stain => Int(stain.drops))
 }
 
 pub fn Cloth.drops_from(self, source: Spill) -> Int {
+  claim result == @soaked_by(source)
+
   @stains.sum(stain => if stain.source == source { Int(stain.drops) } else { 0 })
 }
 
@@ -48,7 +54,7 @@ const spread = 12
 pub fn Cloth.soak_up(edit self, x: Int, source: Spill) {
   claim @soaked() == old @soaked() + 1
   claim every kind: Spill {
-    @drops_from(kind) == old @drops_from(kind) + (if kind == source { 1 } else { 0 })
+    @soaked_by(kind) == old @soaked_by(kind) + (if kind == source { 1 } else { 0 })
   }
 
   // The drop's stain is within 12 units of where it fell.
@@ -64,9 +70,9 @@ pub fn Cloth.soak_up(edit self, x: Int, source: Spill) {
 
 // A clean cloth has no largest source.
 pub fn Cloth.largest_source(self) -> Spill? {
-  claim (result is none) == every kind: Spill { @drops_from(kind) == 0 }
+  claim (result is none) == every kind: Spill { @soaked_by(kind) == 0 }
   claim if result is some(largest) {
-    every kind: Spill { @drops_from(kind) <= @drops_from(largest) }
+    every kind: Spill { @soaked_by(kind) <= @soaked_by(largest) }
   }
 
   claim every kind: Spill { (result == some(kind)) == @is_worst(kind) }
@@ -82,8 +88,8 @@ pub fn Cloth.largest_source(self) -> Spill? {
 // Whether this source spilled the most. The order for ties is README.md's, and is spelled out so
 // that it doesn't depend on the order of Spill's cases.
 pub spec fn Cloth.is_worst(self, source: Spill) -> Bool {
-  (dribbled, short) = (@drops_from(:dribble), @drops_from(:shortfall))
-  (overshot, ran_over) = (@drops_from(:overshoot), @drops_from(:overflow))
+  (dribbled, short) = (@soaked_by(:dribble), @soaked_by(:shortfall))
+  (overshot, ran_over) = (@soaked_by(:overshoot), @soaked_by(:overflow))
   match source {
     :dribble => dribbled > 0 and dribbled >= short and dribbled >= overshot and dribbled >= ran_over
     :shortfall => short > dribbled and short >= overshot and short >= ran_over

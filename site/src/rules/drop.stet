@@ -46,12 +46,55 @@ pub fn clinging_position(pot: Pot, progress: F64) -> Vector {
 
 // What has become of this drop one tick later.
 pub fn Drop.fate(self, pot: Pot, cups: [Cup]) -> Fate {
+  claim every source: Spill {
+    (result is :landed(_, kind) and kind == source) == @lands_as(source)
+  }
+
+  claim if result is :landed(x, _) { x == @stain_x() }
+  claim if result is :caught(index) { @course is :in_cup(entered) and entered == index }
+  claim if result is :airborne(next) { next.number == @number and may_follow(@course, next.course) }
+
+  // A falling drop goes into a cup just when it passes through that cup's mouth.
+  claim if @course is :thrown(_) | :dripping and result is :airborne(next) {
+    if next.course is :in_cup(index) {
+      index < cups.size and @enters(cups[index])
+    } else {
+      every cup in cups { not @enters(cup) }
+    }
+  }
+
   match @course {
     :clinging(progress) => :airborne(@crept(pot, progress))
     :in_cup(index) => @fallen().inside(cups[index], index)
     :thrown(cup_x) => @outside(cups, if @at.x < cup_x { :shortfall } else { :overshoot })
     :dripping => @outside(cups, :dribble)
     :running_over => @outside([], :overflow)
+  }
+}
+
+spec fn Drop.stain_x(self) -> Int { @fallen().at.x.round().to_int_clamped() }
+
+spec fn Drop.enters(self, cup: Cup) -> Bool {
+  next = @fallen().at
+  @at.y < cup.rim_y() and not (next.y < cup.rim_y()) and (next.x - cup.x).abs() <= cup.style.mouth
+}
+
+// Whether this drop reaches the cloth in the next tick, as this kind of spill.
+pub spec fn Drop.lands_as(self, source: Spill) -> Bool {
+  @fallen().at.y >= 0.0 and match source {
+    :dribble => @course is :dripping
+    :shortfall => @course is :thrown(cup_x) and @at.x < cup_x
+    :overshoot => @course is :thrown(cup_x) and not (@at.x < cup_x)
+    :overflow => @course is :running_over
+  }
+}
+
+// A drop keeps the reason that it would be spilled for, unless it falls into a cup.
+spec fn may_follow(was: Course, now: Course) -> Bool {
+  match was {
+    :clinging(_) => now is :clinging(_) | :dripping
+    :thrown(_) | :dripping => identical(now, was) or now is :in_cup(_)
+    :in_cup(_) | :running_over => identical(now, was)
   }
 }
 
@@ -83,6 +126,15 @@ fn Drop.outside(self, cups: [Cup], source: Spill) -> Fate {
   if next.at.y >= 0.0 { return :landed(next.at.x.round().to_int_clamped(), source) }
 
   for index, cup in cups {
+    invariant identical(next.at, @fallen().at)
+    invariant if @course is :thrown(_) | :dripping {
+      if next.course is :in_cup(entered) {
+        entered < index and @enters(cups[entered])
+      } else {
+        every passed in cups[..index] { not @enters(passed) }
+      }
+    }
+
     if next.at.y < cup.rim_y() { continue }
     distance = (next.at.x - cup.x).abs()
     if @at.y < cup.rim_y() and distance <= cup.style.mouth {

@@ -98,10 +98,10 @@ pub fn Game.next_pot(edit self) {
 // source or a cure.
 spec fn answers_stains(before: Round, after: Spout) -> Bool {
   cloth = before.tea.cloth
-  if every source: Spill { cloth.drops_from(source) == 0 } { return after == before.pot.spout }
+  if every source: Spill { cloth.soaked_by(source) == 0 } { return after == before.pot.spout }
   any source: Spill {
     addresses(before.pot.spout, after, source)
-      and every other: Spill { cloth.drops_from(other) <= cloth.drops_from(source) }
+      and every other: Spill { cloth.soaked_by(other) <= cloth.soaked_by(source) }
       and cloth.is_worst(source)
       and follows_table(before.pot.spout, after, source)
   }

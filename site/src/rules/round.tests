@@ -1,4 +1,4 @@
-import ./cloth { Spill }
+import ./cloth { Spill, Stain }
 import ./cup { Cup }
 import ./helpers { Player, spout_after, spouts_after }
 import ./lineup { Glaze, cups_for }
@@ -102,6 +102,46 @@ test "every spout that a game can reach can fill its row of cups" {
       })
     }
   }
+}
+
+// Where a player would expect to find each kind of stain, after pouring at this cup.
+fn is_in_its_place(stain: Stain, cup: Cup) -> Bool {
+  beyond = F64(stain.x) - cup.x
+  match stain.source {
+    :dribble => -220.0 < beyond < -cup.style.mouth
+    :shortfall => -130.0 < beyond < -cup.style.base
+    :overshoot => beyond > cup.style.base
+    :overflow => cup.drops == cup.style.capacity and (beyond.abs() - cup.style.mouth).abs() < 6.0
+  }
+}
+
+test "with every spout, each stain lies where its kind says, and a served cup's pour is over" {
+  set_time_limit(2m)
+  var kinds_seen = Set<Spill>()
+  for count, glaze in Glaze.all {
+    for spout in spouts_after(count) {
+      for player in [Player { speed: 180 }, Player { speed: 500, early: 0 }] {
+        var round = Round(spout, cups_for(glaze))
+        while round.stage != :over {
+          (before, index) = (copy round.tea, round.cup_index)
+          player.pour_cup(edit round)
+          expect round.tea.air.is_empty() and round.tea.cups[..index] == before.cups[..index]
+          for stain in round.tea.cloth.stains {
+            if before.cloth.stains.has(stain) { continue }
+            expect is_in_its_place(stain, round.tea.cups[index])
+            _ = kinds_seen.add(stain.source)
+          }
+        }
+
+        // The page goes on ticking behind the review, which mustn't change its figures.
+        reviewed = copy round.tea
+        run(edit round, true, 240)
+        expect round.tea == reviewed and round.stage == :over
+      }
+    }
+  }
+
+  expect kinds_seen.size == 4
 }
 
 // One cup, poured in a way that invites this kind of spill. The player keeps up a speed, and lets

@@ -1,6 +1,6 @@
 // Where every drop is. Nothing outside this file can move one, and the picture is drawn from these
 // same counts and lists.
-import ./cloth { Cloth }
+import ./cloth { Cloth, Spill }
 import ./cup { Cup }
 import ./drop { Drop, Fate, running_over }
 import ./pot { Pot }
@@ -15,6 +15,10 @@ pub type Tea {
   // Every drop is in the pot, in the air, in a cup or on the cloth.
   claim @in_pot + @air.size + @cups.sum(cup => cup.drops) + @cloth.soaked() == @brewed
   claim @in_pot >= 0
+  // Nothing runs over unless a cup is full to the brim.
+  claim if @cloth.soaked_by(:overflow) > 0 or any drop in @air { drop.course is :running_over } {
+    any cup in @cups { cup.drops == cup.style.capacity }
+  }
   claim every method { @keeps(old self) }
 
 // What has been caught or spilled stays where it is, and nothing goes back into the pot.
@@ -42,6 +46,7 @@ pub fn Tea.in_cups(self) -> Int {
 
 // An empty pot pours nothing.
 pub fn Tea.pour(edit self, drop: Drop) {
+  proved require drop.course is :thrown(_) | :clinging(_) | :dripping
   claim @brewed == old @brewed
   claim @in_pot == max(old @in_pot - 1, 0)
   claim identical(@cups, old @cups) and identical(@cloth, old @cloth)
@@ -55,19 +60,48 @@ pub fn Tea.pour(edit self, drop: Drop) {
 pub fn Tea.fall(edit self, pot: Pot) {
   claim @brewed == old @brewed and @in_pot == old @in_pot and @cups.size == old @cups.size
 
+  // The cloth gets just the drops that land, each as its own kind of spill.
+  claim every source: Spill {
+    @cloth.soaked_by(source)
+      == old @cloth.soaked_by(source) + (old @air).count(drop => drop.lands_as(source))
+  }
+
   for index in reverse 0..@air.size {
     invariant @keeps(old self)
+    invariant index <= @air.size and identical(@air[..index], (old @air)[..index])
+    invariant every source: Spill {
+      @cloth.soaked_by(source)
+        == old @cloth.soaked_by(source) + (old @air)[index..].count(drop => drop.lands_as(source))
+    }
 
+    prove identical(@air[index], (old @air)[index])
+    prove identical((old @air)[index..], [(old @air)[index]] + (old @air)[index + 1..])
     @settle(index, @air[index].fate(pot, @cups))
   }
 }
 
 fn Tea.settle(edit self, index: Size, fate: Fate) {
+  proved require index < @air.size
+  proved require if fate is :landed(_, :overflow) | :airborne(Drop { course: :running_over, .. }) {
+    @air[index].course is :running_over
+  }
+
   claim @brewed == old @brewed and @in_pot == old @in_pot and @cups.size == old @cups.size
 
   // What has been caught or spilled stays so.
   claim every cup in 0..@cups.size { @cups[cup].drops >= (old @cups)[cup].drops }
   claim @cloth.soaked() >= old @cloth.soaked()
+  claim every source: Spill {
+    @cloth.soaked_by(source)
+      == old @cloth.soaked_by(source)
+        + (if fate is :landed(_, kind) and kind == source { 1 } else { 0 })
+  }
+
+  // A cup gets just the drop that it caught, if there's room.
+  claim every at, was in old @cups {
+    is_taken = fate is :caught(cup) and cup == at and was.drops < was.style.capacity
+    @cups[at].drops == was.drops + (if is_taken { 1 } else { 0 })
+  }
 
   match fate {
     :airborne(moved) => @air[index] = moved

@@ -53,3 +53,41 @@ test "an empty pot pours nothing" {
   tea = settled(List.filled(520, level_throw(40.0)))
   expect (tea.in_pot, tea.cloth.drops()) == (0, 500)
 }
+
+// Where a level throw comes down, by the schoolbook. A fall of 200 takes half a second. The rules
+// move in ticks, so this has no answer within two ticks of a mug's edge.
+test "a thrown drop is caught, falls short or overshoots just where its arc says" {
+  for speed in 0..1000 {
+    across = F64(speed) / 2.0
+    if [54.0, 146.0, 354.0, 446.0].any(edge => (across - edge).abs() <= F64(speed) / 60.0) {
+      continue
+    }
+
+    tea = settled([level_throw(F64(speed))])
+    found = tea.cups.map(cup => cup.drops) + Spill.all.map(source => tea.cloth.drops_from(source))
+    expect found == match speed / 2 {
+      0..=53 => [0, 0, 0, 1, 0, 0]
+      54..=145 => [1, 0, 0, 0, 0, 0]
+      354..=445 => [0, 1, 0, 0, 0, 0]
+      else => [0, 0, 0, 0, 1, 0]
+    }
+  }
+}
+
+test "a drop that overfills the next cup ran over, and isn't an overshoot" {
+  tea = settled(List.filled(380, level_throw(800.0)))
+  expect Spill.all.map(source => tea.cloth.drops_from(source)) == [0, 0, 0, 10]
+  expect tea.cloth.stains.map(stain => stain.x) == [349]
+}
+
+test "a drip that falls into a cup isn't a spill, and one that misses is a dribble on either side" {
+  tea = settled([20.0, 100.0, 200.0].map(x => Drop {
+    ..level_throw(0.0),
+    course: :dripping,
+    at: Vector(x, -293.0),
+  }))
+
+  expect tea.cups[0].drops == 1
+  expect tea.cloth.stains.map(stain => (stain.x, stain.source)).sorted_by(it => it.0)
+    == [(20, :dribble), (200, :dribble)]
+}
