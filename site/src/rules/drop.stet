@@ -72,6 +72,10 @@ pub fn Drop.fate(self, pot: Pot, cups: [Cup]) -> Fate {
   }
 }
 
+pub spec fn Drop.is_dribbling(self) -> Bool { @course is :clinging(_) | :dripping }
+
+pub spec fn Drop.is_thrown(self) -> Bool { @course is :thrown(_) }
+
 spec fn Drop.stain_x(self) -> Int { @fallen().at.x.round().to_int_clamped() }
 
 spec fn Drop.enters(self, cup: Cup) -> Bool {

@@ -23,6 +23,11 @@ pub fn spouts_after(count: Int) -> List<Spout> {
   spouts
 }
 
+// Every spout that a game can reach.
+pub fn every_spout() -> List<Spout> {
+  List.filled_by(max_reshapings + 1, count => count).flat_map(spouts_after)
+}
+
 // A pretend player, who keeps the stream at about one speed, and lets go `early` drops before the
 // line, counting those that are in the air.
 pub data Player { speed: Int, early: Int = 35 }

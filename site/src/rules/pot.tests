@@ -1,5 +1,5 @@
 import ./cloth { Spill }
-import ./helpers { spout_after }
+import ./helpers { every_spout, spout_after }
 import ./spout { Spout }
 
 // The pot at the first tick on which tea reaches the given speed.
@@ -44,4 +44,20 @@ test "a pinched spout pours less at the same tilt" {
 
   expect first.drops_a_second() > 0.0
   expect pinched.drops_a_second().is_near(0.85 * first.drops_a_second(), 0.001)
+}
+
+test "with every spout, a stronger flow is faster, and goes from all clinging to none" {
+  for spout in every_spout() {
+    var pot = Pot(spout, 0.0), shares = List<Int>()
+    for _ in 0..300 {
+      before = copy pot
+      pot.swing(true, 1500)
+      expect pot.drops_a_second() >= before.drops_a_second()
+      expect pot.speed() >= before.speed() and pot.cling_percent() <= before.cling_percent()
+      if pot.drops_a_second() > 0.0 { shares.push(pot.cling_percent()) }
+    }
+
+    expect shares.first() == some(100) and shares.last() == some(0)
+    expect shares.count(share => 0 < share < 100) >= 10
+  }
 }

@@ -26,6 +26,7 @@ pub type Round {
   drops_due: F64 = 0.0,
   cling_due: Int = 0,
 }
+  claim 0 <= @cling_due < 100
   claim every method { @tea.keeps(old @tea) }
 
 pub fn Round.new(spout: Spout, take cups: List<Cup>) -> Round {
@@ -67,15 +68,12 @@ pub fn Round.tick(edit self, is_held: Bool) {
   claim @tea.brewed == old @tea.brewed
   claim @pot.spout == old @pot.spout
 
+  // Dribbles come only from the share that clings at this speed, and shortfalls and overshoots only
+  // from the rest.
+  claim @excess_clung(old self) <= 0 and @excess_thrown(old self) <= 0
+
   @pot.swing(is_held and @stage == :pouring, @tea.in_pot)
-  @drops_due += @pot.drops_a_second() * tick_seconds
-  while @drops_due >= 1.0 {
-    invariant @tea.keeps(old @tea)
-
-    @drops_due -= 1.0
-    @release_drop()
-  }
-
+  @release_drops()
   @tea.fall(@pot)
   @stage = @next_stage(is_held)
   if @stage is :moving(ticks) { @carry_pot(ticks) }
@@ -90,8 +88,43 @@ pub fn Round.forecast(self) -> Int {
 
 pub fn Round.is_still(self) -> Bool { @pot.has_stopped() and @tea.air.is_empty() }
 
+// How far the drops that have clung since `earlier` exceed the lip's share of those that were
+// poured, in hundredths of a drop. The fraction that's carried to the next drop counts as having
+// clung.
+spec fn Round.excess_clung(self, earlier: Round) -> Int {
+  share = (earlier.tea.in_pot - @tea.in_pot) * @pot.spout.cling_percent(@pot.speed())
+  100 * (@tea.clung() - earlier.tea.clung()) + (@cling_due - earlier.cling_due) - share
+}
+
+spec fn Round.excess_thrown(self, earlier: Round) -> Int {
+  rest = (earlier.tea.in_pot - @tea.in_pot) * (100 - @pot.spout.cling_percent(@pot.speed()))
+  100 * (@tea.thrown() - earlier.tea.thrown()) - (@cling_due - earlier.cling_due) - rest
+}
+
+// Sends one tick's tea over the lip.
+fn Round.release_drops(edit self) {
+  claim identical(@pot, old @pot)
+
+  // Just the lip's share of it clings, and the rest is thrown.
+  claim @excess_clung(old self) == 0 and @excess_thrown(old self) == 0
+
+  @drops_due += @pot.drops_a_second() * tick_seconds
+  while @drops_due >= 1.0 {
+    invariant @tea.keeps(old @tea) and identical(@pot, old @pot)
+    invariant @excess_clung(old self) == 0 and @excess_thrown(old self) == 0
+
+    @drops_due -= 1.0
+    if @tea.in_pot > 0 { @release_drop() }
+  }
+}
+
 // Clinging drops are spread evenly among the others, in the share that the lip decides.
 fn Round.release_drop(edit self) {
+  // A thrown drop is short or over by the cup that's being filled.
+  claim every drop in @tea.air[(old @tea.air.size)..] {
+    if drop.course is :thrown(cup_x) { identical(cup_x, @cup().x) }
+  }
+
   @cling_due += @pot.cling_percent()
   number = @tea.brewed - @tea.in_pot
   if @cling_due >= 100 {

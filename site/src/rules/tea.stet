@@ -30,6 +30,16 @@ pub spec fn Tea.keeps(self, earlier: Tea) -> Bool {
     and @cloth.keeps(earlier.cloth)
 }
 
+// The drops that clung to the lip and those that left it cleanly, less any that have gone into a
+// cup.
+pub spec fn Tea.clung(self) -> Int {
+  @cloth.soaked_by(:dribble) + @air.count(drop => drop.is_dribbling())
+}
+
+pub spec fn Tea.thrown(self) -> Int {
+  @cloth.soaked_by(:shortfall) + @cloth.soaked_by(:overshoot) + @air.count(drop => drop.is_thrown())
+}
+
 pub fn Tea.new(in_pot: Size, take cups: List<Cup>) -> Tea {
   claim result.in_pot == in_pot and result.air.is_empty() and result.cloth.stains.is_empty()
   claim identical(result.cups, old cups)
@@ -50,6 +60,7 @@ pub fn Tea.pour(edit self, drop: Drop) {
   claim @brewed == old @brewed
   claim @in_pot == max(old @in_pot - 1, 0)
   claim identical(@cups, old @cups) and identical(@cloth, old @cloth)
+  claim identical(@air, if old @in_pot == 0 { old @air } else { old @air + [drop] })
 
   if @in_pot == 0 { return }
   @in_pot -= 1
@@ -59,6 +70,7 @@ pub fn Tea.pour(edit self, drop: Drop) {
 // Moves the drops that are in the air on by one tick.
 pub fn Tea.fall(edit self, pot: Pot) {
   claim @brewed == old @brewed and @in_pot == old @in_pot and @cups.size == old @cups.size
+  claim @clung() <= old @clung() and @thrown() <= old @thrown()
 
   // The cloth gets just the drops that land, each as its own kind of spill.
   claim every source: Spill {
@@ -68,6 +80,7 @@ pub fn Tea.fall(edit self, pot: Pot) {
 
   for index in reverse 0..@air.size {
     invariant @keeps(old self)
+    invariant @clung() <= old @clung() and @thrown() <= old @thrown()
     invariant index <= @air.size and identical(@air[..index], (old @air)[..index])
     invariant every source: Spill {
       @cloth.soaked_by(source)
