@@ -89,6 +89,10 @@ view Spills(cloth: Cloth) {
 }
 
 fn animate(canvas: HTMLCanvasElement, before: Spout, after: Spout, glaze: Glaze) {
+  claim before bench.draw(_, from, to, _, _) {
+    identical(from, Outline(before)) and identical(to, Outline(after))
+  }
+
   pen = canvas.get_context("2d") else return
   (from, to) = (Outline(before), Outline(after))
   start = await Window.next_frame()

@@ -2,6 +2,7 @@
 import browser
 import ../rules/game { Game, pot_count }
 import ../rules/lineup { Glaze, cup_spacing }
+import ../rules/outline { Outline }
 import ../rules/vector { Vector }
 import ./camera { Camera }
 import ./paint { Pen, fill_box, label, layer }
@@ -15,6 +16,10 @@ fn center_of(index: Int) -> Vector {
 }
 
 pub fn draw(pen: Pen, game: Game) {
+  claim before teapot.draw_whole(_, shape, glaze) {
+    game.finished().get(Int(glaze)) is some(round) and identical(shape, Outline(round.pot.spout))
+  }
+
   width = cup_spacing * F64(pot_count)
   fill_box(pen, Vector(-cup_spacing / 2.0, plank_y), Vector(width, 14.0), 4.0, "#a9743f")
   fill_box(pen, Vector(-cup_spacing / 2.0, plank_y + 10.0), Vector(width, 5.0), 2.0, "#7b502a")

@@ -16,6 +16,15 @@ import ./teapot
 // `pull_back` goes from 0, for a close view of the pour, to 1, when the potter has taken the pot
 // away and the whole cloth shows.
 pub fn draw(pen: Pen, game: Game, pull_back: F64, seconds: F64) {
+  // The picture and the magnifier both show the pot that's pouring, and its tea.
+  claim before teapot.draw_pouring(_, pot, _, drops) {
+    identical(pot, game.round.pot) and drops == game.round.tea.in_pot
+  }
+
+  claim before stream.draw(_, pot, air) {
+    identical(pot, game.round.pot) and identical(air, game.round.tea.air)
+  }
+
   pixels = fit(pen)
   if pixels.x == 0.0 or pixels.y == 0.0 { return }
 

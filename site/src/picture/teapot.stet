@@ -24,6 +24,10 @@ const middle = Vector {}
 
 // Draws the pot where the potter is holding it.
 pub fn draw_pouring(pen: Pen, pot: Pot, glaze: Glaze, drops: Int) {
+  claim before trace_spout(_, shape) { identical(shape, Outline(pot.spout)) }
+  claim before draw_cutaway(_, shape) { identical(shape, Outline(pot.spout)) }
+  claim trace_spout called
+
   layer(pen, () => {
     center = pot.place(middle)
     pen.translate(center.x, center.y)
@@ -60,6 +64,8 @@ pub fn draw_whole(pen: Pen, shape: Outline, glaze: Glaze) {
 
 // The outside of the spout: along its back, across the opening, round the lip and underneath.
 pub fn trace_spout(pen: Pen, shape: Outline) {
+  claim lines(points: shape.lip) called
+
   pen.begin_path()
   last = shape.roof.size - 1
   for index, point in shape.roof {

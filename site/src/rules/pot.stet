@@ -22,6 +22,8 @@ pub type Pot {
   // How deep the tea runs over the spout's crest. It lags behind the tilt.
   pub readonly head: F64 = 0.0,
 }
+  // The shape that's drawn is that of the spout that decides the dribbling.
+  claim identical(@outline, Outline(@spout))
 
 pub fn Pot.new(spout: Spout, x: F64) -> Pot { Pot { spout, outline: Outline(spout), x } }
 
