@@ -4,7 +4,7 @@ import test_tabs { BrowserTab, TestColor, becomes_true, css, wait }
 import ./helpers { hold_space, ledger, open_game, play_round }
 import ./picture/camera
 import ./rules/game { Game }
-import ./rules/vector { Vector }
+import ./rules/vector { Vector, heading }
 
 with test_tabs
 
@@ -109,6 +109,80 @@ test "the lip that's drawn is as round as the review says" {
 
   // These are 4 and 7.5 from the middle of the pared lip.
   expect not is_dark(color(tab, -107.3, -257.8)) and is_dark(color(tab, -104.0, -259.1))
+}
+
+// A spout's measurements in the scene's units and in degrees, as worked out from the cures.
+data Measured { lip: F64, bore: F64, reach: F64 = 0.0, droop: F64 = 0.0 }
+
+// Checks the edges of the lip and the channel, in the picture and in the magnifier. The pot has to
+// be upright at the first cup.
+fn expect_drawn(tab: BrowserTab, spout: Measured) {
+  wait(1s)
+  tab.resize(1400, 1000, pixel_ratio: 2.0)
+  wait(500ms)
+  box = tab.bounding_box(css("#scene"))
+  shot = camera.close_up(Game().round, Vector(box.width, box.height))
+
+  // The magnifier shows 2.5 pixels to a unit, and the tip is a little above its middle.
+  tip = Vector(spout.reach - 106.0, 0.7 * spout.droop - 0.1 * spout.reach - 262.0)
+  magnified_tip = Vector(shot.to_pixels(Vector(184.0, 0.0)).x + 5.0, 102.0)
+  for (origin, zoom) in [(shot.to_pixels(tip), shot.zoom), (magnified_tip, 2.5)] {
+    for (offset, is_clay) in probes(spout) {
+      at = origin + offset.turned((spout.droop - 22.0).to_radians()) * zoom
+      expect is_dark(tab.color_at(css("#scene"), at.x, at.y)) != is_clay
+    }
+  }
+
+  tab.resize(640, 600)
+}
+
+// Places beside the tip of a spout that points right, and whether each has clay. The glaze adds
+// half a unit to the lip.
+fn probes(spout: Measured) -> List<(Vector, Bool)> {
+  roof = -0.75 * spout.bore
+  var found: List<(Vector, Bool)> = [
+    (Vector(-12.0, roof + 0.8), false),
+    (Vector(-12.0, roof - 0.8), true),
+  ]
+  for degrees in [-45.0, 0.0, 45.0] {
+    (middle, outward) = (Vector(0.0, spout.lip), heading(degrees.to_radians()))
+    found.push((middle + outward * spout.lip, true))
+    found.push((middle + outward * (spout.lip + 1.0), false))
+  }
+
+  found
+}
+
+fn play_and_reshape(tab: BrowserTab, press: Duration) {
+  play_round(tab, press)
+  tab.press("enter")
+}
+
+test "a spout that's pared twice, pulled out and pinched is drawn so each time" {
+  set_time_limit(4m)
+  tab = open_game()
+  tab.set_frame_rate(4)
+  expect_drawn(tab, Measured { lip: 9.0, bore: 20.0 })
+  play_and_reshape(tab, 2s)
+  expect_drawn(tab, Measured { lip: 5.4, bore: 22.0, reach: -7.0 })
+  play_and_reshape(tab, 2s)
+  expect_drawn(tab, Measured { lip: 3.2, bore: 24.0, reach: -14.0 })
+  play_and_reshape(tab, 2s)
+  expect_drawn(tab, Measured { lip: 3.2, bore: 22.0 })
+  play_and_reshape(tab, 3s)
+  expect_drawn(tab, Measured { lip: 3.6, bore: 19.0 })
+}
+
+test "a spout that's bent, pinched and pared is drawn so each time" {
+  set_time_limit(4m)
+  tab = open_game()
+  tab.set_frame_rate(4)
+  play_and_reshape(tab, 2500ms)
+  expect_drawn(tab, Measured { lip: 9.0, bore: 20.0, droop: 6.0 })
+  play_and_reshape(tab, 3s)
+  expect_drawn(tab, Measured { lip: 9.4, bore: 17.0, droop: 6.0 })
+  play_and_reshape(tab, 2s)
+  expect_drawn(tab, Measured { lip: 5.6, bore: 19.0, reach: -7.0, droop: 6.0 })
 }
 
 test "the spout on the bench goes from its old shape to its new one" {
