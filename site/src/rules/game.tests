@@ -1,3 +1,4 @@
+import ./cup { Style }
 import ./helpers { Player }
 import ./spout { Spout }
 
@@ -32,6 +33,20 @@ test "a game is five pots, each with a full brew and a clean cloth" {
 
   game.next_pot()
   expect game.is_over() and game.points() == points and points > 1500
+}
+
+test "each pot gets the row of cups and the spout that the review promised" {
+  var game = Game(), first_cups = List<(Style, Int)>()
+  for _ in 0..4 {
+    finish_round(edit game, Player { speed: 260 })
+    (glaze, spout) = (game.next_glaze(), game.next_spout())
+    game.next_pot()
+    expect game.glaze() == glaze and game.round.pot.spout == spout
+    expect game.round.tea.in_cups() == 0
+    first_cups.push((game.round.cup().style, game.round.cup().line))
+  }
+
+  expect first_cups == [(:bowl, 224), (:mug, 296), (:demitasse, 160), (:beaker, 276)]
 }
 
 test "only the first three cups of a game have a forecast" {

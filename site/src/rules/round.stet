@@ -2,7 +2,7 @@
 import ./cup { Cup }
 import ./drop { clinging_to, thrown_from }
 import ./pot { Pot, tick_seconds }
-import ./score { is_filled, pot_points }
+import ./score { cup_points, is_filled, pot_points }
 import ./spout { Spout }
 import ./tea { Tea }
 
@@ -52,7 +52,12 @@ pub fn Round.served(self) -> [Cup] {
   }
 }
 
-pub fn Round.points(self) -> Int { pot_points(@served(), @tea.cloth.drops()) }
+pub fn Round.points(self) -> Int {
+  // Only served cups count, and every kind of spill costs a point a drop.
+  claim result == max(@served().sum(cup_points) - @tea.cloth.soaked(), 0)
+
+  pot_points(@served(), @tea.cloth.drops())
+}
 
 // An empty cup can't be served, so a second press doesn't skip the next one.
 pub fn Round.can_serve(self) -> Bool { @stage == :pouring and @cup().drops > 0 }
@@ -71,6 +76,16 @@ pub fn Round.tick(edit self, is_held: Bool) {
   // Dribbles come only from the share that clings at this speed, and shortfalls and overshoots only
   // from the rest.
   claim @excess_clung(old self) <= 0 and @excess_thrown(old self) <= 0
+
+  // A cup is finished just when the pot is empty, or the player has let go with it near or over its
+  // line.
+  claim if old @stage == :pouring {
+    is_finished = @tea.in_pot == 0 or (not is_held and @cup().drops >= @cup().line - 5)
+    @stage == (if is_finished { :settling } else { :pouring })
+  }
+
+  // It isn't judged while any tea is in the air.
+  claim if old @stage == :settling and @stage != :settling { @tea.air.is_empty() }
 
   @pot.swing(is_held and @stage == :pouring, @tea.in_pot)
   @release_drops()
@@ -103,7 +118,7 @@ spec fn Round.excess_thrown(self, earlier: Round) -> Int {
 
 // Sends one tick's tea over the lip.
 fn Round.release_drops(edit self) {
-  claim identical(@pot, old @pot)
+  claim identical(@pot, old @pot) and @stage == old @stage
 
   // Just the lip's share of it clings, and the rest is thrown.
   claim @excess_clung(old self) == 0 and @excess_thrown(old self) == 0

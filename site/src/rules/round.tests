@@ -39,6 +39,23 @@ test "the forecast is where the cup ends up" (ticks: u8) {
   expect round.tea.cups[0].drops == forecast
 }
 
+test "a pot isn't still while its swing would bring more tea to the lip" {
+  // Only a light pot swings fast enough for that.
+  var round = first_round(), early_cases = 0
+  for _ in 0..4 { Player { speed: 260 }.pour_cup(edit round) }
+  for _ in 0..60 {
+    round.tick(true)
+    var let_go = copy round
+    run(edit let_go, false, 400)
+    if let_go.tea.in_pot < round.tea.in_pot {
+      expect not round.is_still()
+      if round.pot.head == 0.0 { early_cases += 1 }
+    }
+  }
+
+  expect early_cases > 0
+}
+
 test "a slow stream all goes on the cloth, and a fast one overshoots" {
   var slow = first_round(), fast = first_round()
   pour_for(edit slow, 70)

@@ -9,7 +9,11 @@ pub const points_a_missed_drop = 2
 // How many drops a cup is over its line. It's negative if the cup is short.
 pub fn excess(cup: Cup) -> Int { cup.drops - cup.line }
 
-pub fn is_on_the_line(cup: Cup) -> Bool { excess(cup).abs() <= tolerance }
+pub fn is_on_the_line(cup: Cup) -> Bool {
+  claim result == (cup_points(cup) == 100)
+
+  excess(cup).abs() <= tolerance
+}
 
 // Whether more tea could only make the cup worse.
 pub fn is_filled(cup: Cup) -> Bool { excess(cup) >= -tolerance }
@@ -17,6 +21,8 @@ pub fn is_filled(cup: Cup) -> Bool { excess(cup) >= -tolerance }
 pub fn cup_points(cup: Cup) -> Int {
   claim 0 <= result <= 100
   claim (result == 100) == (cup.line - 5 <= cup.drops <= cup.line + 5)
+  claim if cup.drops < cup.line - 5 { result == max(100 - 2 * (cup.line - 5 - cup.drops), 0) }
+  claim if cup.drops > cup.line + 5 { result == max(100 - 2 * (cup.drops - cup.line - 5), 0) }
 
   max(full_marks - points_a_missed_drop * max(excess(cup).abs() - tolerance, 0), 0)
 }

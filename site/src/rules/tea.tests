@@ -91,3 +91,16 @@ test "a drip that falls into a cup isn't a spill, and one that misses is a dribb
   expect tea.cloth.stains.map(stain => (stain.x, stain.source)).sorted_by(it => it.0)
     == [(20, :dribble), (200, :dribble)]
 }
+
+test "a drop in a cup's mouth is in the air, between the walls, until it reaches the bottom" {
+  var tea = table(), lowest = -293.0
+  tea.pour(level_throw(280.0))
+  while tea.air.first() is some(drop) {
+    if drop.at.y > -80.0 { expect (drop.at.x - 100.0).abs() <= 46.0 }
+    lowest = drop.at.y
+    tea.fall(Pot(Spout(), 0.0))
+  }
+
+  // An empty mug's bottom is 9 above the table, and the drop falls 8 in its last tick.
+  expect tea.cups[0].drops == 1 and -18.0 < lowest < -9.0
+}
