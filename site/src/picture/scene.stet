@@ -1,6 +1,7 @@
 // Puts the whole picture together, from the back to the front.
 import browser
 import ../rules/game { Game }
+import ../rules/round { Round }
 import ./camera { Camera }
 import ./cups
 import ./loupe
@@ -25,6 +26,13 @@ pub fn draw(pen: Pen, game: Game, pull_back: F64, seconds: F64) {
     identical(pot, game.round.pot) and identical(air, game.round.tea.air)
   }
 
+  // Unless the canvas has no size, it shows the cloth, the air and the cups.
+  claim after fit(_) returned size {
+    if size.x != 0.0 and size.y != 0.0 {
+      draw_table(game: game) called and draw_poured_tea(round: game.round) called
+    }
+  }
+
   pixels = fit(pen)
   if pixels.x == 0.0 or pixels.y == 0.0 { return }
 
@@ -41,8 +49,7 @@ pub fn draw(pen: Pen, game: Game, pull_back: F64, seconds: F64) {
 
     draw_table(pen, shot, game, seconds)
     if away < 1.0 { draw_pot(pen, game, away * away * shot.size().y) }
-    stream.draw(pen, round.pot, round.tea.air)
-    for cup in round.tea.cups { cups.draw_front(pen, cup) }
+    draw_poured_tea(pen, round)
   })
 
   notes.draw(pen, shot, round)
@@ -51,6 +58,8 @@ pub fn draw(pen: Pen, game: Game, pull_back: F64, seconds: F64) {
 }
 
 fn draw_table(pen: Pen, shot: Camera, game: Game, seconds: F64) {
+  claim every stain in game.round.tea.cloth.stains { table.draw_stain(stain: stain) called }
+
   table.draw(pen, shot)
   for stain in game.round.tea.cloth.stains { table.draw_stain(pen, stain) }
   for cup in game.round.tea.cups {
@@ -59,6 +68,14 @@ fn draw_table(pen: Pen, shot: Camera, game: Game, seconds: F64) {
   }
 
   if game.forecast() is some(drops) { cups.draw_forecast(pen, game.round.cup(), drops) }
+}
+
+fn draw_poured_tea(pen: Pen, round: Round) {
+  claim stream.draw(air: round.tea.air) called
+  claim every cup in round.tea.cups { cups.draw_front(cup: cup) called }
+
+  stream.draw(pen, round.pot, round.tea.air)
+  for cup in round.tea.cups { cups.draw_front(pen, cup) }
 }
 
 fn draw_pot(pen: Pen, game: Game, lift: F64) {

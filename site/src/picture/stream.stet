@@ -10,6 +10,13 @@ import ./paint { Pen, fill_oval, pale_tea_color, stroke_line, tea_color }
 const joining_distance = 24.0
 
 pub fn draw(pen: Pen, pot: Pot, air: [Drop]) {
+  // Each drop is drawn, either as part of the jet or by itself.
+  claim every drop in air {
+    draw_drip(drop: drop) called or any draw_jet(_, _, jet) returned _ {
+      any part in jet { identical(part, drop) }
+    }
+  }
+
   draw_film(pen, pot, air)
   draw_jet(pen, pot, air.filter(is_in_jet))
   for drop in air {
