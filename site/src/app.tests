@@ -28,6 +28,23 @@ test "the ledger adds up all through a pour" {
   expect most_in_air > 40 and ledger(tab).air == 0 and ledger(tab).cups > 100
 }
 
+fn ledger_after_a_pour(frames_a_second: Int) -> Drops {
+  tab = open_game()
+  tab.set_frame_rate(frames_a_second)
+  wait(1s)
+  hold_space(tab, 1600ms)
+  wait(1600ms)
+  drops = ledger(tab)
+  tab.close()
+  drops
+}
+
+test "the same press gives the same pour on a screen whose frames aren't whole ticks" {
+  set_time_limit(2m)
+  slow = ledger_after_a_pour(10)
+  expect slow.cups > 50 and ledger_after_a_pour(25) == slow
+}
+
 test "a short cup is scored by how short it is, less what was spilled" {
   tab = open_game()
   for _ in 0..2 {

@@ -63,6 +63,8 @@ test "a round that falls short gets the spout pulled out, and one that runs over
   play_round(tab, 2s)
   [dribbled, short, 0, 0] = numbers(tab, ".spills b") else panic("nothing was poured hard")
   expect short > dribbled and tab.texts(css(".largest")) == ["{short} fell short"]
+  bars = tab.bounding_boxes(css(".spills i"))
+  expect (bars[1].width / bars[0].width).is_near(F64(short) / F64(dribbled), 0.2)
   expect remark(tab) == "Falling short is the worst of it. I'll pull the spout out further."
   expect tab.texts(css(".changes dt")) == ["Lip", "Length", "Bore", "Bend"]
   expect changes(tab) == ["3.2 mm", "96 mm → 110 mm", "24 mm → 22 mm", "0°"]

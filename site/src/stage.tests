@@ -144,6 +144,7 @@ fn probes(spout: Measured) -> List<(Vector, Bool)> {
     (Vector(-12.0, roof + 0.8), false),
     (Vector(-12.0, roof - 0.8), true),
   ]
+  found.push((Vector(-12.0, spout.lip), true))
   for degrees in [-45.0, 0.0, 45.0] {
     (middle, outward) = (Vector(0.0, spout.lip), heading(degrees.to_radians()))
     found.push((middle + outward * spout.lip, true))
