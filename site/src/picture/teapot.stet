@@ -64,7 +64,7 @@ pub fn draw_whole(pen: Pen, shape: Outline, glaze: Glaze) {
 
 // The outside of the spout: along its back, across the opening, round the lip and underneath.
 pub fn trace_spout(pen: Pen, shape: Outline) {
-  claim lines(points: shape.lip) called
+  claim lines(points: shape.lip) called and lines(points: shape.underside) called
 
   pen.begin_path()
   last = shape.roof.size - 1
