@@ -64,33 +64,46 @@ fn on_served(round: Round) -> Text {
 pub fn diagnosis(game: Game) -> Str {
   require game.is_between_pots()
 
-  // It blames the source that spilled the most.
-  spec cloth = game.round.tea.cloth
-  claim result.starts_with("Dribbles") == cloth.is_worst(:dribble)
-  claim result.starts_with("Falling short") == cloth.is_worst(:shortfall)
-  claim result.starts_with("Overshooting") == cloth.is_worst(:overshoot)
-  claim result.starts_with("Running over") == cloth.is_worst(:overflow)
-  claim result.starts_with("Not a drop") == every kind: Spill { cloth.soaked_by(kind) == 0 }
+  // It blames the source that spilled the most, and promises what's then done to the spout.
+  claim every source: Spill {
+    blames(result, source) == game.round.tea.cloth.is_worst(source)
+  }
 
-  // It promises what's then done to the spout. Pulling it out narrows it too, but isn't a pinch.
-  spec before = game.round.pot.spout
-  spec after = game.next_spout()
-  claim result.ends_with("pare it thinner.") == (after.lip < before.lip)
-  claim result.ends_with("pull the spout out further.") == (after.reach > before.reach)
-  claim result.ends_with("bend the spout down.") == (after.droop > before.droop)
-  claim result.ends_with("pinch the bore, so that less comes at once.")
-    == (after.bore < before.bore and after.reach == before.reach)
-  claim result.ends_with("won't touch that spout.") == (after == before)
+  claim every source: Spill {
+    promises_cure(result, source) == follows_table(game.round.pot.spout, game.next_spout(), source)
+  }
 
-  source = game.round.tea.cloth.largest_source()
-  prove if source is some(worst) { follows_table(before, after, worst) } else { after == before }
-  on_stains(source)
+  on_stains(game.round.tea.cloth.largest_source())
 }
 
-table on_stains(source: Spill?) -> Str {
-  some(:dribble)   => "Dribbles are the worst of it. That lip's too round, so I'll pare it thinner."
-  some(:shortfall) => "Falling short is the worst of it. I'll pull the spout out further."
-  some(:overshoot) => "Overshooting is the worst of it. I'll bend the spout down."
-  some(:overflow)  => "Running over is the worst of it. I'll pinch the bore, so that less comes at once."
-  none             => "Not a drop on the cloth! I won't touch that spout."
+fn on_stains(worst: Spill?) -> Str {
+  claim every source: Spill { blames(result, source) == (worst == some(source)) }
+  claim every source: Spill { promises_cure(result, source) == (worst == some(source)) }
+
+  match worst {
+    some(:dribble) => "Dribbles are the worst of it. That lip's too round, so I'll pare it thinner."
+    some(:shortfall) => "Falling short is the worst of it. I'll pull the spout out further."
+    some(:overshoot) => "Overshooting is the worst of it. I'll bend the spout down."
+    some(:overflow) =>
+      "Running over is the worst of it. I'll pinch the bore, so that less comes at once."
+    none => "Not a drop on the cloth! I won't touch that spout."
+  }
+}
+
+spec fn blames(said: Str, source: Spill) -> Bool {
+  match source {
+    :dribble => said.starts_with("Dribbles")
+    :shortfall => said.starts_with("Falling short")
+    :overshoot => said.starts_with("Overshooting")
+    :overflow => said.starts_with("Running over")
+  }
+}
+
+spec fn promises_cure(said: Str, source: Spill) -> Bool {
+  match source {
+    :dribble => said.ends_with("pare it thinner.")
+    :shortfall => said.ends_with("pull the spout out further.")
+    :overshoot => said.ends_with("bend the spout down.")
+    :overflow => said.ends_with("pinch the bore, so that less comes at once.")
+  }
 }

@@ -35,3 +35,5 @@ test "the potter doesn't call a cup missed before anything has been poured at it
   for _ in 0..600 { game.tick(false) }
   expect game.round.cup_index == 1 and remark(game).starts_with("Too slow and it clings")
 }
+
+expect on_stains(none) == "Not a drop on the cloth! I won't touch that spout."

@@ -27,6 +27,7 @@ pub fn draw(pen: Pen, game: Game, pull_back: F64, seconds: F64) {
   }
 
   // Unless the canvas has no size, it shows the cloth, the air and the cups.
+  claim fit called
   claim after fit(_) returned size {
     if size.x != 0.0 and size.y != 0.0 {
       draw_table(game: game) called and draw_poured_tea(round: game.round) called
