@@ -130,7 +130,6 @@ fn Drop.outside(self, cups: [Cup], source: Spill) -> Fate {
   if next.at.y >= 0.0 { return :landed(next.at.x.round().to_int_clamped(), source) }
 
   for index, cup in cups {
-    invariant identical(next.at, @fallen().at)
     invariant if @course is :thrown(_) | :dripping {
       if next.course is :in_cup(entered) {
         entered < index and @enters(cups[entered])

@@ -79,9 +79,10 @@ pub fn Tea.fall(edit self, pot: Pot) {
   }
 
   for index in reverse 0..@air.size {
-    invariant @keeps(old self)
     invariant @clung() <= old @clung() and @thrown() <= old @thrown()
     invariant index <= @air.size and identical(@air[..index], (old @air)[..index])
+
+    // Going backward leaves the drops before `index` untouched, and those from it on are counted.
     invariant every source: Spill {
       @cloth.soaked_by(source)
         == old @cloth.soaked_by(source) + (old @air)[index..].count(drop => drop.lands_as(source))
