@@ -12,6 +12,8 @@ import ./teapot
 const field = 44.0
 
 pub fn draw(pen: Pen, shot: Camera, game: Game) {
+  claim before teapot.trace_spout(_, shape) { identical(shape, game.round.pot.outline) }
+
   (pot, tea) = (game.round.pot, game.round.tea)
   radius = (shot.zoom * 84.0).clamp(44.0, 110.0)
   beside_spout = shot.to_pixels(Vector(pot.x + 290.0, 0.0)).x

@@ -80,6 +80,8 @@ fn draw_poured_tea(pen: Pen, round: Round) {
 }
 
 fn draw_pot(pen: Pen, game: Game, lift: F64) {
+  claim before teapot.trace_spout(_, shape) { identical(shape, game.round.pot.outline) }
+
   pot = game.round.pot
   layer(pen, () => {
     pen.translate(0, -lift)

@@ -72,6 +72,11 @@ pub fn Tea.fall(edit self, pot: Pot) {
   claim @brewed == old @brewed and @in_pot == old @in_pot and @cups.size == old @cups.size
   claim @clung() <= old @clung() and @thrown() <= old @thrown()
 
+  // Each drop falls among these cups.
+  claim before Drop.fate(_, _, cups) {
+    cups.size == old @cups.size and every index, was in old @cups { cups[index].keeps(was) }
+  }
+
   // The cloth gets just the drops that land, each as its own kind of spill.
   claim every source: Spill {
     @cloth.soaked_by(source)
@@ -79,6 +84,7 @@ pub fn Tea.fall(edit self, pot: Pot) {
   }
 
   for index in reverse 0..@air.size {
+    invariant @keeps(old self)
     invariant @clung() <= old @clung() and @thrown() <= old @thrown()
     invariant index <= @air.size and identical(@air[..index], (old @air)[..index])
 
@@ -115,6 +121,13 @@ fn Tea.settle(edit self, index: Size, fate: Fate) {
   claim every at, was in old @cups {
     is_taken = fate is :caught(cup) and cup == at and was.drops < was.style.capacity
     @cups[at].drops == was.drops + (if is_taken { 1 } else { 0 })
+  }
+
+  claim if fate is :airborne(moved) { identical(@air.get(index), some(moved)) }
+  claim if fate is :caught(cup)
+      and (old @cups).get(cup) is some(was)
+      and was.drops == was.style.capacity {
+    @air.get(index) is some(drop) and drop.course is :running_over
   }
 
   match fate {
