@@ -20,19 +20,41 @@ It's written in Stet, whose pages are experimental, and it has only been tried i
 ## The rules that it keeps
 
 **Every drop is in the pot, in the air, in a cup or on the cloth.** It's proved that those four
-always add up to what was brewed, and that no cup holds more than fits. Where a drop lands, and
-which kind of spill it counts as, is only tested.
+always add up to what was brewed, and that no cup holds more than fits. Through any tick or press in
+a round, no cup loses tea, no stain moves, shrinks or changes its kind, and nothing goes back into
+the pot. A round's record never changes once the next pot has begun. The path that a drop takes
+through the air is only tested.
+
+**Each spill counts as what it was.** It's proved that the cloth gets just the drops that land, and
+that each counts as:
+
+- dribbled, if it clung to the lip and missed every cup;
+- fell short or overshot, if it left the lip cleanly and missed every cup, by which side of its
+  cup's middle it was on in its last tick;
+- ran over, if a cup caught it and had no room, so that nothing runs over unless some cup is full.
+
+It's also proved that a drop that's still falling goes into a cup just when it crosses its mouth.
+That each kind of stain lies where a player would look for it is only tested, on two whole rounds
+with every spout that a game can reach.
 
 **Dribbling depends on the flow and the drawn shape of the lip.** The share of a stream that clings
 is worked out from its speed and the lip's radius. It's proved that this share never falls as the
 tea gets slower or the lip gets rounder, that a rounder lip holds some stream that a sharper one
-lets go, and that every lip holds all of a slow stream and none of a fast one. That a pour follows
-this share, and that the lip is drawn with that radius, are only tested.
+lets go, and that every lip holds all of a slow stream and none of a fast one. It's proved that the
+tea that leaves the pot clings in just that share, with fractions of a drop carried over, and that
+the picture, the magnifier and the rack draw each pot from the outline of its own spout.
+
+The proofs stop at the geometry. That a stronger flow is faster, and that an outline's lip has its
+spout's radius, are only tested, on every spout that a game can reach. The lip and the bore are read
+back from the picture and the magnifier for eight spouts, which between them have had every cure.
 
 **Each reshaping addresses the largest source of spills in the previous round.** It's proved that
-each new pot's spout has the cure below for a source that spilled at least as much as any other,
-and that the cure always makes a real change. That the cured spout then spills less from that source
-is only tested, with one way of pouring for each source, on every spout that a game can reshape.
+each new pot's spout has the cure below for the source that spilled the most, with its side effects
+and no other change, and that the cure always makes a real change. It's also proved that the
+potter's words blame that source and promise that cure. How far each measurement moves, and that
+the review shows those words and figures, are only tested. So is that the cured spout then spills
+less from that source, with one way of pouring for each source, on every spout that a game can
+reshape.
 
 | Source | Cure | Side effect |
 |-|-|-|
@@ -42,21 +64,30 @@ is only tested, with one way of pouring for each source, on every spout that a g
 | Ran over the brim | The bore is pinched | The lip is rounder |
 
 The brief leaves two cases open. A tie goes to the source that's first in this table, and a
-spotless cloth leaves the spout as it is.
+spotless cloth leaves the spout as it is. Both are proved.
 
-**Scores.** It's proved that a cup gets 100 points just when it's within 5 drops of its line, that a
-closer cup never scores less, and that spilling more never scores more. The exact points and the
-totals are only tested.
+**Scores.** It's proved that a cup and a pot get exactly the points given above, that a closer cup
+never scores less, and that spilling more never scores more. It's proved that a tick finishes a cup
+just when the pot is empty, or the player has let go with the cup no more than 5 drops short, and
+that the verdict waits until no tea is in the air. **Move on**, which cups count as served, that a
+served cup gets no more tea, the game's total and the best score are only tested.
 
-The proofs say nothing about a call that panics or never ends. The tests also cover the pot's swing,
-that every spout a game can reach can fill a row of cups, the controls, the page's figures, and the
-levels, stream, stains and lip on the canvas. The scenery and the rack of finished pots have only
-been looked at. The sounds run in the tests, but nobody has listened to them.
+The proofs say nothing about a call that panics or never ends, and most of them would also hold of a
+pot that never poured, so it's tests that show that it does. That a spout is only reshaped, or the
+stains only read, between two pots is checked at run time. The proofs about the picture say what's
+handed to the code that paints, which includes every cup, stain and falling drop in each frame. They
+don't say what pixels come of it, and they rely on Stet's experimental model of a page.
+
+The tests also cover the pot's swing, that every spout a game can reach can fill a row of cups, the
+controls, the page's figures, one pour at two frame rates, and the levels, stream and stains on the
+canvas. The scenery, and how the rack of finished pots looks, have only been looked at. The sounds
+run in the tests, but nobody has listened to them.
 
 ## The code
 
 - site/src/rules/ has the game, with no vars or views. The three rules are in tea.stet, spout.stet
-  and game.stet. Nothing there is random, so the same presses give the same pour.
+  and game.stet, and the kinds of spill are in drop.stet. Nothing there is random, so the same
+  presses give the same pour.
 - site/src/picture/ draws on the canvas, and scene.stet puts the picture together.
 - site/src/play.stet has the state, and the files beside it have the views, the words and the sound.
 
