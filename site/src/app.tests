@@ -162,6 +162,13 @@ test "opening the help lets go of the pot, and nothing pours behind it" {
   expect tab.count(css("dialog")) == 0 and ledger(tab).pot == 1850
 }
 
+test "Space presses the help's button in the middle of a round" {
+  tab = open_game()
+  tab.click("How to play")
+  tab.press_in("Back to the tea", "space")
+  expect tab.count(css("dialog")) == 0
+}
+
 test "random clicks and keys don't break the page" {
   set_time_limit(2m)
   open_game().run_random_steps(40)
