@@ -21,10 +21,9 @@ fn press(event: KeyEvent) {
 }
 
 fn release(event: KeyEvent) {
+  // Some browsers would click whichever button has the focus, though the key was pressed to pour.
+  if play.is_holding(:key(event.key)) { event.prevent_default() }
   play.let_go(:key(event.key))
-
-  // Some browsers would click whichever button has the focus.
-  if play.is_pouring and event.key == " " { event.prevent_default() }
 }
 
 view Page() {

@@ -15,6 +15,8 @@ pub live best = storage.slot("best-score", 0)
 pub live is_pouring = @game.round.stage != :over
 pub live is_held = not @grips.is_empty()
 
+pub fn is_holding(grip: Grip) -> Bool { @grips.has(grip) }
+
 pub fn hold(grip: Grip) { _ = @grips.add(grip) }
 
 pub fn let_go(grip: Grip) { _ = @grips.swap_remove(grip) }
