@@ -12,8 +12,8 @@ fn press(event: KeyEvent) {
   sound.wake()
   if not play.is_pouring or event.ctrl or event.alt or event.meta { return }
   match event.key {
-    " " => play.hold(:key(event.key))
-    "ArrowRight" => play.serve()
+    " " => play.act(:hold(:key(event.key)), event.time_stamp)
+    "ArrowRight" => play.act(:serve, event.time_stamp)
     else => return
   }
 
@@ -22,8 +22,8 @@ fn press(event: KeyEvent) {
 
 fn release(event: KeyEvent) {
   // Some browsers would click whichever button has the focus, though the key was pressed to pour.
-  if play.is_holding(:key(event.key)) { event.prevent_default() }
-  play.let_go(:key(event.key))
+  if play.hand.is_holding(:key(event.key)) { event.prevent_default() }
+  play.act(:let_go(:key(event.key)), event.time_stamp)
 }
 
 view Page() {

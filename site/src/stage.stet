@@ -4,8 +4,6 @@ import ./picture/scene
 import ./play
 import ./sound
 
-// A hidden tab gets no frames, so a longer gap than this counts as this much.
-const longest_frame_seconds = 0.25
 const pull_back_seconds = 0.8
 
 fn run(canvas: HTMLCanvasElement) {
@@ -16,10 +14,10 @@ fn run(canvas: HTMLCanvasElement) {
   loop {
     scene.draw(pen, play.game, pull_back, if is_calm { 0.0 } else { last_frame / 1000.0 })
     now = await Window.next_frame()
-    seconds = min((now - last_frame) / 1000.0, longest_frame_seconds)
+    seconds = (now - last_frame) / 1000.0
     last_frame = now
     heard = sound.progress_of(play.game.round)
-    play.advance(seconds)
+    play.advance_to(now)
     sound.play_since(heard, play.game.round)
     step = if is_calm { 1.0 } else { seconds / pull_back_seconds }
     pull_back = (pull_back + (if play.is_pouring { -step } else { step })).clamp(0.0, 1.0)
@@ -41,11 +39,11 @@ pub view Stage() {
 pub view Holdable(children: view(), ...div) {
   <div
     ...
-    on.pointerdown={if event.button == 0 { play.hold(:pointer(event.id)) }}
+    on.pointerdown={if event.button == 0 { play.act(:hold(:pointer(event.id)), event.time_stamp) }}
     // With this handler, the element hears a release that happens outside it.
     on.pointermove={}
-    on.pointerup={play.let_go(:pointer(event.id))}
-    on.pointercancel={play.let_go(:pointer(event.id))}
+    on.pointerup={play.act(:let_go(:pointer(event.id)), event.time_stamp)}
+    on.pointercancel={play.act(:let_go(:pointer(event.id)), event.time_stamp)}
     // A long press on a phone would open a menu in the middle of a pour.
     on.contextmenu.prevent={}
   >
