@@ -17,3 +17,73 @@ test "the same press gives the same pour, wherever it falls between two frames" 
     expect [0, 10, 25, 60].map(start => cup_after_a_press(frame, start)) == [141, 141, 141, 141]
   }
 }
+
+type Control = space | finger | move_on
+
+// A control goes down or up this many milliseconds after the one before.
+data Step { after: u8, control: Control, is_down: Bool }
+
+fn act_of(step: Step) -> Act {
+  grip: Grip = match step.control {
+    :space => :key(" ")
+    :finger => :pointer(1)
+    :move_on => return :serve
+  }
+
+  if step.is_down { :hold(grip) } else { :let_go(grip) }
+}
+
+// Space is held for this long first, so that every step comes while there's tea to move.
+const opening = 1200
+
+// The game on a screen that draws every `frame` milliseconds.
+fn on_a_screen(steps: [Step], frame: Int, end: Int) -> Game {
+  var hand = Hand(), game = Game(), next_frame = 0, time = opening
+  hand.act(edit game, :hold(:key(" ")), 0.0)
+  for step in steps {
+    time += step.after
+    while next_frame < time {
+      hand.play_until(edit game, F64(next_frame))
+      next_frame += frame
+    }
+
+    hand.act(edit game, act_of(step), F64(time))
+  }
+
+  for late_frame in next_frame..end by frame { hand.play_until(edit game, F64(late_frame)) }
+  hand.play_until(edit game, F64(end))
+  game
+}
+
+// The game with no screen: 120 ticks a second, each of which follows the steps before its end.
+fn tick_by_tick(steps: [Step], end: Int) -> Game {
+  var game = Game(), is_space_down = true, is_finger_down = false, done = 0, time = opening
+  for tick in 1..=end * 120 / 1000 {
+    while steps.get(done) is some(step) and (time + step.after) * 120 < tick * 1000 {
+      match step.control {
+        :space => is_space_down = step.is_down
+        :finger => is_finger_down = step.is_down
+        :move_on => game.serve()
+      }
+
+      time += step.after
+      done += 1
+    }
+
+    game.tick(is_space_down or is_finger_down)
+  }
+
+  game
+}
+
+type FrameLength = Int where 4 <= it <= 250
+
+test "whenever the frames come, each press counts from its own tick" (
+  steps: [Step],
+  frame: FrameLength,
+) {
+  end = opening + steps.sum(step => Int(step.after)) + 500
+  (seen, wanted) = (on_a_screen(steps, frame, end).round, tick_by_tick(steps, end).round)
+  expect (seen.tea.in_pot, seen.pot.tilt) == (wanted.tea.in_pot, wanted.pot.tilt)
+  expect seen == wanted
+}
