@@ -16,12 +16,17 @@ pub view Controls() {
           class="primary"
           class.held={play.hand.is_held()}
           autofocus
-          on.keydown.enter={if not event.repeat { play.act(:hold(:key(event.key)), event.time_stamp) }}
+          on.keydown.enter={
+            if not event.repeat { play.act(:hold(:key(event.key)), event.time_stamp) }
+          }
         >
           "Hold to pour"
         </button>
       </Holdable>
-      <button disabled={not play.game.round.can_serve()} on.click={play.act(:serve, event.time_stamp)}>
+      <button
+        disabled={not play.game.round.can_serve()}
+        on.click={play.act(:serve, event.time_stamp)}
+      >
         "Move on" <Icon name={icons.arrow_right}/>
       </button>
       <small class="wide-only">"Hold " <kbd>"Space"</kbd> " or the picture"</small>

@@ -36,7 +36,7 @@ pub fn play_since(before: Progress, round: Round) {
 
   (now, cup) = (progress_of(round), round.cup())
   fullness = F64(cup.drops) / F64(cup.style.capacity)
-  for _ in 0..min(now.in_cups - before.in_cups, 3) { bubble(context, fullness) }
+  for _ in 0..(now.in_cups - before.in_cups).clamp(0, 3) { bubble(context, fullness) }
   if now.on_cloth / 2 > before.on_cloth / 2 {
     play(context, Tone { pitch: 170.0, bend: 0.5, volume: 0.09 })
   }

@@ -10,15 +10,16 @@ fn run(canvas: HTMLCanvasElement) {
   pen = canvas.get_context("2d") else return
   var last_frame = await Window.next_frame()
   var pull_back = 0.0
+  var heard = sound.progress_of(play.game.round)
   is_calm = Window.matches_media("(prefers-reduced-motion: reduce)")
   loop {
     scene.draw(pen, play.game, pull_back, if is_calm { 0.0 } else { last_frame / 1000.0 })
     now = await Window.next_frame()
     seconds = (now - last_frame) / 1000.0
     last_frame = now
-    heard = sound.progress_of(play.game.round)
     play.advance_to(now)
     sound.play_since(heard, play.game.round)
+    heard = sound.progress_of(play.game.round)
     step = if is_calm { 1.0 } else { seconds / pull_back_seconds }
     pull_back = (pull_back + (if play.is_pouring { -step } else { step })).clamp(0.0, 1.0)
   }

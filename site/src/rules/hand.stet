@@ -3,7 +3,7 @@ import ./game { Game }
 import ./pot { ticks_a_second }
 
 // A hidden tab gets no frames, so a longer gap than this counts as this much.
-const longest_gap_seconds = 0.25
+const longest_gap_ticks = ticks_a_second / 4
 
 // The pot tilts for as long as any of these is down, so a second finger doesn't interrupt a pour.
 pub type Grip = key(Text) | pointer(Int)
@@ -11,7 +11,7 @@ pub type Grip = key(Text) | pointer(Int)
 pub type Act = hold(Grip) | let_go(Grip) | serve
 
 // Times are in milliseconds, on the clock that frames and events share.
-pub type Hand { grips: Set<Grip>, time: F64 = 0.0, ticks_due: F64 = 0.0 }
+pub type Hand { grips: Set<Grip>, latest_tick: Int = 0 }
 
 pub fn Hand.new() -> Hand { Hand { grips: Set<Grip>() } }
 
@@ -21,7 +21,9 @@ pub fn Hand.is_holding(self, grip: Grip) -> Bool { @grips.has(grip) }
 
 pub fn Hand.let_go_of_all(edit self) { @grips = Set<Grip>() }
 
-pub fn Hand.act(edit self, edit game: Game, act: Act, _time: F64) {
+// The ticks before an act are played first, so a pour doesn't depend on when the frames come.
+pub fn Hand.act(edit self, edit game: Game, act: Act, time: F64) {
+  @play_until(edit game, time)
   match act {
     :hold(grip) => _ = @grips.add(grip)
     :let_go(grip) => _ = @grips.swap_remove(grip)
@@ -29,11 +31,10 @@ pub fn Hand.act(edit self, edit game: Game, act: Act, _time: F64) {
   }
 }
 
+// An event can be older than the latest frame, and then there's nothing left to play.
 pub fn Hand.play_until(edit self, edit game: Game, time: F64) {
-  @ticks_due += min((time - @time) / 1000.0, longest_gap_seconds) * F64(ticks_a_second)
-  @time = time
-  while @ticks_due >= 1.0 {
-    @ticks_due -= 1.0
-    game.tick(@is_held())
-  }
+  tick = (time * F64(ticks_a_second) / 1000.0).floor().to_int_clamped()
+  if tick <= @latest_tick { return }
+  for _ in 0..min(tick - @latest_tick, longest_gap_ticks) { game.tick(@is_held()) }
+  @latest_tick = tick
 }

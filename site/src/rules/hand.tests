@@ -87,3 +87,20 @@ test "whenever the frames come, each press counts from its own tick" (
   expect (seen.tea.in_pot, seen.pot.tilt) == (wanted.tea.in_pot, wanted.pot.tilt)
   expect seen == wanted
 }
+
+fn tilt_after(ticks: Int) -> F64 {
+  var game = Game()
+  for _ in 0..ticks { game.tick(true) }
+  game.round.pot.tilt
+}
+
+test "a long gap counts as a quarter of a second, and a late event plays no tick twice" {
+  var hand = Hand(), game = Game()
+  hand.act(edit game, :hold(:key(" ")), 0.0)
+  hand.play_until(edit game, 60000.0)
+  expect game.round.pot.tilt == tilt_after(30)
+
+  hand.act(edit game, :hold(:pointer(1)), 59900.0)
+  hand.play_until(edit game, 60100.0)
+  expect game.round.pot.tilt == tilt_after(42)
+}
