@@ -1,4 +1,4 @@
-import test_tabs { BrowserTab, css, wait }
+import test_tabs { BrowserTab, becomes_true, css, wait }
 import ./helpers { Drops, hold_space, ledger, numbers, open_game, play_round, remark }
 
 with test_tabs
@@ -91,4 +91,25 @@ test "a button that's held until the pot runs dry doesn't stay held for the next
   tab.click("Try the Celadon pot")
   wait(2s)
   expect ledger(tab).pot == 1850
+}
+
+test "a tap that was meant for Hold to pour doesn't skip the review" {
+  set_time_limit(2m)
+  tab = open_game()
+  tab.resize(768, 1024)
+  tab.set_frame_rate(4)
+  (pour, page) = (tab.bounding_box("Hold to pour"), tab.bounding_box(css("main")))
+  tab.key_down("enter")
+  expect becomes_true(30s, () => tab.count(css(".review")) == 1)
+  tab.key_up("enter")
+
+  if each("finger", "key") == "key" {
+    tab.press("enter")
+  } else {
+    // On a tablet, the review's button comes up under this end of the other.
+    tab.finger_down(css("main"), pour.x + pour.width - 20.0 - page.x, pour.y + 20.0 - page.y)
+    tab.finger_up()
+  }
+
+  expect tab.is_visible("Pot 1 of 5")
 }
