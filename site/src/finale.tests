@@ -1,4 +1,4 @@
-import test_tabs { BrowserTab, css, wait }
+import test_tabs { BrowserTab, becomes_true, css, wait }
 import ./helpers { Drops, ledger, numbers, open_game, play_round }
 
 with test_tabs
@@ -40,4 +40,34 @@ test "a worse game leaves the best score alone" {
   tab.store(:local, "best-score", "2400")
   _ = play_game(tab)
   expect tab.is_visible("Your best is 2,400.") and tab.stored(:local, "best-score") == some("2400")
+}
+
+// Taps each of the game's keys, and each button that has just come up.
+fn tap_everything(tab: BrowserTab) {
+  (page, buttons) = (tab.bounding_box(css("main")), tab.bounding_boxes(css(".review button")))
+  for key in ["space", "enter", "right"] { tab.press(key) }
+  for button in buttons {
+    tab.finger_down(css("main"), button.x + 20.0 - page.x, button.y + 20.0 - page.y)
+    tab.finger_up()
+  }
+}
+
+test "no tap leaves a review or the final score at once, and after a second its button does" {
+  set_time_limit(3m)
+  tab = open_game()
+  tab.resize(768, 1024)
+  tab.set_frame_rate(4)
+  for pot in 1..=5 {
+    tab.key_down("space")
+    expect becomes_true(30s, () => tab.count(css(".review")) == 1)
+    tab.key_up("space")
+    for _ in 0..2 {
+      tap_everything(tab)
+      expect tab.count(css(".review")) == 1 and tab.is_visible("Pot {pot} of 5")
+      wait(500ms)
+    }
+
+    tab.click(css(".review button"))
+    expect tab.count(css(".review")) == 0 and tab.is_visible("Pot {pot % 5 + 1} of 5")
+  }
 }
