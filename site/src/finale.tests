@@ -59,7 +59,7 @@ test "no tap leaves a review or the final score at once, and after a second its 
   tab.set_frame_rate(4)
   for pot in 1..=5 {
     tab.key_down("space")
-    expect becomes_true(30s, () => tab.count(css(".review")) == 1)
+    expect becomes_true(40s, () => tab.count(css(".review")) == 1)
     tab.key_up("space")
     for _ in 0..2 {
       tap_everything(tab)

@@ -6,6 +6,7 @@ import ./rules/hand { Act, Hand }
 pub var game = Game()
 pub var hand = Hand()
 pub var is_new_best = false
+pub var can_go_on = false
 
 pub live best = storage.slot("best-score", 0)
 pub live is_pouring = @game.round.stage != :over
@@ -17,17 +18,32 @@ pub fn advance_to(frame_time: F64) { @hand.play_until(edit @game, frame_time) }
 
 pub fn let_go_of_all() { @hand.let_go_of_all() }
 
-// If the last pot ran dry while the button was held, the button went before it was let go. So each
-// pot starts with nothing held.
 pub fn next_pot() {
+  if not @can_go_on { return }
   @game.next_pot()
-  let_go_of_all()
+  begin_pot()
 }
 
 pub fn start_over() {
+  if not @can_go_on { return }
   @game = Game()
-  let_go_of_all()
   @is_new_best = false
+  begin_pot()
+}
+
+// If the last pot ran dry while the button was held, the button went before it was let go. So each
+// pot starts with nothing held.
+fn begin_pot() {
+  let_go_of_all()
+  @can_go_on = false
+}
+
+// A round can end while the player is still tapping, and a review that's left is gone for good.
+task pause_on_review {
+  run while not @is_pouring
+
+  await sleep(1s)
+  @can_go_on = true
 }
 
 task keep_best_score {

@@ -124,7 +124,7 @@ view Reshaping(before: Spout, after: Spout, glaze: Glaze) {
         </div>
       }
     </dl>
-    <button class="primary" on.click={play.next_pot()}>
+    <button class="primary" disabled={not play.can_go_on} on.click={play.next_pot()}>
       "Try the {glaze.title} pot" <Icon name={icons.arrow_right}/>
     </button>
   </div>
