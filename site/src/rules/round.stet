@@ -28,6 +28,12 @@ pub type Round {
 }
   claim 0 <= @cling_due < 100
   claim every method { @tea.keeps(old @tea) }
+  // However a cup is finished, it isn't judged or left while any tea is in the air.
+  claim every method {
+    if old @stage is :pouring | :settling {
+      @cup_index == old @cup_index and (@stage is :pouring | :settling or @tea.air.is_empty())
+    }
+  }
 
 pub fn Round.new(spout: Spout, take cups: List<Cup>) -> Round {
   claim result.pot.spout == spout
@@ -164,6 +170,8 @@ fn Round.next_stage(self, is_held: Bool) -> Stage {
 }
 
 fn Round.carry_pot(edit self, ticks: Int) {
+  proved require @stage is :moving(_)
+
   (from, to) = (@cup().x, @tea.cups[@cup_index + 1].x)
   share = F64(ticks) / F64(moving_ticks)
   @pot.x = from + (to - from) * share * share * (3.0 - 2.0 * share) - standoff

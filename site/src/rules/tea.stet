@@ -77,6 +77,10 @@ pub fn Tea.fall(edit self, pot: Pot) {
     cups.size == old @cups.size and every index, was in old @cups { cups[index].keeps(was) }
   }
 
+  // Each drop meets its own fate, and no other.
+  claim every index in 0..old @air.size { Tea.settle(index: index) called }
+  claim before Tea.settle(tea, index, fate) { identical(fate, tea.air[index].fate(pot, tea.cups)) }
+
   // The cloth gets just the drops that land, each as its own kind of spill.
   claim every source: Spill {
     @cloth.soaked_by(source)
