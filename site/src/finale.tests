@@ -19,7 +19,7 @@ fn play_game(tab: BrowserTab) -> List<Int> {
 }
 
 test "a whole game adds up its five pots, keeps the best score, and can be played again" {
-  set_time_limit(3m)
+  set_time_limit(6m)
   tab = open_game()
   points = play_game(tab)
   total = points.sum()
@@ -32,6 +32,9 @@ test "a whole game adds up its five pots, keeps the best score, and can be playe
   tab.click("Play again")
   expect tab.is_visible("Pot 1 of 5") and numbers(tab, ".total b") == [0]
   expect ledger(tab) == Drops { pot: 1850, air: 0, cups: 0, cloth: 0 }
+
+  // The same presses tie the best score, which doesn't beat it.
+  expect play_game(tab) == points and tab.texts(css(".best")) == ["Your best is {total}."]
 }
 
 test "a worse game leaves the best score alone" {

@@ -65,6 +65,10 @@ test "a round that falls short gets the spout pulled out, and one that runs over
   expect short > dribbled and tab.texts(css(".largest")) == ["{short} fell short"]
   bars = tab.bounding_boxes(css(".spills i"))
   expect (bars[1].width / bars[0].width).is_near(F64(short) / F64(dribbled), 0.2)
+
+  // A bar is its share of the cloth, in whole percent, of a row that has 0.7rem at each end.
+  room = tab.bounding_box(css(".largest")).width - 22.4
+  expect bars[1].width.is_near(room * F64(100 * short / (short + dribbled)) / 100.0, 1.0)
   expect remark(tab) == "Falling short is the worst of it. I'll pull the spout out further."
   expect tab.texts(css(".changes dt")) == ["Lip", "Length", "Bore", "Bend"]
   expect changes(tab) == ["3.2 mm", "96 mm → 110 mm", "24 mm → 22 mm", "0°"]

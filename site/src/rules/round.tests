@@ -1,4 +1,4 @@
-import ./cloth { Spill, Stain }
+import ./cloth { Cloth, Spill, Stain }
 import ./cup { Cup }
 import ./helpers { Player, spout_after, spouts_after }
 import ./lineup { Glaze, cups_for }
@@ -194,4 +194,34 @@ test "poured the same way again, a reshaped spout spills less from the source th
 
     expect spouts_that_spilled >= 10
   }
+}
+
+// A whole round, with one press of the same length for each cup.
+fn cloth_after_presses(spout: Spout, glaze: Glaze, ticks: Int) -> Cloth {
+  var round = Round(spout, cups_for(glaze))
+  while round.stage != :over {
+    run(edit round, true, ticks)
+    round.serve()
+    while round.stage != :pouring and round.stage != :over { round.tick(false) }
+  }
+
+  round.tea.cloth
+}
+
+test "a whole round of the same presses spills less from the source that the potter cured" {
+  set_time_limit(2m)
+  var cured = Set<Spill>()
+  for count, glaze in Glaze.all[..4] {
+    for spout in spouts_after(count) {
+      for ticks in [200, 320] {
+        before = cloth_after_presses(spout, glaze, ticks)
+        source = before.largest_source() else panic("every round spills")
+        after = cloth_after_presses(spout.reshaped(source), glaze, ticks)
+        expect after.drops_from(source) < before.drops_from(source)
+        _ = cured.add(source)
+      }
+    }
+  }
+
+  expect cured.size == 4
 }
