@@ -7,15 +7,29 @@ reshapes the spout.
 
 - **Hold** the button, the picture or Space to tilt the pot. Let go early, since some tea is still
   on its way. For the first three cups, a pale band shows how much.
-- A cup that reaches its line is served. If it's short, top it up, or press **Move on** or →.
+- A cup that has reached its line is served when you let go. If it's short, top it up, or press
+  **Move on** or →.
 - A cup within 5 drops of its line is worth 100 points, and each further drop costs 2. Each drop on
   the cloth costs 1. No cup or pot goes below zero. The browser keeps your best score.
+- After each pot, the review stays up for at least a second, so that a late tap can't skip it.
 
 It's written in Stet, whose pages are experimental, and it has only been tried in Chromium.
 
     stet run --watch    # serves it at http://127.0.0.1:8080, and needs Node 22.15 or later
     stet prove          # proves the claims
     stet test           # runs the tests, and needs Chromium for those of the page
+
+## Questions for the owner
+
+- **Should a fast stream overshoot at every cup?** An emptier pot tips further and pours more
+  steeply, so a late cup runs over instead. After steady pours at the earlier cups, holding on
+  overshoots the first cup with 73 of the 98 spouts that a game can reach, the fourth with 13 and
+  the fifth with 1. With 16 of them it overshoots none. The potter could hold a lighter pot closer.
+- **Should a spotless cloth be possible?** Every pour starts slowly, and a search of single presses
+  found none that reached a cup for less than 3 spilled drops, or 12 with the first pot. So the rule
+  and the words for a clean cloth seem never to be met. A pour's first drops could be let off.
+- **Should a game last through a reload?** Only the best score and the sound setting do. The
+  finished pots could be saved too.
 
 ## The rules that it keeps
 
@@ -51,10 +65,11 @@ back from the picture and the magnifier for eight spouts, which between them hav
 **Each reshaping addresses the largest source of spills in the previous round.** It's proved that
 each new pot's spout has the cure below for the source that spilled the most, with its side effects
 and no other change, and that the cure always makes a real change. It's also proved that the
-potter's words blame that source and promise that cure. How far each measurement moves, and that
-the review shows those words and figures, are only tested. So is that the cured spout then spills
-less from that source, with one way of pouring for each source, on every spout that a game can
-reshape.
+potter's words blame that source and promise that cure. How far each measurement moves, and that the
+review shows those words and figures, are only tested. So is that the cured spout then spills less
+from that source. That's tried on every spout that a game can reshape, with one way of pouring a cup
+for each source, and with whole rounds of short and of long presses. It isn't so for every way of
+pouring: a longer spout can overshoot until the pot runs dry, and its last trickle falls short.
 
 | Source | Cure | Side effect |
 |-|-|-|
@@ -69,8 +84,16 @@ spotless cloth leaves the spout as it is. Both are proved.
 **Scores.** It's proved that a cup and a pot get exactly the points given above, that a closer cup
 never scores less, and that spilling more never scores more. It's proved that a tick finishes a cup
 just when the pot is empty, or the player has let go with the cup no more than 5 drops short, and
-that the verdict waits until no tea is in the air. **Move on**, which cups count as served, that a
-served cup gets no more tea, the game's total and the best score are only tested.
+that the verdict waits until no tea is in the air, after **Move on** too. When **Move on** works,
+which cups count as served, that a served cup gets no more tea, the game's total and the best score
+are only tested.
+
+**A pour is the same on every screen.** A press counts from its own time, to the nearest earlier
+120th of a second, wherever the frames fall. That's only tested, on generated presses and frame
+rates. That the page hands over each event's time has only been tried by hand, since a test's tab
+draws a frame at every step. The exceptions are a stall of over a quarter of a second, which counts
+as that much, and a press that the browser reports after a later frame, which counts from that
+frame.
 
 The proofs say nothing about a call that panics or never ends, and most of them would also hold of a
 pot that never poured, so it's tests that show that it does. That a spout is only reshaped, or the
@@ -79,18 +102,18 @@ handed to the code that paints, which includes every cup, stain and falling drop
 don't say what pixels come of it, and they rely on Stet's experimental model of a page.
 
 The tests also cover the pot's swing, that every spout a game can reach can fill a row of cups, the
-controls, the page's figures, one pour at two frame rates, and the levels, stream and stains on the
-canvas. The scenery, and how the rack of finished pots looks, have only been looked at. The sounds
-run in the tests, but nobody has listened to them.
+controls, the page's figures, and the levels, stream and stains on the canvas. The scenery, and how
+the rack of finished pots looks, have only been looked at. The sounds run in the tests, but nobody
+has listened to them.
 
 ## The code
 
 - site/src/rules/ has the game, with no vars or views. The three rules are in tea.stet, spout.stet
-  and game.stet, and the kinds of spill are in drop.stet. Nothing there is random, so the same
-  presses give the same pour.
+  and game.stet, the kinds of spill are in drop.stet, and hand.stet turns presses and frames into
+  ticks. Nothing there is random.
 - site/src/picture/ draws on the canvas, and scene.stet puts the picture together.
 - site/src/play.stet has the state, and the files beside it have the views, the words and the sound.
 
-The page uses Stet's look, icons and dialog. It leaves out widgets/shortcuts, which runs a command on
-a press and can't tell how long a key is held. It leaves out extra/data_table too, since its figures
-are a few labeled numbers, with no rows to sort or search.
+The page uses Stet's look, icons and dialog. It leaves out widgets/shortcuts, which runs a command
+on a press and can't tell how long a key is held. It leaves out extra/data_table too, since its
+figures are a few labeled numbers, with no rows to sort or search.
