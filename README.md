@@ -90,10 +90,10 @@ are only tested.
 
 **A pour is the same on every screen.** A press counts from its own time, to the nearest earlier
 120th of a second, wherever the frames fall. That's only tested, on generated presses and frame
-rates. That the page hands over each event's time has only been tried by hand, since a test's tab
-draws a frame at every step. The exceptions are a stall of over a quarter of a second, which counts
-as that much, and a press that the browser reports after a later frame, which counts from that
-frame.
+rates. That the page hands over each event's time has only been tried by hand, with Space, since a
+test's tab draws a frame at every step. The exceptions are a stall of over a quarter of a second,
+which counts as that much, and a press that the browser reports after a later frame, which counts
+from that frame.
 
 The proofs say nothing about a call that panics or never ends, and most of them would also hold of a
 pot that never poured, so it's tests that show that it does. That a spout is only reshaped, or the
