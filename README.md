@@ -19,18 +19,6 @@ It's written in Stet, whose pages are experimental, and it has only been tried i
     stet prove          # proves the claims
     stet test           # runs the tests, and needs Chromium for those of the page
 
-## Questions for the owner
-
-- **Should a fast stream overshoot at every cup?** An emptier pot tips further and pours more
-  steeply, so a late cup runs over instead. After steady pours at the earlier cups, holding on
-  overshoots the first cup with 73 of the 98 spouts that a game can reach, the fourth with 13 and
-  the fifth with 1. With 16 of them it overshoots none. The potter could hold a lighter pot closer.
-- **Should a spotless cloth be possible?** Every pour starts slowly, and a search of single presses
-  found none that reached a cup for less than 3 spilled drops, or 12 with the first pot. So the rule
-  and the words for a clean cloth seem never to be met. A pour's first drops could be let off.
-- **Should a game last through a reload?** Only the best score and the sound setting do. The
-  finished pots could be saved too.
-
 ## The rules that it keeps
 
 **Every drop is in the pot, in the air, in a cup or on the cloth.** It's proved that those four
@@ -62,6 +50,9 @@ The proofs stop at the geometry. That a stronger flow is faster, and that an out
 spout's radius, are only tested, on every spout that a game can reach. The lip and the bore are read
 back from the picture and the magnifier for eight spouts, which between them have had every cure.
 
+A fast stream needn't overshoot at every cup. A lighter pot or a reshaped spout may run the cup over
+instead, and that's part of learning the pour.
+
 **Each reshaping addresses the largest source of spills in the previous round.** It's proved that
 each new pot's spout has the cure below for the source that spilled the most, with its side effects
 and no other change, and that the cure always makes a real change. It's also proved that the
@@ -79,7 +70,8 @@ pouring: a longer spout can overshoot until the pot runs dry, and its last trick
 | Ran over the brim | The bore is pinched | The lip is rounder |
 
 The brief leaves two cases open. A tie goes to the source that's first in this table, and a
-spotless cloth leaves the spout as it is. Both are proved.
+spotless cloth leaves the spout as it is. Both are proved. A spotless cloth needn't be possible, but
+the rule and the potter's words for one stay.
 
 **Scores.** It's proved that a cup and a pot get exactly the points given above, that a closer cup
 never scores less, and that spilling more never scores more. It's proved that a tick finishes a cup
@@ -87,6 +79,8 @@ just when the pot is empty, or the player has let go with the cup no more than 5
 that the verdict waits until no tea is in the air, after **Move on** too. When **Move on** works,
 which cups count as served, that a served cup gets no more tea, the game's total and the best score
 are only tested.
+
+**A reload begins a new game.** Only the best score and the sound setting last through one.
 
 **A pour is the same on every screen.** A press counts from its own time, to the nearest earlier
 120th of a second, wherever the frames fall. That's only tested, on generated presses and frame

@@ -151,6 +151,19 @@ test "the sound stays off after a reload, and Space still pours after it's click
   expect tab.is_visible("Turn the sound on")
 }
 
+test "a reload begins a new game" {
+  set_time_limit(2m)
+  tab = open_game()
+  tab.set_frame_rate(4)
+  play_round(tab, 2s)
+  tab.click("Try the Celadon pot")
+  hold_space(tab, 1s)
+  expect tab.is_visible("Pot 2 of 5") and ledger(tab).pot < 1850
+  tab.reload()
+  expect tab.is_visible("Pot 1 of 5") and numbers(tab, ".total b") == [0]
+  expect ledger(tab) == Drops { pot: 1850, air: 0, cups: 0, cloth: 0 }
+}
+
 test "opening the help lets go of the pot, and nothing pours behind it" {
   tab = open_game()
   tab.key_down("space")
