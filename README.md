@@ -83,11 +83,12 @@ are only tested.
 **A reload begins a new game.** Only the best score and the sound setting last through one.
 
 **A pour is the same on every screen.** A press counts from its own time, to the nearest earlier
-120th of a second, wherever the frames fall. That's only tested, on generated presses and frame
-rates. That the page hands over each event's time has only been tried by hand, with Space, since a
-test's tab draws a frame at every step. The exceptions are a stall of over a quarter of a second,
-which counts as that much, and a press that the browser reports after a later frame, which counts
-from that frame.
+120th of a second, wherever the frames fall. No handler passes a time: those for Space, Enter, a
+pointer, → and **Move on** all hand over their whole event, and it's proved that every press reaches
+the game with the time of the event that was handed over. That leaves out only a handler that made up
+an event of its own. That the game then plays the right ticks is only tested, on generated presses
+and frame rates. The exceptions are a stall of over a quarter of a second, which counts as that
+much, and a press that the browser reports after a later frame, which counts from that frame.
 
 The proofs say nothing about a call that panics or never ends, and most of them would also hold of a
 pot that never poured, so it's tests that show that it does. That a spout is only reshaped, or the

@@ -5,15 +5,19 @@ import ./help { Help }
 import ./play
 import ./review { Review }
 import ./rules/game { pot_count }
+import ./rules/hand { Hand }
 import ./sound
 import ./stage { Stage }
+
+// Every press reaches the game through these two, which give it its event's time.
+claim never uses Hand.act except [play.act_by_key, play.act_by_pointer]
 
 fn press(event: KeyEvent) {
   sound.wake()
   if not play.is_pouring or event.ctrl or event.alt or event.meta { return }
   match event.key {
-    " " => play.act(:hold(:key(event.key)), event.time_stamp)
-    "ArrowRight" => play.act(:serve, event.time_stamp)
+    " " => play.act_by_key(:hold(:key(event.key)), event)
+    "ArrowRight" => play.act_by_key(:serve, event)
     else => return
   }
 
@@ -23,7 +27,7 @@ fn press(event: KeyEvent) {
 fn release(event: KeyEvent) {
   // Some browsers would click whichever button has the focus, though the key was pressed to pour.
   if play.hand.is_holding(:key(event.key)) { event.prevent_default() }
-  play.act(:let_go(:key(event.key)), event.time_stamp)
+  play.act_by_key(:let_go(:key(event.key)), event)
 }
 
 view Page() {

@@ -45,6 +45,16 @@ test "the same press gives the same pour on a screen whose frames aren't whole t
   expect slow.cups > 50 and ledger_after_a_pour(25) == slow
 }
 
+test "a finger that holds the picture for 1,850 ms pours 141 drops, wherever it falls in a frame" {
+  tab = open_game()
+  wait(each(0ms, 10ms, 25ms, 60ms))
+  tab.finger_down(css("#scene"), 100.0, 100.0)
+  wait(1850ms)
+  tab.finger_up()
+  wait(3s)
+  expect ledger(tab).cups == 141
+}
+
 test "a short cup is scored by how short it is, less what was spilled" {
   tab = open_game()
   for _ in 0..2 {

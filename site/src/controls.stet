@@ -17,7 +17,7 @@ pub view Controls() {
           class.held={play.hand.is_held()}
           autofocus
           on.keydown.enter={
-            if not event.repeat { play.act(:hold(:key(event.key)), event.time_stamp) }
+            if not event.repeat { play.act_by_key(:hold(:key(event.key)), event) }
           }
         >
           "Hold to pour"
@@ -25,7 +25,7 @@ pub view Controls() {
       </Holdable>
       <button
         disabled={not play.game.round.can_serve()}
-        on.click={play.act(:serve, event.time_stamp)}
+        on.click={play.act_by_pointer(:serve, event)}
       >
         "Move on" <Icon name={icons.arrow_right}/>
       </button>

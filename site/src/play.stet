@@ -11,8 +11,21 @@ pub var can_go_on = false
 pub live best = storage.slot("best-score", 0)
 pub live is_pouring = @game.round.stage != :over
 
-// `time` is the event's time stamp.
-pub fn act(what: Act, time: F64) { @hand.act(edit @game, what, time) }
+// A press counts from its own time. These take the whole event, so a handler has no time to get
+// wrong.
+pub fn act_by_key(what: Act, event: KeyEvent) {
+  claim Hand.act called
+  claim before Hand.act(_, _, _, time) { identical(time, event.time_stamp) }
+
+  @hand.act(edit @game, what, event.time_stamp)
+}
+
+pub fn act_by_pointer(what: Act, event: PointerEvent) {
+  claim Hand.act called
+  claim before Hand.act(_, _, _, time) { identical(time, event.time_stamp) }
+
+  @hand.act(edit @game, what, event.time_stamp)
+}
 
 pub fn advance_to(frame_time: F64) { @hand.play_until(edit @game, frame_time) }
 

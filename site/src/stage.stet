@@ -40,11 +40,11 @@ pub view Stage() {
 pub view Holdable(children: view(), ...div) {
   <div
     ...
-    on.pointerdown={if event.button == 0 { play.act(:hold(:pointer(event.id)), event.time_stamp) }}
+    on.pointerdown={if event.button == 0 { play.act_by_pointer(:hold(:pointer(event.id)), event) }}
     // With this handler, the element hears a release that happens outside it.
     on.pointermove={}
-    on.pointerup={play.act(:let_go(:pointer(event.id)), event.time_stamp)}
-    on.pointercancel={play.act(:let_go(:pointer(event.id)), event.time_stamp)}
+    on.pointerup={play.act_by_pointer(:let_go(:pointer(event.id)), event)}
+    on.pointercancel={play.act_by_pointer(:let_go(:pointer(event.id)), event)}
     // A long press on a phone would open a menu in the middle of a pour.
     on.contextmenu.prevent={}
   >
