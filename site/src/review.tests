@@ -1,5 +1,7 @@
 import test_tabs { BrowserTab, becomes_true, css, wait }
-import ./helpers { Drops, hold_space, ledger, numbers, open_game, play_round, remark }
+import ./helpers {
+  Drops, hold_space, ledger, numbers, open_game, play_rough_round, play_round, remark,
+}
 
 with test_tabs
 
@@ -81,6 +83,15 @@ test "a round that falls short gets the spout pulled out, and one that runs over
   expect remark(tab)
     == "Running over is the worst of it. I'll pinch the bore, so that less comes at once."
   expect changes(tab) == ["3.2 mm → 3.6 mm", "110 mm", "22 mm → 19 mm", "0°"]
+}
+
+test "a source with no drops has no bar" {
+  set_time_limit(2m)
+  tab = open_game()
+  play_rough_round(tab)
+  expect tab.texts(css(".spills li"))
+    == ["91 dribbled", "0 fell short", "368 overshot", "153 ran over"]
+  expect tab.texts(css(".spills li:has(i) span")) == ["dribbled", "overshot", "ran over"]
 }
 
 test "a button that's held until the pot runs dry doesn't stay held for the next pot" {
