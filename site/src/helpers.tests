@@ -1,4 +1,4 @@
-import test_tabs { BrowserTab, css, open_tab, wait }
+import test_tabs { BrowserTab, becomes_true, css, open_tab, wait }
 
 // A small window at ten frames a second keeps a test quick, and each frame is exactly twelve ticks.
 pub fn open_game() -> BrowserTab {
@@ -39,3 +39,10 @@ pub fn play_round(tab: BrowserTab, press: Duration) {
 
 // This leaves 91 dribbled, 0 fell short, 368 overshot and 153 ran over on the first pot's cloth.
 pub fn play_rough_round(tab: BrowserTab) { play_round(tab, 2800ms) }
+
+// Holds Space at the first cup until the pot is empty and its review has opened.
+pub fn pour_pot_dry(tab: BrowserTab) {
+  tab.key_down("space")
+  expect becomes_true(40s, () => tab.count(css(".review")) == 1)
+  tab.key_up("space")
+}

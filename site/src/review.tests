@@ -1,6 +1,6 @@
 import test_tabs { BrowserTab, becomes_true, css, wait }
 import ./helpers {
-  Drops, hold_space, ledger, numbers, open_game, play_rough_round, play_round, remark,
+  Drops, hold_space, ledger, numbers, open_game, play_rough_round, play_round, pour_pot_dry, remark,
 }
 
 with test_tabs
@@ -92,6 +92,24 @@ test "a source with no drops has no bar" {
   expect tab.texts(css(".spills li"))
     == ["91 dribbled", "0 fell short", "368 overshot", "153 ran over"]
   expect tab.texts(css(".spills li:has(i) span")) == ["dribbled", "overshot", "ran over"]
+}
+
+// Between them, these rounds leave each source but dribbles at 0, and one at just 5 of 487.
+test "a source has a bar that can be seen just when it has drops, and its row keeps its height" {
+  set_time_limit(3m)
+  tab = open_game()
+  tab.set_frame_rate(4)
+  for press in [1500ms, 2800ms, 2s, 20s] {
+    if press == 20s { pour_pot_dry(tab) } else { play_round(tab, press) }
+    rows = tab.bounding_boxes(css(".spills li"))
+    bars = tab.bounding_boxes(css(".spills i")).filter(bar => bar.width > 0.0)
+    expect bars.all(bar => bar.width >= 5.0 and bar.height >= 5.0)
+    expect rows.map(row => bars.any(bar => bar.overlaps(row)))
+      == numbers(tab, ".spills b").map(drops => drops > 0)
+    expect rows.all(row => row.height.is_near(rows[0].height, 0.1))
+    wait(1s)
+    tab.press("enter")
+  }
 }
 
 test "a button that's held until the pot runs dry doesn't stay held for the next pot" {
