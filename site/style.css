@@ -126,6 +126,7 @@ h1 { margin: 0 auto 0 0; font-size: 1.6rem; font-weight: 600; font-style: italic
 .spills li { margin: 0; padding: 0.3rem 0.7rem 0.45rem; border-radius: 8px; color: var(--faded) }
 .spills .largest { background: var(--panel); color: var(--cream); outline: 1px solid var(--rule) }
 .spills i { display: block; min-width: 0.35rem; height: 0.35rem; margin-top: 0.15rem; border-radius: 1rem }
+.spills li:not(:has(i)) { padding-bottom: 0.95rem }
 
 .reshaping { display: grid; grid-template: auto 1fr auto / 1.15fr 1fr; gap: 0.7rem 1.25rem }
 .reshaping .remark { grid-column: 1 / -1 }

@@ -78,10 +78,9 @@ view Spills(cloth: Cloth) {
         name = words.name_of(source)
         <li class.largest={cloth.largest_source() == some(source)}>
           <b>"{drops}"</b> " " <span>{name.text}</span>
-          <i
-            style.width="{100 * drops / max(cloth.drops(), 1)}%"
-            style.background-color={name.color}
-          ></i>
+          if drops > 0 {
+            <i style.width="{100 * drops / cloth.drops()}%" style.background-color={name.color}></i>
+          }
         </li>
       }
     </ul>
