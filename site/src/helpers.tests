@@ -1,4 +1,4 @@
-import test_tabs { BrowserTab, becomes_true, css, open_tab, wait }
+import test_tabs { BoundingBox, BrowserTab, becomes_true, css, open_tab, wait }
 
 // A small window at ten frames a second keeps a test quick, and each frame is exactly twelve ticks.
 pub fn open_game() -> BrowserTab {
@@ -45,4 +45,28 @@ pub fn pour_pot_dry(tab: BrowserTab) {
   tab.key_down("space")
   expect becomes_true(40s, () => tab.count(css(".review")) == 1)
   tab.key_up("space")
+}
+
+// The part of the page that a window of this size shows.
+pub data Screen { width: Int, height: Int }
+
+pub const phones: List<Screen> = [Screen(360, 640), Screen(390, 664), Screen(667, 375), Screen(844, 390)]
+
+pub fn Screen.new(width: Int, height: Int) -> Screen { Screen { width, height } }
+
+pub fn Screen.open_game(self) -> BrowserTab {
+  tab = open_game()
+  tab.resize(@width, @height)
+  tab.set_frame_rate(4)
+  tab
+}
+
+pub fn Screen.shows(self, box: BoundingBox) -> Bool {
+  is_inside(box, BoundingBox { x: 0.0, y: 0.0, width: F64(@width), height: F64(@height) })
+}
+
+// A browser scrolls by whole pixels, so an edge can be out by a fraction of one.
+pub fn is_inside(box: BoundingBox, frame: BoundingBox) -> Bool {
+  box.x > frame.x - 1.0 and box.x + box.width < frame.x + frame.width + 1.0
+    and box.y > frame.y - 1.0 and box.y + box.height < frame.y + frame.height + 1.0
 }
