@@ -1,5 +1,5 @@
 import test_tabs { BrowserTab, css, wait }
-import ./helpers { Screen, is_inside }
+import ./helpers { Screen, is_inside, ledger, phones }
 
 with test_tabs
 
@@ -18,4 +18,30 @@ test "on a phone on its side, the help opens at its heading and the goal" {
   tab = open_help(Screen(844, 390))
   expect help_shows(tab, css("h2", text: "How to play"))
   expect help_shows(tab, css("p", showing: "Fill each cup exactly to its red line."))
+}
+
+test "in any window, the help opens at its top, and all of it can be read" {
+  tab = open_help(each(phones + [Screen(360, 400), Screen(568, 320), Screen(1280, 800)]))
+  expect help_shows(tab, css("h2")) and help_shows(tab, css("dialog p"))
+
+  tab.scroll_by(css("dialog"), 0.0, 2000.0)
+  wait(500ms)
+  last = css("dialog li:last-child")
+  expect help_shows(tab, last) and help_shows(tab, "Back to the tea")
+  expect not tab.bounding_box(last).overlaps(tab.bounding_box("Back to the tea"))
+}
+
+test "a help that's too long for its window still closes in every way, and nothing pours" {
+  tab = open_help(Screen(844, 390))
+  match each("tap", "outside", "enter", "space", "escape") {
+    "tap" => tab.tap("Back to the tea")
+    "outside" => {
+      tab.finger_down(css("dialog"), -50.0, 100.0)
+      tab.finger_up()
+    }
+    key => tab.press(key)
+  }
+
+  wait(1s)
+  expect tab.count(css("dialog")) == 0 and ledger(tab).pot == 1850
 }
