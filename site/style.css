@@ -40,6 +40,9 @@ h1 { margin: 0 auto 0 0; font-size: 1.6rem; font-weight: 600; font-style: italic
 .help li { margin-block: 0.5rem }
 .help li b { color: var(--tea) }
 
+/* The focus starts on this button, so if it were out of view, the help would open scrolled to it. */
+.way-back { position: sticky; bottom: -1.5rem; margin-block: -0.5rem -1.5rem; padding-block: 0.5rem 1.5rem; background: inherit }
+
 /* Pouring */
 
 .controls {
@@ -173,4 +176,6 @@ h1 { margin: 0 auto 0 0; font-size: 1.6rem; font-weight: 600; font-style: italic
   .controls { grid-template-columns: 1fr; align-content: space-between; gap: 0.4rem; padding: 0 0.7rem 0.7rem }
   .controls .remark { font-size: 1rem }
   .controls .buttons small { display: none }
+  .help { width: 46rem; max-width: 92vw }
+  .help li { margin-block: 0.2rem }
 }

@@ -25,6 +25,8 @@ pub view Help(on.close) {
       <li>"If a cup is short, you can top it up or move on. Every fresh start dribbles again."</li>
       <li>"Between pots, the potter reshapes the spout to cure whatever spilled the most."</li>
     </ul>
-    <button class="primary" on.click={on.close()}>"Back to the tea"</button>
+    <div class="way-back">
+      <button class="primary" on.click={on.close()}>"Back to the tea"</button>
+    </div>
   </dialog.Dialog>
 }

@@ -31,12 +31,12 @@ test "in any window, the help opens at its top, and all of it can be read" {
   expect not tab.bounding_box(last).overlaps(tab.bounding_box("Back to the tea"))
 }
 
-test "a help that's too long for its window still closes in every way, and nothing pours" {
-  tab = open_help(Screen(844, 390))
+test "the help closes in every way, even where it's too long for the window, and nothing pours" {
+  tab = open_help(each(Screen(844, 390), Screen(568, 320)))
   match each("tap", "outside", "enter", "space", "escape") {
     "tap" => tab.tap("Back to the tea")
     "outside" => {
-      tab.finger_down(css("dialog"), -50.0, 100.0)
+      tab.finger_down(css("dialog"), -10.0, 100.0)
       tab.finger_up()
     }
     key => tab.press(key)
