@@ -1,6 +1,7 @@
 import test_tabs { BrowserTab, becomes_true, css, wait }
 import ./helpers {
-  Drops, hold_space, ledger, numbers, open_game, play_rough_round, play_round, pour_pot_dry, remark,
+  Drops, Screen, hold_space, ledger, numbers, open_game, phones, play_rough_round, play_round,
+  pour_pot_dry, remark,
 }
 
 with test_tabs
@@ -145,4 +146,15 @@ test "a tap that was meant for Hold to pour doesn't skip the review" {
   }
 
   expect tab.is_visible("Pot 1 of 5")
+}
+
+test "on a phone, the rough round's review opens on the picture, the potter's words and the way on" {
+  set_time_limit(2m)
+  screen = each(phones)
+  tab = screen.open_game()
+  play_rough_round(tab)
+  expect remark(tab) == "Overshooting is the worst of it. I'll bend the spout down."
+  for target in [css("#scene"), css(".remark"), "Try the Celadon pot"] {
+    expect screen.shows(tab.bounding_box(target))
+  }
 }
