@@ -158,3 +158,93 @@ test "on a phone, the rough round's review opens on the picture, the potter's wo
     expect screen.shows(tab.bounding_box(target))
   }
 }
+
+// Whether all of these are in the window, with none on top of another.
+fn are_in_view(tab: BrowserTab, screen: Screen, targets: [Text]) -> Bool {
+  boxes = targets.flat_map(target => tab.bounding_boxes(target))
+  boxes.all(box => screen.shows(box) and boxes.count(other => other.overlaps(box)) == 1)
+}
+
+fn expect_essentials_in_view(tab: BrowserTab, screen: Screen) {
+  expect are_in_view(tab, screen, [css("header, #scene, .remark, .review button, .finale h2")])
+  expect not tab.overflows_horizontally(css("html"))
+}
+
+fn scroll_page(tab: BrowserTab, distance: F64) {
+  tab.scroll_by(css("main"), 0.0, distance)
+  wait(250ms)
+}
+
+// Reads down the review, until each part has been in view.
+fn expect_the_rest_in_reach(tab: BrowserTab, screen: Screen) {
+  parts = css(".review :is(h2, p:not(:empty), li, dt, dd, canvas, button)")
+  boxes = tab.bounding_boxes(parts)
+  expect boxes.all(box => boxes.count(other => other.overlaps(box)) == 1)
+  expect not tab.overflows_horizontally(css(".review, .review li"))
+
+  var seen = boxes.map(box => screen.shows(box))
+  for _ in 0..6 {
+    if not seen.has(false) { break }
+    scroll_page(tab, F64(screen.height) / 2.0)
+    for index, box in tab.bounding_boxes(parts) { seen[index] = seen[index] or screen.shows(box) }
+  }
+
+  expect not seen.has(false)
+}
+
+test "on a phone, every review opens in view, however the last was left and whatever Space does" {
+  set_time_limit(4m)
+  screen = each(Screen(667, 375), Screen(360, 640))
+  tab = screen.open_game()
+  for pot in 1..=5 {
+    expect are_in_view(tab, screen, [css("header"), css("#scene"), "Hold to pour"])
+    tab.key_down("space")
+    expect becomes_true(40s, () => tab.count(css(".review")) == 1)
+
+    // Space is still down on the odd pots, and is tapped late on the others.
+    if pot % 2 == 1 {
+      wait(2s)
+      tab.key_repeat("space")
+      tab.key_up("space")
+    } else {
+      tab.key_up("space")
+      tab.press("space")
+    }
+
+    wait(1s)
+    expect_essentials_in_view(tab, screen)
+    if pot == 5 { expect tab.texts(css(".finale h2")) == ["All five pots: 0"] }
+    expect_the_rest_in_reach(tab, screen)
+    scroll_page(tab, 2000.0)
+    expect screen.shows(tab.bounding_box(css(".review button")))
+    tab.click(css(".review button"))
+  }
+}
+
+// These are on both sides of each size at which the review's layout changes.
+const other_windows: List<Screen> = [
+  Screen(360, 520), Screen(480, 320), Screen(568, 320), Screen(640, 360), Screen(640, 561),
+  Screen(641, 560), Screen(641, 700), Screen(641, 769), Screen(800, 600), Screen(992, 769),
+  Screen(993, 561), Screen(1280, 400), Screen(1280, 800), Screen(1366, 650),
+]
+
+test "in any window, a review has the essentials in view, and the rest in reach" {
+  set_time_limit(4m)
+  tab = Screen(640, 600).open_game()
+  for pot in 1..=5 {
+    pour_pot_dry(tab)
+    wait(1s)
+    if pot is 1 | 5 {
+      for screen in phones + other_windows {
+        tab.resize(screen.width, screen.height)
+        scroll_page(tab, -2000.0)
+        expect_essentials_in_view(tab, screen)
+        expect_the_rest_in_reach(tab, screen)
+      }
+
+      tab.resize(640, 600)
+    }
+
+    tab.press("enter")
+  }
+}
