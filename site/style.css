@@ -179,3 +179,35 @@ h1 { margin: 0 auto 0 0; font-size: 1.6rem; font-weight: 600; font-style: italic
   .help { width: 46rem; max-width: 92vw }
   .help li { margin-block: 0.2rem }
 }
+
+/* Where a whole review won't fit, the potter's words and the way on come right after the picture. */
+@media (max-width: 40rem), (max-width: 62rem) and (max-height: 48rem) {
+  .stage:has(+ .review) { min-height: clamp(11rem, 100dvh - 20rem, 15rem) }
+  .reshaping, .finale { order: -1 }
+}
+
+/* In a low window they share one strip, and the rest begins below that. */
+@media (max-height: 35rem) and (orientation: landscape) {
+  .stage:has(+ .review) { min-height: max(11rem, 100dvh - 9rem) }
+  .review { grid-template-columns: 2.6fr 1fr minmax(12rem, 1.5fr); gap: 0.5rem 0.75rem; padding: 0.5rem 0.8rem }
+  .review h2 { margin-bottom: 0.4rem; font-size: 1.15rem }
+  .review .remark { align-self: center; font-size: 1rem }
+  .result, .spills { grid-row: 2 / 4 }
+  .reshaping { display: contents }
+  .reshaping .remark { grid-area: 1 / 1 / 2 / -2 }
+  .reshaping button { grid-area: 1 / -2 }
+  .reshaping canvas { grid-area: 2 / -2; height: 6rem }
+  .changes { grid-area: 3 / -2 }
+  .finale { display: grid; grid-area: 1 / 1 / 2 / -1; grid-template-columns: auto 1fr 9rem; align-items: baseline; gap: 0 0.75rem }
+  .finale h2 { margin: 0 }
+  .finale h2 b { font-size: 1.4rem }
+  .finale :is(.remark, .best) { grid-column: 1 / 3 }
+  .finale button { grid-area: 1 / 3 / 3; align-self: center; margin: 0 }
+  .review:has(.finale) .spills { grid-column: 2 / -1 }
+}
+
+@media (max-height: 35rem) and (orientation: landscape) and (max-width: 40rem) {
+  .review { grid-template-columns: 1fr 12rem }
+  .result { grid-area: 4 / 1 / 5 / -1 }
+  .review:has(.finale) .spills { grid-column: 1 / -1 }
+}

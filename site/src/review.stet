@@ -23,13 +23,23 @@ fn measurements(spout: Spout) -> List<(Text, Text)> {
   ]
 }
 
-// The panel takes the focus and its button doesn't, so a late tap on Space can't skip it.
+// The panel takes the focus and its button doesn't, so a late tap on Space can't skip it. With
+// `autofocus`, the browser would scroll to the panel, and away from the stains.
+fn open(panel: HTMLElement) {
+  panel.focus(prevent_scroll: true)
+  Window.scroll("html", 0, 0)
+}
+
 pub view Review() {
   <section
     class="review"
     aria-label="The stains"
     tabindex="-1"
-    autofocus
+    on.mount={open(element)}
+    // Space would scroll too, if it's still held from the pour or is tapped late.
+    on.keydown.space={
+      if event.target_is_self and (event.repeat or not play.can_go_on) { event.prevent_default() }
+    }
     on.keydown.enter={
       if event.target_is_self and not event.repeat and play.game.is_between_pots() {
         play.next_pot()
