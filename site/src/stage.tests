@@ -1,7 +1,9 @@
 // These read pixels back from the canvas. The places are in the scene's units, and were worked out
 // by hand from the shapes of the cup, the bowl and the lip.
 import test_tabs { BrowserTab, TestColor, becomes_true, css, wait }
-import ./helpers { hold_space, ledger, open_game, play_round }
+import ./helpers {
+  Screen, hold_space, ledger, open_game, phones, play_rough_round, play_round, pour_pot_dry,
+}
 import ./picture/camera
 import ./rules/game { Game }
 import ./rules/vector { Vector, heading }
@@ -219,4 +221,49 @@ test "the page fits a phone either way up, with the button in reach" {
 
   play_round(tab, 1500ms)
   expect tab.is_visible("On the cloth") and not tab.overflows_horizontally(css("html"))
+}
+
+fn has_color(color: TestColor, hex: Str) -> Bool {
+  "#{color.r.hex(2)}{color.g.hex(2)}{color.b.hex(2)}" == hex
+}
+
+// Looks down through the middle of each pot. The wall is darker than any pot or score, and a score
+// of 0 is a pill that's 22 high, or at least 12 beside its digit.
+fn expect_whole_pots(tab: BrowserTab, count: Int) {
+  box = tab.bounding_box(css("#scene"))
+  shot = camera.overview(Game().round, Vector(box.width, box.height))
+  for pot in 0..count {
+    middle = shot.to_pixels(Vector(280.0 * F64(pot), 0.0)).x
+    top = tab.color_at(css("#scene"), middle, 0.0)
+    expect max(top.r, max(top.g, top.b)) < 150
+    beside = List.filled_by(130, y => tab.color_at(css("#scene"), middle - 8.0, F64(y)))
+    expect beside.count(color => has_color(color, "#f6efdf")) >= 12
+  }
+}
+
+test "on every phone, the rough round's pot shows whole on the rack, with its score" {
+  set_time_limit(2m)
+  tab = Screen(640, 600).open_game()
+  play_rough_round(tab)
+  for screen in phones {
+    tab.resize(screen.width, screen.height)
+    wait(500ms)
+    expect_whole_pots(tab, 1)
+  }
+}
+
+test "on every phone, five dry pots show whole on the rack, with their scores" {
+  set_time_limit(3m)
+  tab = Screen(640, 600).open_game()
+  for _ in 0..5 {
+    pour_pot_dry(tab)
+    wait(1s)
+    tab.press("enter")
+  }
+
+  for screen in phones {
+    tab.resize(screen.width, screen.height)
+    wait(500ms)
+    expect_whole_pots(tab, 5)
+  }
 }
