@@ -32,11 +32,15 @@ pub fn draw(pen: Pen, game: Game) {
   }
 }
 
-// The pen should be in pixels. A small picture has the points above the pots, so as not to hide
-// them.
+// The pen should be in pixels.
 pub fn draw_points(pen: Pen, shot: Camera, game: Game) {
   for index, round in game.finished() {
-    rise = if shot.zoom < 0.5 { 13.0 + 72.0 * shot.zoom } else { 0.0 }
-    label(pen, "{round.points()}", shot.to_pixels(center_of(index)) - Vector(0.0, rise), "#f6efdf")
+    label(pen, "{round.points()}", points_at(shot, index), "#f6efdf")
   }
+}
+
+// A small picture has the points above the pots, so as not to hide them.
+fn points_at(shot: Camera, index: Int) -> Vector {
+  rise = if shot.zoom < 0.5 { 13.0 + 72.0 * shot.zoom } else { 0.0 }
+  shot.to_pixels(center_of(index)) - Vector(0.0, rise)
 }
