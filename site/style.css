@@ -27,7 +27,8 @@ main {
 main > header { display: flex; align-items: center; gap: 1.5rem; padding: 0.6rem 1.5rem }
 h1 { margin: 0 auto 0 0; font-size: 1.6rem; font-weight: 600; font-style: italic }
 
-.stage { position: relative; flex: 1; min-height: 11rem }
+/* The picture's words are sized in pixels, and it needs this many to fit them round the cups. */
+.stage { --least: 176px; position: relative; flex: 1; min-height: var(--least) }
 .stage canvas { position: absolute; width: 100%; height: 100% }
 
 .standing { display: flex; align-items: baseline; gap: inherit }
@@ -182,13 +183,13 @@ h1 { margin: 0 auto 0 0; font-size: 1.6rem; font-weight: 600; font-style: italic
 
 /* Where a whole review won't fit, the potter's words and the way on come right after the picture. */
 @media (max-width: 40rem), (max-width: 62rem) and (max-height: 48rem) {
-  .stage:has(+ .review) { min-height: clamp(11rem, 100dvh - 20rem, 15rem) }
+  .stage:has(+ .review) { min-height: clamp(var(--least), 100dvh - 20rem, 15rem) }
   .reshaping, .finale { order: -1 }
 }
 
 /* In a low window they share one strip, and the rest begins below that. */
 @media (max-height: 35rem) and (orientation: landscape) {
-  .stage:has(+ .review) { min-height: max(11rem, 100dvh - 9rem) }
+  .stage:has(+ .review) { min-height: max(var(--least), 100dvh - 9rem) }
   .review { grid-template-columns: 2.6fr 1fr minmax(12rem, 1.5fr); gap: 0.5rem 0.75rem; padding: 0.5rem 0.8rem }
   .review h2 { margin-bottom: 0.4rem; font-size: 1.15rem }
   .review .remark { align-self: center; font-size: 1rem }

@@ -21,16 +21,30 @@ pub fn close_up(round: Round, pixels: Vector) -> Camera {
   Camera { corner: Vector(left, drape_height - size.y), zoom, pixels }
 }
 
-// Takes in the whole row and the rack above it, with room under it for two lines of tags.
+// Tags start this far below the tabletop, and the rack's pots end this far above it.
+const tag_depth = 40.0
+const rack_height = 306.0
+
+// Below this zoom, each pot's points go above it, and take this many pixels.
+pub const small_zoom = 0.5
+const points_room = 26.0
+
+// Takes in the whole row and the rack above it, with room under it for two lines of tags. Tags and
+// points don't shrink with the scene, so the zoom is fitted to the height that they leave.
 pub fn overview(round: Round, pixels: Vector) -> Camera {
   width = round.tea.cups[round.tea.cups.size - 1].x + 440.0
-  zoom = min(pixels.x / width, pixels.y / 435.0)
+  (height, tag_room) = (tag_depth + rack_height, 62.0)
+  var zoom = min(min(pixels.x / width, pixels.y / 435.0), (pixels.y - tag_room) / height)
+  if zoom < small_zoom { zoom = min(zoom, (pixels.y - tag_room - points_room) / height) }
   size = pixels / zoom
-  below = max(drape_height, 40.0 + 62.0 / zoom)
+  below = max(drape_height, tag_depth + tag_room / zoom)
   Camera { corner: Vector(-260.0 - (size.x - width) / 2.0, below - size.y), zoom, pixels }
 }
 
 pub fn Camera.toward(self, other: Camera, share: F64) -> Camera {
+  // Rounding could leave the zoom on the wrong side of `small_zoom`.
+  if share == 1.0 { return other }
+
   width = @size().toward(other.size(), share).x
   Camera { ..self, corner: @corner.toward(other.corner, share), zoom: @pixels.x / width }
 }
