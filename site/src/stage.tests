@@ -5,8 +5,10 @@ import ./helpers {
   Screen, hold_space, ledger, open_game, phones, play_rough_round, play_round, pour_pot_dry,
 }
 import ./picture/camera
+import ./rules/cloth { Spill }
 import ./rules/game { Game }
 import ./rules/vector { Vector, heading }
+import ./words
 
 with test_tabs
 
@@ -266,4 +268,63 @@ test "on every phone, five dry pots show whole on the rack, with their scores" {
     wait(500ms)
     expect_whole_pots(tab, 5)
   }
+}
+
+// The part of a row of pixels that has one kind's color.
+data Run { source: Spill, from: Int, to: Int }
+
+fn runs_at(tab: BrowserTab, y: F64, width: Int) -> List<Run> {
+  var runs = List<Run>()
+  for x in 0..width {
+    color = tab.color_at(css("#scene"), F64(x), y)
+    source =
+      Spill.all.first_where(kind => has_color(color, words.name_of(kind).color)) else continue
+    if runs.last() is some(last) and last.to == x and last.source == source {
+      runs[runs.size - 1].to += 1
+    } else {
+      runs.push(Run { source, from: x, to: x + 1 })
+    }
+  }
+
+  runs
+}
+
+// Counts each kind's tags, and checks that they're whole and apart. This reads each line just above
+// its words, where a pill's round ends take 3 pixels from each side.
+fn count_tags(tab: BrowserTab, screen: Screen) -> List<Int> {
+  tab.resize(screen.width, screen.height)
+  wait(500ms)
+  box = tab.bounding_box(css("#scene"))
+  shot = camera.overview(Game().round, Vector(box.width, box.height.round()))
+  var tags = List<Run>()
+  for line in 0..4 {
+    y = shot.to_pixels(Vector(0.0, 44.0)).y + 4.0 + 25.0 * F64(line)
+    if y + 19.0 > box.height { break }
+    runs = runs_at(tab, y, screen.width)
+    expect runs.all(run => 3 <= run.from and run.to <= screen.width - 3)
+    for index in 1..runs.size { expect runs[index].from - runs[index - 1].to >= 8 }
+    tags.append(runs)
+  }
+
+  Spill.all.map(source => tags.count(tag => tag.source == source))
+}
+
+test "the rough round's nine tags are whole and apart" {
+  set_time_limit(2m)
+  tab = Screen(640, 600).open_game()
+  play_rough_round(tab)
+  for screen in phones { expect count_tags(tab, screen) == [5, 0, 2, 2] }
+}
+
+// On the laptop, the tags have words too.
+test "a dry pot's four tags are whole and apart" {
+  set_time_limit(3m)
+  tab = Screen(640, 600).open_game()
+  for _ in 0..5 {
+    pour_pot_dry(tab)
+    wait(1s)
+    tab.press("enter")
+  }
+
+  for screen in phones + [Screen(1366, 650)] { expect count_tags(tab, screen) == [1, 1, 1, 1] }
 }
