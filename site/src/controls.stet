@@ -16,9 +16,7 @@ pub view Controls() {
           class="primary"
           class.held={play.hand.is_held()}
           autofocus
-          on.keydown.enter={
-            if not event.repeat { play.act_by_key(:hold(:key(event.key)), event) }
-          }
+          on.keydown.enter={if not event.repeat { play.act_by_key(:hold(:key(event.key)), event) }}
         >
           "Hold to pour"
         </button>

@@ -50,7 +50,9 @@ pub fn pour_pot_dry(tab: BrowserTab) {
 // The part of the page that a window of this size shows.
 pub data Screen { width: Int, height: Int }
 
-pub const phones: List<Screen> = [Screen(360, 640), Screen(390, 664), Screen(667, 375), Screen(844, 390)]
+pub const phones: List<Screen> = [
+  Screen(360, 640), Screen(390, 664), Screen(667, 375), Screen(844, 390),
+]
 
 pub fn Screen.new(width: Int, height: Int) -> Screen { Screen { width, height } }
 
@@ -67,6 +69,8 @@ pub fn Screen.shows(self, box: BoundingBox) -> Bool {
 
 // A browser scrolls by whole pixels, so an edge can be out by a fraction of one.
 pub fn is_inside(box: BoundingBox, frame: BoundingBox) -> Bool {
-  box.x > frame.x - 1.0 and box.x + box.width < frame.x + frame.width + 1.0
-    and box.y > frame.y - 1.0 and box.y + box.height < frame.y + frame.height + 1.0
+  box.x > frame.x - 1.0
+    and box.x + box.width < frame.x + frame.width + 1.0
+    and box.y > frame.y - 1.0
+    and box.y + box.height < frame.y + frame.height + 1.0
 }

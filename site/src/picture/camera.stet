@@ -35,7 +35,10 @@ pub fn overview(round: Round, pixels: Vector) -> Camera {
   width = round.tea.cups[round.tea.cups.size - 1].x + 440.0
   (height, tag_room) = (tag_depth + rack_height, 62.0)
   var zoom = min(min(pixels.x / width, pixels.y / 435.0), (pixels.y - tag_room) / height)
-  if zoom < small_zoom { zoom = min(zoom, (pixels.y - tag_room - points_room) / height) }
+  if zoom < small_zoom {
+    zoom = min(zoom, (pixels.y - tag_room - points_room) / height)
+  }
+
   size = pixels / zoom
   below = max(drape_height, tag_depth + tag_room / zoom)
   Camera { corner: Vector(-260.0 - (size.x - width) / 2.0, below - size.y), zoom, pixels }
