@@ -59,13 +59,18 @@ pub fn stroke(pen: Pen, width: F64, color: Str) {
 
 // Dark words on a colored pill. The pen should be in pixels, so that they're always legible.
 pub fn label(pen: Pen, text: Str, center: Vector, color: Str) {
-  pen.font = "600 13px system-ui, sans-serif"
-  size = Vector(pen.measure_text(text).width + 16.0, 22.0)
+  size = Vector(label_width(pen, text), 22.0)
   fill_box(pen, center - size / 2.0, size, 11.0, color)
   pen.text_align = :center
   pen.text_baseline = :middle
   pen.fill_style = "#132326"
   pen.fill_text(text, center.x, center.y + 0.5)
+}
+
+// This leaves the pen with a label's font.
+pub fn label_width(pen: Pen, text: Str) -> F64 {
+  pen.font = "600 13px system-ui, sans-serif"
+  pen.measure_text(text).width + 16.0
 }
 
 // Whatever `draw` does to the pen's transform, clip or styles is undone afterward.
