@@ -3,7 +3,8 @@ import ../rules/round { Round }
 import ../rules/vector { Vector }
 
 // `corner` is the point of the scene at the canvas's top left, and `zoom` is pixels to a unit.
-pub data Camera { corner: Vector, zoom: F64, pixels: Vector }
+// `tag_lines` is how many lines of tags go under the table.
+pub data Camera { corner: Vector, zoom: F64, pixels: Vector, tag_lines: Int = 2 }
 
 pub fn Camera.size(self) -> Vector { @pixels / @zoom }
 
@@ -29,11 +30,22 @@ const rack_height = 306.0
 pub const small_zoom = 0.5
 const points_room = 26.0
 
-// Takes in the whole row and the rack above it, with room under it for two lines of tags. Tags and
-// points don't shrink with the scene, so the zoom is fitted to the height that they leave.
+// A picture that's narrower than this has no room for two kinds of tag on one line.
+const narrow_width = 480.0
+pub const tag_line_height = 25.0
+
+// Where the row begins and ends, with a margin for its stains.
+pub fn row_ends(round: Round) -> (F64, F64) {
+  (-260.0, round.tea.cups[round.tea.cups.size - 1].x + 180.0)
+}
+
+// Takes in the whole row and the rack above it, with room under it for the tags. Tags and points
+// don't shrink with the scene, so the zoom is fitted to the height that they leave.
 pub fn overview(round: Round, pixels: Vector) -> Camera {
-  width = round.tea.cups[round.tea.cups.size - 1].x + 440.0
-  (height, tag_room) = (tag_depth + rack_height, 62.0)
+  (left, right) = row_ends(round)
+  width = right - left
+  tag_lines = if pixels.x < narrow_width { 4 } else { 2 }
+  (height, tag_room) = (tag_depth + rack_height, 12.0 + tag_line_height * F64(tag_lines))
   var zoom = min(min(pixels.x / width, pixels.y / 435.0), (pixels.y - tag_room) / height)
   if zoom < small_zoom {
     zoom = min(zoom, (pixels.y - tag_room - points_room) / height)
@@ -41,7 +53,7 @@ pub fn overview(round: Round, pixels: Vector) -> Camera {
 
   size = pixels / zoom
   below = max(drape_height, tag_depth + tag_room / zoom)
-  Camera { corner: Vector(-260.0 - (size.x - width) / 2.0, below - size.y), zoom, pixels }
+  Camera { corner: Vector(left - (size.x - width) / 2.0, below - size.y), zoom, pixels, tag_lines }
 }
 
 pub fn Camera.toward(self, other: Camera, share: F64) -> Camera {

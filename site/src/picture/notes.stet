@@ -7,11 +7,12 @@ import ../rules/round { Round }
 import ../rules/score { is_on_the_line }
 import ../rules/vector { Vector }
 import ../words
-import ./camera { Camera }
+import ./camera { Camera, tag_line_height }
 import ./paint { Pen, label, label_width }
+import ./spacing { Span }
 
 pub fn draw(pen: Pen, shot: Camera, round: Round) {
-  for pill in hang(tags(round.tea.cloth), shot, text => label_width(pen, text)) {
+  for pill in hang(tags(round.tea.cloth), shot, round, text => label_width(pen, text)) {
     label(pen, pill.text, pill.center, words.name_of(pill.source).color)
   }
 
@@ -31,7 +32,7 @@ fn draw_verdict(pen: Pen, shot: Camera, cup: Cup) {
 // One kind of spill at one cup.
 data Tag { source: Spill, x: F64, drops: Int }
 
-// A tag hangs about where its kind of spill lands. The places are fixed, so tags keep apart.
+// A tag hangs about where its kind of spill lands.
 table offset_from_cup(source: Spill) -> F64 {
   :dribble   => -140.0
   :shortfall => -70.0
@@ -66,13 +67,58 @@ fn tags(cloth: Cloth) -> List<Tag> {
 // A tag as it's drawn, in pixels.
 data Pill { source: Spill, text: Text, center: Vector, width: F64 }
 
-// Kinds that land side by side take different lines, so their tags don't cover each other.
-fn hang(all: [Tag], shot: Camera, width_of: fn(Str) -> F64) -> List<Pill> {
-  all.map(tag => {
-    name = words.name_of(tag.source)
-    line = if tag.source is :dribble | :overflow { 0.0 } else { 1.0 }
-    center = shot.to_pixels(Vector(tag.x, 44.0)) + Vector(0.0, 12.0 + 25.0 * line)
-    text = if has_room_for_words(shot) { "{tag.drops} {name.text}" } else { "{tag.drops}" }
-    Pill { source: tag.source, text, center, width: width_of(text) }
+// Kinds that land side by side take different lines. With four lines, each kind has its own.
+fn lines_of(all: [Tag], shot: Camera) -> List<List<Tag>> {
+  kinds: List<List<Spill>> = if shot.tag_lines == 4 {
+    [[:dribble], [:overflow], [:overshoot], [:shortfall]]
+  } else {
+    [[:dribble, :overflow], [:shortfall, :overshoot]]
+  }
+
+  lines = kinds.map(shared => all.filter(tag => shared.has(tag.source)).sorted_by(tag => tag.x))
+  if shot.tag_lines == 4 { lines.filter(line => not line.is_empty()) } else { lines }
+}
+
+// Tags slide apart along their lines, and leave out their words if some line has no room for them.
+fn hang(all: [Tag], shot: Camera, round: Round, width_of: fn(Str) -> F64) -> List<Pill> {
+  lines = lines_of(all, shot)
+  (left, right) = edges(shot, round)
+  has_words = has_room_for_words(shot) and lines.all(line => {
+    spacing.fit_between(line.map(tag => span_of(pill_for(tag, shot, true, width_of))), left, right)
   })
+
+  var hung = List<Pill>()
+  for number, line in lines {
+    pills = line.map(tag => pill_for(tag, shot, has_words, width_of))
+    starts = spacing.spread(pills.map(span_of), left, right)
+    for index, pill in pills {
+      shift = Vector(F64(starts[index] - span_of(pill).left), tag_line_height * F64(number))
+      hung.push(Pill { ..pill, center: pill.center + shift })
+    }
+  }
+
+  hung
+}
+
+// Tags stay between these, which in a review are the picture's edges. In a close view they take in
+// the whole row, so that the tags of the other cups aren't drawn in.
+fn edges(shot: Camera, round: Round) -> (Int, Int) {
+  (first, last) = camera.row_ends(round)
+  left = min(shot.to_pixels(Vector(first, 0.0)).x, 0.0)
+  right = max(shot.to_pixels(Vector(last, 0.0)).x, shot.pixels.x)
+  (left.round().to_int_clamped(), right.round().to_int_clamped())
+}
+
+// Where a tag would hang if it were the only one.
+fn pill_for(tag: Tag, shot: Camera, has_words: Bool, width_of: fn(Str) -> F64) -> Pill {
+  text = if has_words { "{tag.drops} {words.name_of(tag.source).text}" } else { "{tag.drops}" }
+  center = shot.to_pixels(Vector(tag.x, 44.0)) + Vector(0.0, 12.0)
+  Pill { source: tag.source, text, center, width: width_of(text) }
+}
+
+// The pixels that a pill touches, and one more on each side.
+fn span_of(pill: Pill) -> Span {
+  left = (pill.center.x - pill.width / 2.0).floor().to_int_clamped() - 1
+  right = (pill.center.x + pill.width / 2.0).ceil().to_int_clamped() + 1
+  Span { left, width: right - left }
 }

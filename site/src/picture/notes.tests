@@ -1,4 +1,5 @@
 import ../rules/cloth { Cloth }
+import ../rules/game { Game }
 import ../rules/helpers { Player, every_spout }
 import ./helpers as shots { Height, Width, review_shot, shows }
 
@@ -39,7 +40,7 @@ fn are_apart(a: Pill, b: Pill) -> Bool {
 
 // Each tag is drawn once, whole and apart from the rest, within `reach` pixels of its place.
 fn expect_legible(all: [Tag], shot: Camera, reach: F64) {
-  pills = hang(all, shot, wide)
+  pills = hang(all, shot, Game().round, wide)
   for index, pill in pills {
     expect shows(shot, pill.center, Vector(pill.width, 22.0))
     expect pills[..index].all(other => are_apart(pill, other))
@@ -72,6 +73,11 @@ fn crowd(digits: [Int]) -> List<Tag> {
   all
 }
 
+// Tags with words are wider, so a crowd of them spreads further.
+fn expect_crowd_legible(all: [Tag], shot: Camera) {
+  expect_legible(all, shot, if has_room_for_words(shot) { 100.0 } else { 60.0 })
+}
+
 type Digits = Int where 0 <= it <= 4
 
 test "whatever the counts, a review's tags are whole, apart and near their places" (
@@ -79,7 +85,7 @@ test "whatever the counts, a review's tags are whole, apart and near their place
   width: Width,
   height: Height,
 ) {
-  expect_legible(crowd(digits.map(count => Int(count))), review_shot(width, height), 100.0)
+  expect_crowd_legible(crowd(digits.map(count => Int(count))), review_shot(width, height))
 }
 
 test "so are the widest tags that a pot can fill, at every width" {
@@ -88,7 +94,7 @@ test "so are the widest tags that a pot can fill, at every width" {
   if each(false, true) { digits = [4, 4, 4, 4] + digits[4..] }
   for width in 360..=1400 {
     for height in [176, 240, 340] {
-      expect_legible(crowd(digits), review_shot(width, height), 100.0)
+      expect_crowd_legible(crowd(digits), review_shot(width, height))
     }
   }
 }
@@ -103,4 +109,41 @@ test "on a phone, the tags of a real round stay within a few pixels of their pla
       }
     }
   }
+}
+
+// What the tags say on the smallest phone, for each kind in turn.
+fn said(game: Game) -> List<List<Text>> {
+  shot = review_shot(360, 240)
+  pills = hang(tags(game.round.tea.cloth), shot, game.round, wide)
+  Spill.all.map(source => pills.filter(pill => pill.source == source).map(pill => pill.text))
+}
+
+test "the rough round's tags have its numbers" {
+  var game = Game()
+  for _ in 0..5 {
+    for _ in 0..336 { game.tick(true) }
+    game.serve()
+    for _ in 0..480 { game.tick(false) }
+  }
+
+  expect said(game) == [["17", "15", "13", "14", "32"], [], ["191", "177"], ["113", "40"]]
+}
+
+test "so have the fifth dry pot's" {
+  var game = Game()
+  while not game.is_over() {
+    game.next_pot()
+    game.tick(true)
+  }
+
+  expect said(game) == [["104"], ["5"], ["296"], ["1145"]]
+}
+
+test "while pouring, the tags keep to two lines, and those of far cups stay out of the picture" {
+  round = Game().round
+  shot = camera.close_up(round, Vector(360.0, 330.0))
+  pills = hang(crowd(List.filled(20, 2)), shot, round, wide)
+  expect pills.filter(pill => pill.center.x < 360.0).size == 5
+  expect pills.all(pill => shows(shot, Vector(180.0, pill.center.y), Vector(0.0, 0.0)))
+  for index, pill in pills { expect pills[..index].all(other => are_apart(pill, other)) }
 }
