@@ -177,7 +177,7 @@ h1 { margin: 0 auto 0 0; font-size: 1.6rem; font-weight: 600; font-style: italic
   .controls { grid-template-columns: 1fr; align-content: space-between; gap: 0.4rem; padding: 0 0.7rem 0.7rem }
   .controls .remark { font-size: 1rem }
   .controls .buttons small { display: none }
-  .help { width: 46rem; max-width: 92vw }
+  .help { width: 46rem; max-width: 92vw; font-size: 0.875rem }
   .help li { margin-block: 0.2rem }
 }
 

@@ -1,4 +1,4 @@
-import test_tabs { BoundingBox, BrowserTab, becomes_true, css, open_tab, wait }
+import test_tabs { BoundingBox, BrowserTab, becomes_true, css, open_blank_tab, open_tab, wait }
 
 // A small window at ten frames a second keeps a test quick, and each frame is exactly twelve ticks.
 pub fn open_game() -> BrowserTab {
@@ -56,10 +56,14 @@ pub const phones: List<Screen> = [
 
 pub fn Screen.new(width: Int, height: Int) -> Screen { Screen { width, height } }
 
-pub fn Screen.open_game(self) -> BrowserTab {
-  tab = open_game()
+// A touch screen gets larger text and buttons, so it has less room.
+pub fn Screen.open_game(self, has_touch: Bool = true) -> BrowserTab {
+  tab = open_blank_tab()
+  if has_touch { tab.add_touch_screen() }
   tab.resize(@width, @height)
+  tab.visit("/")
   tab.set_frame_rate(4)
+  wait(500ms)
   tab
 }
 

@@ -230,7 +230,7 @@ const other_windows: List<Screen> = [
 
 test "in any window, a review has the essentials in view, and the rest in reach" {
   set_time_limit(4m)
-  tab = Screen(640, 600).open_game()
+  tab = Screen(640, 600).open_game(has_touch: each(false, true))
   for pot in 1..=5 {
     pour_pot_dry(tab)
     wait(1s)
