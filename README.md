@@ -13,7 +13,8 @@ reshapes the spout.
   the cloth costs 1. No cup or pot goes below zero. The browser keeps your best score.
 - After each pot, the review stays up for at least a second, so that a late tap can't skip it.
 
-It's written in Stet, whose pages are experimental, and it has only been tried in Chromium.
+It's written in Stet, whose pages are experimental, and it has only been tried in Chromium, and
+never on a real phone.
 
     stet run --watch    # serves it at http://127.0.0.1:8080, and needs Node 22.15 or later
     stet prove          # proves the claims
@@ -80,6 +81,21 @@ that the verdict waits until no tea is in the air, after **Move on** too. When *
 which cups count as served, that a served cup gets no more tea, the game's total and the best score
 are only tested.
 
+**A review opens on the stains, the potter's words and the way on,** with no scrolling, and after the
+last pot on the game's total too. On a small screen, the other figures follow below. Space doesn't
+scroll a review in its first second, or while it's still held from the pour. Each finished pot shows
+whole on the rack, with its score, and a source has a bar just when it has drops. The help opens at
+its top. All of that is only tested, and the review in windows from 360×520 and 480×320 up, both
+with a touch screen and without.
+
+**No stain's tag hides another, and each kind's tags add up to its figure in the review.** Crowded
+tags slide apart along their line, and leave out their words where there's no room for them. In a
+review that's under 480 pixels wide, each kind has a line of its own. It's proved that the counts
+that are worked out for each kind's tags add up to its figure, and that sliding leaves the tags on a
+line apart, and between the edges if there's room for them all. Measuring and drawing them is only
+tested. So is that in a review there always is room, and that each tag stays near its stain, which
+is tried on generated counts in pictures from 360 pixels wide.
+
 **A reload begins a new game.** Only the best score and the sound setting last through one.
 
 **A pour is the same on every screen.** A press counts from its own time, to the nearest earlier
@@ -97,9 +113,8 @@ handed to the code that paints, which includes every cup, stain and falling drop
 don't say what pixels come of it, and they rely on Stet's experimental model of a page.
 
 The tests also cover the pot's swing, that every spout a game can reach can fill a row of cups, the
-controls, the page's figures, and the levels, stream and stains on the canvas. The scenery, and how
-the rack of finished pots looks, have only been looked at. The sounds run in the tests, but nobody
-has listened to them.
+controls, the page's figures, and the levels, stream and stains on the canvas. The scenery has only
+been looked at. The sounds run in the tests, but nobody has listened to them.
 
 ## The code
 
