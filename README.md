@@ -81,12 +81,12 @@ that the verdict waits until no tea is in the air, after **Move on** too. When *
 which cups count as served, that a served cup gets no more tea, the game's total and the best score
 are only tested.
 
-**A review opens on the stains, the potter's words and the way on,** with no scrolling, and after the
-last pot on the game's total too. On a small screen, the other figures follow below. Space doesn't
-scroll a review in its first second, or while it's still held from the pour. Each finished pot shows
-whole on the rack, with its score, and a source has a bar just when it has drops. The help opens at
-its top. All of that is only tested, and the review in windows from 360×520 and 480×320 up, both
-with a touch screen and without.
+**A review opens on the stains, the potter's words and the way on,** with no scrolling, and after
+the last pot on the game's total too. On a small screen, the other figures follow below. Space
+doesn't scroll a review in its first second, or while it's still held from the pour. Each finished
+pot shows whole on the rack, with its score, and a source has a bar just when it has drops. The help
+opens at its top. All of that is only tested, and the review in windows from 360×520 and 480×320 up,
+both with a touch screen and without.
 
 **No stain's tag hides another, and each kind's tags add up to its figure in the review.** Crowded
 tags slide apart along their line, and leave out their words where there's no room for them. In a
@@ -101,10 +101,10 @@ is tried on generated counts in pictures from 360 pixels wide.
 **A pour is the same on every screen.** A press counts from its own time, to the nearest earlier
 120th of a second, wherever the frames fall. No handler passes a time: those for Space, Enter, a
 pointer, → and **Move on** all hand over their whole event, and it's proved that every press reaches
-the game with the time of the event that was handed over. That leaves out only a handler that made up
-an event of its own. That the game then plays the right ticks is only tested, on generated presses
-and frame rates. The exceptions are a stall of over a quarter of a second, which counts as that
-much, and a press that the browser reports after a later frame, which counts from that frame.
+the game with the time of the event that was handed over. That leaves out only a handler that made
+up an event of its own. That the game then plays the right ticks is only tested, on generated
+presses and frame rates. The exceptions are a stall of over a quarter of a second, which counts as
+that much, and a press that the browser reports after a later frame, which counts from that frame.
 
 The proofs say nothing about a call that panics or never ends, and most of them would also hold of a
 pot that never poured, so it's tests that show that it does. That a spout is only reshaped, or the

@@ -207,6 +207,7 @@ h1 { margin: 0 auto 0 0; font-size: 1.6rem; font-weight: 600; font-style: italic
   .review:has(.finale) .spills { grid-column: 2 / -1 }
 }
 
+/* The narrowest of those has no room for the cups' scores beside the rest. */
 @media (max-height: 35rem) and (orientation: landscape) and (max-width: 40rem) {
   .review { grid-template-columns: 1fr 12rem }
   .result { grid-area: 4 / 1 / 5 / -1 }
