@@ -13,6 +13,26 @@ reshapes the spout.
   the cloth costs 1. No cup or pot goes below zero. The browser keeps your best score.
 - After each pot, the review stays up for at least a second, so that a late tap can't skip it.
 
+That scored game is "the test". **Practice** lets you try a pot without it counting.
+
+- It's offered at each pot's first cup until the pot first tilts, in a review for the new pot, and
+  after the last pot for any of that game's five. In a review it waits the same second as the way on.
+- It starts with that pot's own glaze, spout and cups, a full pot and a clean cloth. It has no
+  review and no reshaping, and none of it is saved.
+- A try is one cup, poured and finished as in the test. Then the potter waits, and nothing pours.
+  Its **net** is the cup's points less this try's own spills, and can be below zero. An unfinished
+  try has none. The best net at each cup lasts until you leave practice.
+- **Again**, or R, puts everything back as it was when the pot arrived at this cup. **Start over**
+  goes back to the first cup. **Back to the test** returns to just what you left, and a review waits
+  its second again. All three work at any moment.
+- **Next cup**, or →, keeps the try's tea and stains, once its figures have been up for a second. It
+  isn't offered after the fifth cup, or when the pot is empty. You can pour as soon as you've
+  pressed it, and a → that's still held from **Move on** doesn't press it.
+- Again, Start over and going in or out let go of whatever you're holding, until you press afresh.
+- The pale band shows at every cup, and so does a gauge of the stream's speed. That marks the speed
+  under which the lip holds tea, says "Clinging" just when tea is flowing and some of it clings, and
+  shades the speeds that would now land in the cup.
+
 It's written in Stet, whose pages are experimental, and it has only been tried in Chromium, and
 never on a real phone.
 
@@ -95,6 +115,14 @@ that are worked out for each kind's tags add up to its figure, and that sliding 
 line apart, and between the edges if there's room for them all. Measuring and drawing them is only
 tested. So is that in a review there always is room, and that each tag stays near its stain, which
 is tried on generated counts in pictures from 360 pixels wide.
+
+**Nothing in practice changes the test:** its tea, stains, scores, next spout or the best score.
+
+**The same presses pour the same tea in practice as in the test,** however many tries were thrown
+away.
+
+**In practice too, every drop is in the pot, in the air, in a cup or on the cloth.** Again and Start
+over lay the table afresh, and apart from that, all the rules about drops and stains hold there.
 
 **A reload begins a new game.** Only the best score and the sound setting last through one.
 
