@@ -100,6 +100,14 @@ pub fn Round.tick(edit self, is_held: Bool) {
   if @stage is :moving(ticks) { @carry_pot(ticks) }
 }
 
+// A tick in which the potter waits at a served cup, and only lets the pot swing upright.
+pub fn Round.linger(edit self) {
+  claim identical(@tea, old @tea) and @stage == old @stage and @cup_index == old @cup_index
+  claim @pot.spout == old @pot.spout
+
+  @pot.swing(false, @tea.in_pot)
+}
+
 // How many drops the cup would end up with, if the button were let go now.
 pub fn Round.forecast(self) -> Int {
   var future = copy self
