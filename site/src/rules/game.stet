@@ -5,7 +5,7 @@ import ./round { Round }
 import ./spout { Spout, addresses, follows_table, max_reshapings }
 
 pub const pot_count = max_reshapings + 1
-const practice_cups = 3
+const guided_cups = 3
 
 pub type Game { pub readonly earlier: List<Round>, pub readonly round: Round }
   claim @round.pot.spout.reshapings <= @earlier.size < pot_count
@@ -47,7 +47,7 @@ pub fn Game.is_over(self) -> Bool { @round.stage == :over and @earlier.size == p
 
 // While the player learns how early to let go, the first cups show where the tea would end up.
 pub fn Game.forecast(self) -> Int? {
-  if @earlier.is_empty() and @round.cup_index < practice_cups { @round.forecast() } else { none }
+  if @earlier.is_empty() and @round.cup_index < guided_cups { @round.forecast() } else { none }
 }
 
 pub fn Game.tick(edit self, is_held: Bool) {
@@ -71,6 +71,14 @@ pub fn Game.next_spout(self) -> Spout {
   spout = @round.pot.spout
   source = @round.tea.cloth.largest_source() else return spout
   spout.reshaped(source)
+}
+
+// The spout that a pot can be practiced with now. It's none if that pot isn't on offer.
+pub fn Game.spout_to_practice(self, glaze: Glaze) -> Spout? {
+  if @is_over() { return @finished()[Int(glaze)].pot.spout }
+  if @is_between_pots() and glaze == @next_glaze() { return @next_spout() }
+  if not @round.has_tilted and glaze == @glaze() { return @round.pot.spout }
+  none
 }
 
 // Does nothing in the middle of a round, or after the last.

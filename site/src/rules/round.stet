@@ -21,6 +21,7 @@ pub type Round {
   pub readonly pot: Pot,
   pub readonly cup_index: Size = 0,
   pub readonly stage: Stage = :pouring,
+  pub readonly has_tilted: Bool = false,
   in_pot_on_arrival: Int = pot_drops,
   // These carry fractions of a drop from one tick to the next.
   drops_due: F64 = 0.0,
@@ -94,6 +95,7 @@ pub fn Round.tick(edit self, is_held: Bool) {
   claim if old @stage == :settling and @stage != :settling { @tea.air.is_empty() }
 
   @pot.swing(is_held and @stage == :pouring, @tea.in_pot)
+  if @pot.tilt > 0.0 { @has_tilted = true }
   @release_drops()
   @tea.fall(@pot)
   @stage = @next_stage(is_held)

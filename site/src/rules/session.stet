@@ -1,0 +1,64 @@
+// The test, which is the scored game, and any practice that the player has left it for.
+import ./game { Game }
+import ./lineup { Glaze }
+import ./practice { Practice }
+import ./round { Round }
+
+pub type Session { pub readonly game: Game, pub readonly practice: Practice? = none }
+
+pub fn Session.new() -> Session { Session { game: Game() } }
+
+pub fn Session.is_practicing(self) -> Bool { @practice is not none }
+
+// The round that the player sees and pours.
+pub fn Session.round(self) -> read Round {
+  if @practice is some(practice) { practice.round } else { @game.round }
+}
+
+pub fn Session.glaze(self) -> Glaze { @practice?.glaze else @game.glaze() }
+
+// In practice, every cup shows where the tea would end up.
+pub fn Session.forecast(self) -> Int? {
+  if @practice is some(practice) { practice.round.forecast() } else { @game.forecast() }
+}
+
+pub fn Session.tick(edit self, is_held: Bool) {
+  if edit @practice is some(practice) { practice.tick(is_held) } else { @game.tick(is_held) }
+}
+
+pub fn Session.serve(edit self) {
+  if edit @practice is some(practice) { practice.serve() } else { @game.serve() }
+}
+
+pub fn Session.next_pot(edit self) {
+  if not @is_practicing() { @game.next_pot() }
+}
+
+pub fn Session.play_again(edit self) {
+  if not @is_practicing() and @game.is_over() { @game = Game() }
+}
+
+pub fn Session.next_cup(edit self) {
+  if edit @practice is some(practice) { practice.next_cup() }
+}
+
+// The ways of putting another table in front of the player.
+pub type Switch = practice(Glaze) | again | start_over | back_to_test
+
+// Returns false, and does nothing, if that isn't on offer.
+pub fn Session.switch(edit self, switch: Switch) -> Bool {
+  if edit @practice is some(practice) {
+    match switch {
+      :practice(_) => return false
+      :again => practice.again()
+      :start_over => practice.start_over()
+      :back_to_test => @practice = none
+    }
+  } else {
+    :practice(glaze) = switch else return false
+    spout = @game.spout_to_practice(glaze) else return false
+    @practice = Practice(glaze, spout)
+  }
+
+  true
+}

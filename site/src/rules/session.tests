@@ -1,0 +1,104 @@
+import ./game { Game }
+import ./lineup { Glaze }
+
+// A game in which this many pots have been tested, with the last one's review still open.
+fn after_pots(count: Int) -> Session {
+  var game = Game()
+  for _ in 0..count {
+    game.next_pot()
+    for _ in 0..5 {
+      for _ in 0..252 { game.tick(true) }
+      game.serve()
+      for _ in 0..480 { game.tick(false) }
+    }
+  }
+
+  Session { game }
+}
+
+fn on_offer(session: Session) -> List<Glaze> {
+  Glaze.all.filter(glaze => {
+    var trial = copy session
+    trial.switch(:practice(glaze))
+  })
+}
+
+fn run(edit session: Session, is_held: Bool, ticks: Int) {
+  for _ in 0..ticks { session.tick(is_held) }
+}
+
+test "a pot is on offer in the review before it, and then until it first tilts" {
+  for count, glaze in Glaze.all {
+    var session = after_pots(count)
+    expect on_offer(session) == [glaze]
+    session.next_pot()
+    run(edit session, false, 100)
+    expect on_offer(session) == [glaze]
+
+    // One tick's tilt spills nothing, and the pot is soon upright again.
+    run(edit session, true, 1)
+    expect on_offer(session) == []
+    run(edit session, false, 100)
+    expect on_offer(session) == [] and session.round().tea.in_pot == 1850
+  }
+}
+
+test "practice starts just as that pot's test does, before the test and after the game" {
+  var ended = after_pots(5)
+  expect on_offer(ended) == Glaze.all
+  for count, glaze in Glaze.all {
+    var early = after_pots(count), tested = copy early
+    tested.next_pot()
+    expect early.switch(:practice(glaze)) and ended.switch(:practice(glaze))
+    expect early.round() == tested.round() and ended.round() == tested.round()
+    expect early.glaze() == glaze and ended.glaze() == glaze
+    expect ended.switch(:back_to_test)
+  }
+}
+
+test "in practice every cup has a forecast, and the best nets go when it's left" {
+  var session = after_pots(1)
+  expect session.switch(:practice(:celadon))
+  for cup in 0..5 {
+    run(edit session, true, 220)
+    forecast = session.forecast()
+    session.serve()
+    run(edit session, false, 480)
+    expect forecast == some(session.round().tea.cups[cup].drops)
+    session.next_cup()
+  }
+
+  expect session.switch(:back_to_test) and session.forecast() is none
+  expect session.switch(:practice(:celadon))
+  expect session.practice is some(practice) and practice.best() is none
+}
+
+type Move =
+  | hold(ticks: u8)
+  | wait(ticks: u8)
+  | serve
+  | next_cup
+  | next_pot
+  | play_again
+  | by(Switch)
+
+test "whatever is pressed in practice, the test is as it was left" (moves: [Move]) {
+  set_time_limit(2m)
+  left = after_pots(each(0, 1, 5))
+  var session = copy left
+  expect session.switch(:practice(on_offer(left)[0]))
+  for move in moves {
+    match move {
+      :hold(ticks) => run(edit session, true, ticks)
+      :wait(ticks) => run(edit session, false, ticks)
+      :serve => session.serve()
+      :next_cup => session.next_cup()
+      :next_pot => session.next_pot()
+      :play_again => session.play_again()
+      :by(:back_to_test) => {}
+      :by(switch) => _ = session.switch(switch)
+    }
+  }
+
+  expect session.switch(:back_to_test) and session == left
+}
