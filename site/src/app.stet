@@ -16,6 +16,7 @@ fn press(event: KeyEvent) {
   sound.wake()
   if not play.is_pouring or event.ctrl or event.alt or event.meta { return }
   match event.key {
+    " " if event.repeat => play.act_by_key(:repeat(:key(event.key)), event)
     " " => play.act_by_key(:hold(:key(event.key)), event)
     "ArrowRight" => play.act_by_key(:serve, event)
     else => return

@@ -22,7 +22,7 @@ pub view Finale() {
         "Your best is {play.best.value.with_commas()}."
       }
     </p>
-    <button class="primary" disabled={not play.can_go_on} on.click={play.start_over()}>
+    <button class="primary" disabled={not play.can_go_on} on.click={play.play_again()}>
       <Icon name={icons.rotate_ccw}/> "Play again"
     </button>
   </div>

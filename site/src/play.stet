@@ -1,15 +1,16 @@
-// The game that's being played, and what the player is holding.
+// The game that's being played, any practice, and what the player is holding.
 import storage
-import ./rules/game { Game }
 import ./rules/hand { Act, Hand }
+import ./rules/session { Session }
 
-pub var game = Game()
+pub var session = Session()
 pub var hand = Hand()
 pub var is_new_best = false
 pub var can_go_on = false
 
 pub live best = storage.slot("best-score", 0)
-pub live is_pouring = @game.round.stage != :over
+pub live game = @session.game
+pub live is_pouring = @session.is_practicing() or @game.round.stage != :over
 
 // A press counts from its own time. These take the whole event, so a handler has no time to get
 // wrong.
@@ -17,29 +18,29 @@ pub fn act_by_key(what: Act, event: KeyEvent) {
   claim Hand.act called
   claim before Hand.act(_, _, _, time) { identical(time, event.time_stamp) }
 
-  @hand.act(edit @game, what, event.time_stamp)
+  @hand.act(edit @session, what, event.time_stamp)
 }
 
 pub fn act_by_pointer(what: Act, event: PointerEvent) {
   claim Hand.act called
   claim before Hand.act(_, _, _, time) { identical(time, event.time_stamp) }
 
-  @hand.act(edit @game, what, event.time_stamp)
+  @hand.act(edit @session, what, event.time_stamp)
 }
 
-pub fn advance_to(frame_time: F64) { @hand.play_until(edit @game, frame_time) }
+pub fn advance_to(frame_time: F64) { @hand.play_until(edit @session, frame_time) }
 
 pub fn let_go_of_all() { @hand.let_go_of_all() }
 
 pub fn next_pot() {
   if not @can_go_on { return }
-  @game.next_pot()
+  @session.next_pot()
   begin_pot()
 }
 
-pub fn start_over() {
+pub fn play_again() {
   if not @can_go_on { return }
-  @game = Game()
+  @session.play_again()
   @is_new_best = false
   begin_pot()
 }

@@ -1,8 +1,8 @@
 // The sounds of a pour. Each is a short tone that stops by itself, so none can be left playing.
 import browser
 import storage
-import ./rules/round { Round }
 import ./rules/score { is_on_the_line }
+import ./rules/session { Session }
 
 pub live is_on = storage.slot("sound", true)
 var audio: AudioContext? = none
@@ -20,21 +20,26 @@ pub action wake() {
 }
 
 // What can be heard of a round. Sounds come from how this changes between two frames.
-pub data Progress { in_cups: Int, on_cloth: Int, served: Int }
+pub data Progress { in_cups: Int, on_cloth: Int, served: Int, is_practice: Bool }
 
-pub fn progress_of(round: Round) -> Progress {
+pub fn progress_of(session: Session) -> Progress {
+  round = session.round()
   Progress {
     in_cups: round.tea.in_cups(),
     on_cloth: round.tea.cloth.drops(),
     served: round.served().size,
+    is_practice: session.is_practicing(),
   }
 }
 
-pub fn play_since(before: Progress, round: Round) {
+pub fn play_since(before: Progress, session: Session) {
   context = @audio else return
   if not @is_on.value or context.state != :running { return }
 
-  (now, cup) = (progress_of(round), round.cup())
+  (now, cup) = (progress_of(session), session.round().cup())
+
+  // Coming back to the test's cups and stains isn't a pour.
+  if now.is_practice != before.is_practice { return }
   fullness = F64(cup.drops) / F64(cup.style.capacity)
   for _ in 0..(now.in_cups - before.in_cups).clamp(0, 3) { bubble(context, fullness) }
   if now.on_cloth / 2 > before.on_cloth / 2 {

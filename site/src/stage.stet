@@ -10,16 +10,20 @@ fn run(canvas: HTMLCanvasElement) {
   pen = canvas.get_context("2d") else return
   var last_frame = await Window.next_frame()
   var pull_back = 0.0
-  var heard = sound.progress_of(play.game.round)
+  var heard = sound.progress_of(play.session)
   is_calm = Window.matches_media("(prefers-reduced-motion: reduce)")
   loop {
-    scene.draw(pen, play.game, pull_back, if is_calm { 0.0 } else { last_frame / 1000.0 })
+    away = if play.session.is_practicing() { 0.0 } else { pull_back }
+    scene.draw(pen, play.session, away, if is_calm { 0.0 } else { last_frame / 1000.0 })
     now = await Window.next_frame()
     seconds = (now - last_frame) / 1000.0
     last_frame = now
     play.advance_to(now)
-    sound.play_since(heard, play.game.round)
-    heard = sound.progress_of(play.game.round)
+    sound.play_since(heard, play.session)
+    heard = sound.progress_of(play.session)
+
+    // The test's camera stays where it was left.
+    if play.session.is_practicing() { continue }
     step = if is_calm { 1.0 } else { seconds / pull_back_seconds }
     pull_back = (pull_back + (if play.is_pouring { -step } else { step })).clamp(0.0, 1.0)
   }

@@ -1,7 +1,7 @@
 // A magnified view of the lip, where the stream either clings or breaks away.
 import browser
-import ../rules/game { Game }
 import ../rules/pot { Pot }
+import ../rules/session { Session }
 import ../rules/vector { Vector }
 import ./camera { Camera }
 import ./paint { Pen, fill, label, layer, oval, stroke }
@@ -11,10 +11,10 @@ import ./teapot
 // How much of the scene the glass takes in, from its middle to its edge.
 const field = 44.0
 
-pub fn draw(pen: Pen, shot: Camera, game: Game) {
-  claim before teapot.trace_spout(_, shape) { identical(shape, game.round.pot.outline) }
+pub fn draw(pen: Pen, shot: Camera, session: Session) {
+  claim before teapot.trace_spout(_, shape) { identical(shape, session.round().pot.outline) }
 
-  (pot, tea) = (game.round.pot, game.round.tea)
+  (pot, tea) = (session.round().pot, session.round().tea)
   radius = (shot.zoom * 84.0).clamp(44.0, 110.0)
   beside_spout = shot.to_pixels(Vector(pot.x + 290.0, 0.0)).x
   center = Vector(min(beside_spout, shot.pixels.x - radius * 1.2), radius * 1.2)
@@ -26,7 +26,7 @@ pub fn draw(pen: Pen, shot: Camera, game: Game) {
     pen.translate(center.x, center.y)
     pen.scale(radius / field, radius / field)
     pen.translate(-focus.x, -focus.y)
-    teapot.draw_pouring(pen, pot, game.glaze(), tea.in_pot)
+    teapot.draw_pouring(pen, pot, session.glaze(), tea.in_pot)
     stream.draw(pen, pot, tea.air)
   })
 

@@ -1,7 +1,7 @@
 // Puts the whole picture together, from the back to the front.
 import browser
-import ../rules/game { Game }
 import ../rules/round { Round }
+import ../rules/session { Session }
 import ./camera { Camera }
 import ./cups
 import ./loupe
@@ -16,28 +16,28 @@ import ./teapot
 
 // `pull_back` goes from 0, for a close view of the pour, to 1, when the potter has taken the pot
 // away and the whole cloth shows.
-pub fn draw(pen: Pen, game: Game, pull_back: F64, seconds: F64) {
+pub fn draw(pen: Pen, session: Session, pull_back: F64, seconds: F64) {
   // The picture and the magnifier both show the pot that's pouring, and its tea.
   claim before teapot.draw_pouring(_, pot, _, drops) {
-    identical(pot, game.round.pot) and drops == game.round.tea.in_pot
+    identical(pot, session.round().pot) and drops == session.round().tea.in_pot
   }
 
   claim before stream.draw(_, pot, air) {
-    identical(pot, game.round.pot) and identical(air, game.round.tea.air)
+    identical(pot, session.round().pot) and identical(air, session.round().tea.air)
   }
 
   // Unless the canvas has no size, it shows the cloth, the air and the cups.
   claim fit called
   claim after fit(_) returned size {
     if size.x != 0.0 and size.y != 0.0 {
-      draw_table(game: game) called and draw_poured_tea(round: game.round) called
+      draw_table(session: session) called and draw_poured_tea(round: session.round()) called
     }
   }
 
   pixels = fit(pen)
   if pixels.x == 0.0 or pixels.y == 0.0 { return }
 
-  (round, away) = (game.round, gently(pull_back))
+  (round, away) = (session.round(), gently(pull_back))
   shot = camera.close_up(round, pixels).toward(camera.overview(round, pixels), away)
   layer(pen, () => {
     pen.scale(shot.zoom, shot.zoom)
@@ -45,30 +45,30 @@ pub fn draw(pen: Pen, game: Game, pull_back: F64, seconds: F64) {
     studio.draw(pen, shot)
     layer(pen, () => {
       pen.global_alpha = away
-      if away > 0.0 { rack.draw(pen, game) }
+      if away > 0.0 { rack.draw(pen, session.game) }
     })
 
-    draw_table(pen, shot, game, seconds)
-    if away < 1.0 { draw_pot(pen, game, away * away * shot.size().y) }
+    draw_table(pen, shot, session, seconds)
+    if away < 1.0 { draw_pot(pen, session, away * away * shot.size().y) }
     draw_poured_tea(pen, round)
   })
 
   notes.draw(pen, shot, round)
-  if away == 0.0 { loupe.draw(pen, shot, game) }
-  if away == 1.0 { rack.draw_points(pen, shot, game) }
+  if away == 0.0 { loupe.draw(pen, shot, session) }
+  if away == 1.0 { rack.draw_points(pen, shot, session.game) }
 }
 
-fn draw_table(pen: Pen, shot: Camera, game: Game, seconds: F64) {
-  claim every stain in game.round.tea.cloth.stains { table.draw_stain(stain: stain) called }
+fn draw_table(pen: Pen, shot: Camera, session: Session, seconds: F64) {
+  claim every stain in session.round().tea.cloth.stains { table.draw_stain(stain: stain) called }
 
   table.draw(pen, shot)
-  for stain in game.round.tea.cloth.stains { table.draw_stain(pen, stain) }
-  for cup in game.round.tea.cups {
+  for stain in session.round().tea.cloth.stains { table.draw_stain(pen, stain) }
+  for cup in session.round().tea.cups {
     cups.draw_steam(pen, cup, seconds)
     cups.draw_inside(pen, cup)
   }
 
-  if game.forecast() is some(drops) { cups.draw_forecast(pen, game.round.cup(), drops) }
+  if session.forecast() is some(drops) { cups.draw_forecast(pen, session.round().cup(), drops) }
 }
 
 fn draw_poured_tea(pen: Pen, round: Round) {
@@ -79,14 +79,14 @@ fn draw_poured_tea(pen: Pen, round: Round) {
   for cup in round.tea.cups { cups.draw_front(pen, cup) }
 }
 
-fn draw_pot(pen: Pen, game: Game, lift: F64) {
-  claim before teapot.trace_spout(_, shape) { identical(shape, game.round.pot.outline) }
+fn draw_pot(pen: Pen, session: Session, lift: F64) {
+  claim before teapot.trace_spout(_, shape) { identical(shape, session.round().pot.outline) }
 
-  pot = game.round.pot
+  pot = session.round().pot
   layer(pen, () => {
     pen.translate(0, -lift)
     potter.draw_arm(pen, pot)
-    teapot.draw_pouring(pen, pot, game.glaze(), game.round.tea.in_pot)
+    teapot.draw_pouring(pen, pot, session.glaze(), session.round().tea.in_pot)
     potter.draw_hand(pen, pot)
   })
 }

@@ -1,6 +1,6 @@
 // What the player is holding, and how the page's time becomes the game's ticks.
-import ./game { Game }
 import ./pot { ticks_a_second }
+import ./session { Session, Switch }
 
 // A hidden tab gets no frames, so a longer gap than this counts as this much.
 const longest_gap_ticks = ticks_a_second / 4
@@ -8,10 +8,11 @@ const longest_gap_ticks = ticks_a_second / 4
 // The pot tilts for as long as any of these is down, so a second finger doesn't interrupt a pour.
 pub type Grip = key(Text) | pointer(Int)
 
-pub type Act = hold(Grip) | let_go(Grip) | serve
+// A key that stays down goes on sending `repeat`.
+pub type Act = hold(Grip) | repeat(Grip) | let_go(Grip) | serve | next_cup | switch(Switch)
 
 // Times are in milliseconds, on the clock that frames and events share.
-pub type Hand { grips: Set<Grip>, latest_tick: Int = 0 }
+pub type Hand { grips: Set<Grip>, latest_tick: Int = 0, needs_fresh_key: Bool = false }
 
 pub fn Hand.new() -> Hand { Hand { grips: Set<Grip>() } }
 
@@ -22,19 +23,28 @@ pub fn Hand.is_holding(self, grip: Grip) -> Bool { @grips.has(grip) }
 pub fn Hand.let_go_of_all(edit self) { @grips = Set<Grip>() }
 
 // The ticks before an act are played first, so a pour doesn't depend on when the frames come.
-pub fn Hand.act(edit self, edit game: Game, act: Act, time: F64) {
-  @play_until(edit game, time)
+pub fn Hand.act(edit self, edit session: Session, act: Act, time: F64) {
+  @play_until(edit session, time)
   match act {
-    :hold(grip) => _ = @grips.add(grip)
+    :hold(grip) => {
+      _ = @grips.add(grip)
+      if grip is :key(_) { @needs_fresh_key = false }
+    }
+    :repeat(grip) => if not @needs_fresh_key { _ = @grips.add(grip) }
     :let_go(grip) => _ = @grips.swap_remove(grip)
-    :serve => game.serve()
+    :serve => session.serve()
+    :next_cup => session.next_cup()
+    :switch(switch) => if session.switch(switch) {
+      @let_go_of_all()
+      @needs_fresh_key = true
+    }
   }
 }
 
 // An event can be older than the latest frame, and then there's nothing left to play.
-pub fn Hand.play_until(edit self, edit game: Game, time: F64) {
+pub fn Hand.play_until(edit self, edit session: Session, time: F64) {
   tick = (time * F64(ticks_a_second) / 1000.0).floor().to_int_clamped()
   if tick <= @latest_tick { return }
-  for _ in 0..min(tick - @latest_tick, longest_gap_ticks) { game.tick(@is_held()) }
+  for _ in 0..min(tick - @latest_tick, longest_gap_ticks) { session.tick(@is_held()) }
   @latest_tick = tick
 }

@@ -1,15 +1,16 @@
 import ./game { Game }
+import ./session { Session, Switch }
 
 // What's in the first cup after Space is held for 1,850 milliseconds.
 fn cup_after_a_press(frame: Int, start: Int) -> Int {
-  var hand = Hand(), game = Game()
+  var hand = Hand(), session = Session()
   for time in 0..5000 {
-    if time % frame == 0 { hand.play_until(edit game, F64(time)) }
-    if time == start { hand.act(edit game, :hold(:key(" ")), F64(time)) }
-    if time == start + 1850 { hand.act(edit game, :let_go(:key(" ")), F64(time)) }
+    if time % frame == 0 { hand.play_until(edit session, F64(time)) }
+    if time == start { hand.act(edit session, :hold(:key(" ")), F64(time)) }
+    if time == start + 1850 { hand.act(edit session, :let_go(:key(" ")), F64(time)) }
   }
 
-  game.round.cup().drops
+  session.round().cup().drops
 }
 
 test "the same press gives the same pour, wherever it falls between two frames" {
@@ -38,21 +39,21 @@ const opening = 1200
 
 // The game on a screen that draws every `frame` milliseconds.
 fn on_a_screen(steps: [Step], frame: Int, end: Int) -> Game {
-  var hand = Hand(), game = Game(), next_frame = 0, time = opening
-  hand.act(edit game, :hold(:key(" ")), 0.0)
+  var hand = Hand(), session = Session(), next_frame = 0, time = opening
+  hand.act(edit session, :hold(:key(" ")), 0.0)
   for step in steps {
     time += step.after
     while next_frame < time {
-      hand.play_until(edit game, F64(next_frame))
+      hand.play_until(edit session, F64(next_frame))
       next_frame += frame
     }
 
-    hand.act(edit game, act_of(step), F64(time))
+    hand.act(edit session, act_of(step), F64(time))
   }
 
-  for late_frame in next_frame..end by frame { hand.play_until(edit game, F64(late_frame)) }
-  hand.play_until(edit game, F64(end))
-  game
+  for late_frame in next_frame..end by frame { hand.play_until(edit session, F64(late_frame)) }
+  hand.play_until(edit session, F64(end))
+  session.game
 }
 
 // The game with no screen: 120 ticks a second, each of which follows the steps before its end.
@@ -95,12 +96,36 @@ fn tilt_after(ticks: Int) -> F64 {
 }
 
 test "a long gap counts as a quarter of a second, and a late event plays no tick twice" {
-  var hand = Hand(), game = Game()
-  hand.act(edit game, :hold(:key(" ")), 0.0)
-  hand.play_until(edit game, 60000.0)
-  expect game.round.pot.tilt == tilt_after(30)
+  var hand = Hand(), session = Session()
+  hand.act(edit session, :hold(:key(" ")), 0.0)
+  hand.play_until(edit session, 60000.0)
+  expect session.round().pot.tilt == tilt_after(30)
 
-  hand.act(edit game, :hold(:pointer(1)), 59900.0)
-  hand.play_until(edit game, 60100.0)
-  expect game.round.pot.tilt == tilt_after(42)
+  hand.act(edit session, :hold(:pointer(1)), 59900.0)
+  hand.play_until(edit session, 60100.0)
+  expect session.round().pot.tilt == tilt_after(42)
+}
+
+test "every switch lets go of keys and fingers, and a key has to be pressed afresh" {
+  var hand = Hand(), session = Session()
+  switch: Switch = each(:practice(:cobalt), :again, :start_over, :back_to_test)
+  if switch is not :practice(_) { hand.act(edit session, :switch(:practice(:cobalt)), 0.0) }
+  hand.act(edit session, :hold(:key(" ")), 0.0)
+  hand.act(edit session, :hold(:pointer(1)), 0.0)
+  hand.act(edit session, :switch(switch), 0.0)
+  expect not hand.is_held()
+
+  hand.act(edit session, :hold(:pointer(2)), 0.0)
+  hand.act(edit session, :let_go(:pointer(2)), 0.0)
+  hand.act(edit session, :repeat(:key(" ")), 0.0)
+  expect not hand.is_held()
+  hand.act(edit session, :hold(:key(" ")), 0.0)
+  expect hand.is_held()
+}
+
+test "Practice is refused if the pot has tilted since the last frame, and the pour goes on" {
+  var hand = Hand(), session = Session()
+  hand.act(edit session, :hold(:key(" ")), 0.0)
+  hand.act(edit session, :switch(:practice(:cobalt)), 10.0)
+  expect not session.is_practicing() and hand.is_held()
 }
