@@ -33,7 +33,7 @@ h1 { margin: 0 auto 0 0; font-size: 1.6rem; font-weight: 600; font-style: italic
 
 .standing { display: flex; align-items: baseline; gap: inherit }
 .standing p { margin: 0; color: var(--faded); white-space: nowrap }
-.total b { font: 600 1.4rem var(--font-heading); color: var(--tea) }
+.total b, .mode b { font: 600 1.4rem var(--font-heading); color: var(--tea) }
 
 .tools { display: flex }
 .help { max-width: min(34rem, 92vw); border-color: var(--rule); background: var(--panel); color: var(--cream) }
@@ -47,6 +47,7 @@ h1 { margin: 0 auto 0 0; font-size: 1.6rem; font-weight: 600; font-style: italic
 /* Pouring */
 
 .controls {
+  position: relative;
   display: grid;
   grid-template-columns: 1fr auto 1fr;
   align-items: start;
@@ -102,6 +103,29 @@ h1 { margin: 0 auto 0 0; font-size: 1.6rem; font-weight: 600; font-style: italic
 .ledger dt { font-size: 0.75rem; color: var(--faded); white-space: nowrap }
 .ledger dd { margin: 0; font: 600 1.25rem/1.2 var(--font-heading); color: var(--place) }
 
+/* Practice */
+
+/* This lies on the cloth, so that the picture doesn't jump when it goes at the first tilt. */
+.offer { position: absolute; bottom: calc(100% + 0.4rem); left: 50%; translate: -50% }
+.offer, .ways-back button { border-color: var(--rule); background: var(--panel) }
+
+.tries { grid-template-areas: "try back ledger" "try buttons ledger"; align-items: center; row-gap: 0.5rem }
+.tries .ledger { grid-area: ledger }
+.tries .buttons { grid-area: buttons; grid-template-columns: 13rem 8rem }
+.buttons p { align-self: center; margin: 0; font-size: 0.85rem; line-height: 1.2; color: var(--faded) }
+#pour[aria-disabled="true"] { opacity: 0.4 }
+.ways-back { display: flex; grid-area: back; gap: 0.35rem }
+.ways-back button { flex: auto; padding-inline: 0.4rem; font-size: 0.9rem }
+
+/* A try's figures take the place of the potter's words, at the same height. */
+.try { display: grid; grid-area: try; grid-template-rows: 1.25rem 1.75rem 1.25rem; align-items: center; color: var(--faded) }
+.try :is(.place, .figures, ul) { display: flex; justify-content: space-between; align-items: baseline; gap: 0.3rem; margin: 0; padding: 0 }
+.try :is(.place, .figures, li) { margin: 0; font-size: 0.78rem; white-space: nowrap; list-style: none }
+.try b, .try .remark { color: var(--cream) }
+.try .figures b { font: 600 1.25rem var(--font-heading) }
+.try .net b, .try .best-net b { color: var(--tea) }
+.controls .try .remark { grid-row: span 2; min-height: 0; font-size: 1rem; text-align: start }
+
 /* Between pots */
 
 .review {
@@ -149,6 +173,10 @@ h1 { margin: 0 auto 0 0; font-size: 1.6rem; font-weight: 600; font-style: italic
   .reshaping, .finale { grid-column: 1 / -1 }
   .controls { grid-template-columns: 1fr 1fr; column-gap: 1.5rem }
   .buttons { grid-column: 1 / -1; grid-template-columns: 2fr 1fr; order: 1 }
+  .tries { grid-template-areas: "try ledger" "back buttons"; align-items: start }
+  .tries .buttons { grid-template-columns: 1fr 7.5rem }
+  .tries .buttons small { display: none }
+  .ways-back { align-self: center }
 }
 
 /* There's always room for two lines, so that the picture doesn't jump in the middle of a pour. */
@@ -159,7 +187,7 @@ h1 { margin: 0 auto 0 0; font-size: 1.6rem; font-weight: 600; font-style: italic
 @media (max-width: 40rem) {
   main > header { gap: 0.5rem; padding: 0.3rem 0.2rem 0.3rem 0.8rem; font-size: 0.75rem }
   h1 { font-size: 1rem; line-height: 1.1 }
-  .total b { font-size: 1.1rem }
+  .total b, .mode b { font-size: 1.1rem }
   .controls { grid-template-columns: 1fr; padding-inline: 0.8rem }
   .remark { font-size: 1.05rem }
   .review { grid-template-columns: 1fr; gap: 1rem; padding: 0.8rem }
@@ -177,8 +205,13 @@ h1 { margin: 0 auto 0 0; font-size: 1.6rem; font-weight: 600; font-style: italic
   .controls { grid-template-columns: 1fr; align-content: space-between; gap: 0.4rem; padding: 0 0.7rem 0.7rem }
   .controls .remark { font-size: 1rem }
   .controls .buttons small { display: none }
+  .offer { bottom: 0.4rem; left: calc(9.5rem - 50vw) }
   .help { width: 46rem; max-width: 92vw; font-size: 0.875rem }
   .help li { margin-block: 0.2rem }
+}
+
+@media (max-width: 40rem), (max-height: 30rem) and (orientation: landscape) {
+  .tries { grid-template-areas: "try" "ledger" "back" "buttons"; row-gap: 0.35rem }
 }
 
 /* Where a whole review won't fit, the potter's words and the way on come right after the picture. */

@@ -8,6 +8,7 @@ import ./rules/game { pot_count }
 import ./rules/hand { Hand }
 import ./sound
 import ./stage { Stage }
+import ./tries { Tries }
 
 // Every press reaches the game through these two, which give it its event's time.
 claim never uses Hand.act except [play.act_by_key, play.act_by_pointer]
@@ -18,16 +19,20 @@ fn press(event: KeyEvent) {
   match event.key {
     " " if event.repeat => play.act_by_key(:repeat(:key(event.key)), event)
     " " => play.act_by_key(:hold(:key(event.key)), event)
+    "ArrowRight" if play.is_waiting and not event.repeat => play.act_by_key(:next_cup, event)
     "ArrowRight" => play.act_by_key(:serve, event)
+    "r" | "R" if play.session.is_practicing() and not event.repeat =>
+      play.act_by_key(:switch(:again), event)
     else => return
   }
 
-  event.prevent_default()
+  // While the potter waits, nothing can pour, so a button that has the focus keeps its Space.
+  if not play.is_waiting or event.target_is_self { event.prevent_default() }
 }
 
 fn release(event: KeyEvent) {
   // Some browsers would click whichever button has the focus, though the key was pressed to pour.
-  if play.hand.is_holding(:key(event.key)) { event.prevent_default() }
+  if play.hand.is_holding(:key(event.key)) and not play.is_waiting { event.prevent_default() }
   play.act_by_key(:let_go(:key(event.key)), event)
 }
 
@@ -42,7 +47,13 @@ view Page() {
   >
     <Header/>
     <Stage/>
-    if play.is_pouring { <Controls/> } else { <Review/> }
+    if play.session.practice is some(practice) {
+      <Tries practice={practice}/>
+    } else if play.is_pouring {
+      <Controls/>
+    } else {
+      <Review/>
+    }
   </main>
 }
 
@@ -52,8 +63,13 @@ view Header() {
   <header>
     <h1>"The Dribbling Spout"</h1>
     <div class="standing">
-      <p>"Pot {play.game.earlier.size + 1} of {pot_count}"</p>
-      <p class="total">"Score " <b>{play.game.points().with_commas()}</b></p>
+      if play.session.is_practicing() {
+        <p class="mode"><b>"Practice"</b></p>
+        <p>"{play.session.glaze().title} pot"</p>
+      } else {
+        <p>"Pot {play.game.earlier.size + 1} of {pot_count}"</p>
+        <p class="total">"Score " <b>{play.game.points().with_commas()}</b></p>
+      }
     </div>
     <div class="tools">
       <button

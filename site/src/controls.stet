@@ -10,28 +10,41 @@ pub view Controls() {
     <p class="remark" role="status">{words.remark(play.game)}</p>
     <Scorecard/>
     <div class="buttons">
-      <Holdable class="grip">
-        <button
-          id="pour"
-          class="primary"
-          class.held={play.hand.is_held()}
-          autofocus
-          on.keydown.enter={if not event.repeat { play.act_by_key(:hold(:key(event.key)), event) }}
-        >
-          "Hold to pour"
-        </button>
-      </Holdable>
-      <button
-        disabled={not play.game.round.can_serve()}
-        on.click={play.act_by_pointer(:serve, event)}
-      >
-        "Move on" <Icon name={icons.arrow_right}/>
-      </button>
+      <PourButton/>
+      <MoveOn/>
       <small class="wide-only">"Hold " <kbd>"Space"</kbd> " or the picture"</small>
       <small class="wide-only"><kbd>"→"</kbd></small>
     </div>
     <Ledger/>
+    if play.game.spout_to_practice(play.game.glaze()) is not none {
+      <button class="offer" on.click={play.begin_practice(play.game.glaze(), event)}>"Practice"</button>
+    }
   </section>
+}
+
+// While the potter waits, this stays and isn't truly disabled, so that it hears a finger let go.
+pub view PourButton() {
+  <Holdable class="grip">
+    <button
+      id="pour"
+      class="primary"
+      class.held={play.hand.is_held()}
+      aria-disabled={play.is_waiting}
+      autofocus
+      on.keydown.enter={if not event.repeat { play.act_by_key(:hold(:key(event.key)), event) }}
+    >
+      "Hold to pour"
+    </button>
+  </Holdable>
+}
+
+pub view MoveOn() {
+  <button
+    disabled={not play.session.round().can_serve()}
+    on.click={play.act_by_pointer(:serve, event)}
+  >
+    "Move on" <Icon name={icons.arrow_right}/>
+  </button>
 }
 
 pub view Scorecard() {
@@ -52,8 +65,8 @@ pub view Scorecard() {
   </ol>
 }
 
-view Ledger() {
-  live tea = play.game.round.tea
+pub view Ledger() {
+  live tea = play.session.round().tea
   live places = [
     ("In the pot", @tea.in_pot),
     ("In the air", @tea.air.size),

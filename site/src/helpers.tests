@@ -28,13 +28,16 @@ pub fn ledger(tab: BrowserTab) -> Drops {
 
 pub fn remark(tab: BrowserTab) -> Text { tab.texts(css(".remark")).join("") }
 
+// Holds Space, moves on at once, and waits four seconds.
+pub fn pour(tab: BrowserTab, press: Duration) {
+  hold_space(tab, press)
+  tab.press("right")
+  wait(4s)
+}
+
 // Pours each of the five cups with one press, and serves it.
 pub fn play_round(tab: BrowserTab, press: Duration) {
-  for _ in 0..5 {
-    hold_space(tab, press)
-    tab.press("right")
-    wait(4s)
-  }
+  for _ in 0..5 { pour(tab, press) }
 }
 
 // This leaves 91 dribbled, 0 fell short, 368 overshot and 153 ran over on the first pot's cloth.

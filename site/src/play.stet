@@ -1,6 +1,7 @@
 // The game that's being played, any practice, and what the player is holding.
 import storage
 import ./rules/hand { Act, Hand }
+import ./rules/lineup { Glaze }
 import ./rules/session { Session }
 
 pub var session = Session()
@@ -11,6 +12,7 @@ pub var can_go_on = false
 pub live best = storage.slot("best-score", 0)
 pub live game = @session.game
 pub live is_pouring = @session.is_practicing() or @game.round.stage != :over
+pub live is_waiting = @session.practice is some(practice) and practice.is_waiting()
 
 // A press counts from its own time. These take the whole event, so a handler has no time to get
 // wrong.
@@ -31,6 +33,14 @@ pub fn act_by_pointer(what: Act, event: PointerEvent) {
 pub fn advance_to(frame_time: F64) { @hand.play_until(edit @session, frame_time) }
 
 pub fn let_go_of_all() { @hand.let_go_of_all() }
+
+pub fn begin_practice(glaze: Glaze, event: PointerEvent) {
+  if not @is_pouring and not @can_go_on { return }
+  act_by_pointer(:switch(:practice(glaze)), event)
+
+  // A review that's come back to waits its second again.
+  @can_go_on = false
+}
 
 pub fn next_pot() {
   if not @can_go_on { return }

@@ -30,6 +30,12 @@ pub fn remark(game: Game) -> Text {
   }
 }
 
+// What the potter says during a try.
+pub fn practice_remark(round: Round) -> Text {
+  if round.stage == :pouring and is_waiting_for_more(round) { return on_pause(round) }
+  "Take your time. None of this counts."
+}
+
 // The potter doesn't chatter between the taps of a single pour.
 fn is_waiting_for_more(round: Round) -> Bool { round.is_still() and round.poured_here() > 0 }
 

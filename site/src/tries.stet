@@ -1,0 +1,81 @@
+// What's under the picture in practice.
+import icons { Icon }
+import ./controls { Ledger, MoveOn, PourButton }
+import ./play
+import ./rules/cloth { Spill }
+import ./rules/practice { Practice }
+import ./rules/score { cup_points }
+import ./rules/session { Switch }
+import ./words
+
+pub view Tries(practice: Practice) {
+  // The focus mustn't stay on a button that a late Space would press.
+  fn switch(to: Switch, event: PointerEvent) {
+    play.act_by_pointer(:switch(to), event)
+    Window.focus("pour")
+  }
+
+  <section class="controls tries" aria-label="Practicing">
+    <Try practice={practice}/>
+    <Ledger/>
+    <div class="ways-back">
+      <button on.click={switch(:again, event)}>"Again"</button>
+      <button on.click={switch(:start_over, event)}>"Start over"</button>
+      <button on.click={switch(:back_to_test, event)}>"Back to the test"</button>
+    </div>
+    <div class="buttons">
+      <PourButton/>
+      if not practice.is_waiting() {
+        <MoveOn/>
+      } else if practice.has_next_cup() {
+        <button
+          disabled={not practice.can_go_on()}
+          on.click={play.act_by_pointer(:next_cup, event)}
+        >
+          "Next cup" <Icon name={icons.arrow_right}/>
+        </button>
+      } else {
+        <p>
+          if practice.round.tea.in_pot == 0 {
+            "The pot is empty."
+          } else {
+            "That was the last cup."
+          }
+        </p>
+      }
+      <small class="wide-only">
+        "Hold " <kbd>"Space"</kbd> ", or " <kbd>"R"</kbd> " to try again"
+      </small>
+      <small class="wide-only"><kbd>"→"</kbd></small>
+    </div>
+  </section>
+}
+
+view Try(practice: Practice) {
+  <div class="try" role="status">
+    <p class="place">
+      <span>"Cup {practice.round.cup_index + 1} of {practice.round.tea.cups.size}"</span>
+      if practice.best() is some(best) {
+        " " <span class="best-net">"Best net " <b>{best.with_commas()}</b></span>
+      }
+    </p>
+    if practice.net() is some(net) {
+      cup = practice.round.cup()
+      <p class="figures" on.mount={Window.focus("pour")}>
+        <b>{words.verdict(cup)}</b> " "
+        <span><b>"{cup_points(cup)}"</b> " points"</span> " "
+        <span class="net">"Net " <b>{net.with_commas()}</b></span>
+      </p>
+      <ul>
+        for source in Spill.all {
+          name = words.name_of(source)
+          <li>
+            <b style.color={name.color}>{practice.spilled(source).with_commas()}</b> " {name.text}"
+          </li>
+        }
+      </ul>
+    } else {
+      <p class="remark">{words.practice_remark(practice.round)}</p>
+    }
+  </div>
+}
