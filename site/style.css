@@ -107,7 +107,7 @@ h1 { margin: 0 auto 0 0; font-size: 1.6rem; font-weight: 600; font-style: italic
 
 /* This lies on the cloth, so that the picture doesn't jump when it goes at the first tilt. */
 .offer { position: absolute; bottom: calc(100% + 0.4rem); left: 50%; translate: -50% }
-.offer, .ways-back button { border-color: var(--rule); background: var(--panel) }
+.offer, .ways-back button, .review button:not(.primary) { border-color: var(--rule); background: var(--panel) }
 
 .tries { grid-template-areas: "try back ledger" "try buttons ledger"; align-items: center; row-gap: 0.5rem }
 .tries .ledger { grid-area: ledger }
@@ -158,7 +158,7 @@ h1 { margin: 0 auto 0 0; font-size: 1.6rem; font-weight: 600; font-style: italic
 
 .reshaping { display: grid; grid-template: auto 1fr auto / 1.15fr 1fr; gap: 0.7rem 1.25rem }
 .reshaping .remark { grid-column: 1 / -1 }
-.reshaping canvas { grid-row: span 2; width: 100%; height: 11rem; border-radius: var(--radius); background: var(--panel) }
+.reshaping canvas { width: 100%; height: 7.3rem; border-radius: var(--radius); background: var(--panel) }
 .changes div { padding-block: 0.15rem; color: var(--faded) }
 .changes .changed > * { color: var(--tea); font-weight: 600 }
 .finale { display: flex; flex-direction: column; gap: 0.4rem }
@@ -167,6 +167,21 @@ h1 { margin: 0 auto 0 0; font-size: 1.6rem; font-weight: 600; font-style: italic
 .finale :is(.tally, .best) { color: var(--faded) }
 .finale button { margin-top: auto }
 .review button { height: 3rem; font-weight: 600 }
+.ways-on { display: flex; grid-column: 1 / -1; gap: 0.5rem }
+.ways-on .primary { flex: 1 }
+.pots { display: flex; flex-wrap: wrap; grid-column: 1 / -1; align-items: center; gap: 0.35rem }
+.review .pots h2 { margin: 0 1rem 0 0 }
+.review .pots button { flex: auto; height: 2.75rem; padding-inline: 0.3rem; font-size: 0.9rem }
+
+/* The pots to practice with go under Play again, since a row of their own would shrink the picture. */
+@media (width > 62rem) and (height > 35rem) {
+  .finale, .pots { grid-area: 1 / 3 }
+  .finale { display: grid; grid-template-columns: auto 1fr; align-items: baseline; gap: 0.25rem 1rem; margin-bottom: 3.1rem }
+  .finale :is(.remark, .best, button) { grid-column: 1 / -1 }
+  .finale button { align-self: end }
+  .pots { flex-wrap: nowrap; align-self: end }
+  .review .pots h2 { margin-right: 0.2rem; font-size: 1rem }
+}
 
 @media (max-width: 62rem) {
   .review { grid-template-columns: 1.5fr 1fr }
@@ -194,8 +209,8 @@ h1 { margin: 0 auto 0 0; font-size: 1.6rem; font-weight: 600; font-style: italic
   .review h2 { margin-bottom: 0.4rem; font-size: 1.15rem }
   .spills ul { grid-template-columns: 1fr 1fr }
   .reshaping { grid-template-columns: 1fr 1.25fr; column-gap: 0.8rem }
-  .reshaping canvas { grid-row: auto; height: 7rem }
-  .reshaping button { grid-column: 1 / -1 }
+  .reshaping canvas { height: 7rem }
+  .review .pots h2 { width: 100% }
 }
 
 /* A phone on its side has the controls beside the picture. */
@@ -228,8 +243,10 @@ h1 { margin: 0 auto 0 0; font-size: 1.6rem; font-weight: 600; font-style: italic
   .review .remark { align-self: center; font-size: 1rem }
   .result, .spills { grid-row: 2 / 4 }
   .reshaping { display: contents }
-  .reshaping .remark { grid-area: 1 / 1 / 2 / -2 }
-  .reshaping button { grid-area: 1 / -2 }
+  .reshaping .remark { grid-area: 1 / 1 / 2 / -2; margin-right: 6rem }
+  .ways-on { grid-area: 1 / -2; margin-left: -6.25rem }
+  .ways-on button { padding-inline: 0.5rem }
+  .ways-on button:not(.primary) { width: 5.75rem }
   .reshaping canvas { grid-area: 2 / -2; height: 6rem }
   .changes { grid-area: 3 / -2 }
   .finale { display: grid; grid-area: 1 / 1 / 2 / -1; grid-template-columns: auto 1fr 9rem; align-items: baseline; gap: 0 0.75rem }
@@ -244,5 +261,8 @@ h1 { margin: 0 auto 0 0; font-size: 1.6rem; font-weight: 600; font-style: italic
 @media (max-height: 35rem) and (orientation: landscape) and (max-width: 40rem) {
   .review { grid-template-columns: 1fr 12rem }
   .result { grid-area: 4 / 1 / 5 / -1 }
+  .reshaping .remark { margin-right: 0 }
+  .ways-on { flex-direction: column-reverse; justify-content: start; gap: 0.25rem; margin-left: 0 }
+  .review .ways-on button { flex: none; width: auto; height: 2.5rem; min-height: 0 }
   .review:has(.finale) .spills { grid-column: 1 / -1 }
 }

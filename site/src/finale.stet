@@ -1,6 +1,7 @@
 // After the last pot, the potter sums up.
 import icons { Icon }
 import ./play
+import ./rules/lineup { Glaze }
 
 table judgment(points: Int) -> Str {
   0..=399     => "Well, the cloth has had a good drink. Shall I put the kettle on again?"
@@ -25,5 +26,20 @@ pub view Finale() {
     <button class="primary" disabled={not play.can_go_on} on.click={play.play_again()}>
       <Icon name={icons.rotate_ccw}/> "Play again"
     </button>
+  </div>
+}
+
+pub view PotsToPractice() {
+  <div class="pots">
+    <h2>"Practice"</h2>
+    for glaze in Glaze.all {
+      <button
+        aria-label="Practice with the {glaze.title} pot"
+        disabled={not play.can_go_on}
+        on.click={play.begin_practice(glaze, event)}
+      >
+        {glaze.title}
+      </button>
+    }
   </div>
 }

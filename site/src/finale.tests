@@ -70,7 +70,7 @@ test "no tap leaves a review or the final score at once, and after a second its 
       wait(500ms)
     }
 
-    tab.click(css(".review button"))
+    tab.click(css(".review .primary"))
     expect tab.count(css(".review")) == 0 and tab.is_visible("Pot {pot % 5 + 1} of 5")
   }
 }

@@ -2,7 +2,7 @@
 import browser
 import icons { Icon }
 import ./controls { Scorecard }
-import ./finale { Finale }
+import ./finale { Finale, PotsToPractice }
 import ./picture/bench
 import ./picture/paint { gently }
 import ./play
@@ -56,6 +56,7 @@ pub view Review() {
       />
     } else {
       <Finale/>
+      <PotsToPractice/>
     }
   </section>
 }
@@ -133,8 +134,13 @@ view Reshaping(before: Spout, after: Spout, glaze: Glaze) {
         </div>
       }
     </dl>
-    <button class="primary" disabled={not play.can_go_on} on.click={play.next_pot()}>
-      "Try the {glaze.title} pot" <Icon name={icons.arrow_right}/>
-    </button>
+    <div class="ways-on">
+      <button disabled={not play.can_go_on} on.click={play.begin_practice(glaze, event)}>
+        "Practice"
+      </button>
+      <button class="primary" disabled={not play.can_go_on} on.click={play.next_pot()}>
+        "Try the {glaze.title} pot" <Icon name={icons.arrow_right}/>
+      </button>
+    </div>
   </div>
 }

@@ -154,7 +154,7 @@ test "on a phone, the rough round's review opens on the picture, the potter's wo
   tab = screen.open_game()
   play_rough_round(tab)
   expect remark(tab) == "Overshooting is the worst of it. I'll bend the spout down."
-  for target in [css("#scene"), css(".remark"), "Try the Celadon pot"] {
+  for target in [css("#scene"), css(".remark"), "Try the Celadon pot", "Practice"] {
     expect screen.shows(tab.bounding_box(target))
   }
 }
@@ -166,7 +166,8 @@ fn are_in_view(tab: BrowserTab, screen: Screen, targets: [Text]) -> Bool {
 }
 
 fn expect_essentials_in_view(tab: BrowserTab, screen: Screen) {
-  expect are_in_view(tab, screen, [css("header, #scene, .remark, .review button, .finale h2")])
+  essentials = css("header, #scene, .remark, .ways-on button, .finale :is(h2, button)")
+  expect are_in_view(tab, screen, [essentials])
   expect not tab.overflows_horizontally(css("html"))
 }
 
@@ -216,8 +217,8 @@ test "on a phone, every review opens in view, however the last was left and what
     if pot == 5 { expect tab.texts(css(".finale h2")) == ["All five pots: 0"] }
     expect_the_rest_in_reach(tab, screen)
     scroll_page(tab, 2000.0)
-    expect screen.shows(tab.bounding_box(css(".review button")))
-    tab.click(css(".review button"))
+    expect screen.shows(tab.bounding_box(css(".review .primary")))
+    tab.click(css(".review .primary"))
   }
 }
 

@@ -1,5 +1,7 @@
 import test_tabs { BrowserTab, becomes_true, css, wait }
-import ./helpers { Drops, hold_space, ledger, numbers, open_game, pour, remark }
+import ./helpers {
+  Drops, hold_space, ledger, numbers, open_game, play_rough_round, play_round, pour, remark,
+}
 
 with test_tabs
 
@@ -116,6 +118,96 @@ test "going back in mid-pour leaves the test untouched, and it offers practice u
   expect not tab.is_visible("Practice") and tab.bounding_box(css("#scene")) == picture
   wait(2s)
   expect not tab.is_visible("Practice")
+}
+
+// The game after the rough round, in practice with the next pot.
+fn practice_after_rough_round() -> BrowserTab {
+  tab = open_game()
+  tab.set_frame_rate(4)
+  play_rough_round(tab)
+  tab.click("Practice")
+  tab
+}
+
+test "a review offers the new pot, which pours in practice as it then does in the test" {
+  set_time_limit(3m)
+  tab = practice_after_rough_round()
+  expect header(tab) == ["Practice", "Celadon pot"] and ledger(tab) == full_pot
+  verdicts: List<Text> = ["36 short", "12 over", "25 over", "37 short", "20 over"]
+  for cup, net in [21, 69, 45, 21, 56] {
+    pour(tab, 2100ms)
+    expect figures(tab)[0] == verdicts[cup] and figures(tab)[2] == "Net {net}"
+    expect tab.is_visible("Next cup") == (cup < 4)
+    tab.press("right")
+  }
+
+  wait(2s)
+  expect place(tab)[0] == "Cup 5 of 5" and tab.count(css(".review")) == 0
+  tab.click("Back to the test")
+  expect numbers(tab, ".spills b") == [91, 0, 368, 153] and tab.is_visible("0° → 6°")
+  expect header(tab) == ["Pot 1 of 5", "Score 0"]
+
+  // The review waits its second again.
+  wait(900ms)
+  tab.press("enter")
+  expect tab.is_disabled("Practice") and tab.is_disabled("Try the Celadon pot")
+  wait(100ms)
+  tab.click("Try the Celadon pot")
+  expect tab.is_visible("Practice")
+  play_round(tab, 2100ms)
+  expect tab.texts(css(".scorecard small")) == verdicts
+  expect numbers(tab, ".spills b") == [78, 0, 0, 0] and numbers(tab, ".total b") == [212]
+}
+
+test "a pot that's poured dry in practice is full after Again, and isn't reshaped" {
+  set_time_limit(3m)
+  tab = practice_after_rough_round()
+  tab.key_down("space")
+  expect becomes_true(40s, () => figures(tab) != [])
+  wait(2s)
+  expect figures(tab) == ["56 over", "0 points", "Net -1,570"]
+  expect spills(tab) == [87, 0, 231, 1252] and not tab.is_visible("Next cup")
+
+  tab.click("Again")
+  tab.key_repeat("space")
+  wait(2s)
+  tab.key_up("space")
+  expect ledger(tab) == full_pot
+  hold_space(tab, 1s)
+  expect ledger(tab).pot < 1850
+
+  tab.click("Back to the test")
+  expect remark(tab).ends_with("I'll bend the spout down.")
+  expect tab.texts(css(".changes dd")) == ["9.0 mm", "110 mm", "20 mm", "0° → 6°"]
+}
+
+test "after the game, any of its pots can be practiced, and the best score stays as it was" {
+  set_time_limit(4m)
+  tab = open_game()
+  tab.set_frame_rate(4)
+  for _ in 0..5 {
+    play_round(tab, 2100ms)
+    tab.press("enter")
+  }
+
+  expect tab.texts(css(".tally")) == ["135 + 197 + 219 + 0 + 152"]
+  tab.click("Practice with the Celadon pot")
+  pour(tab, 2100ms)
+  expect figures(tab) == ["22 short", "66 points", "Net 56"] and spills(tab) == [9, 1, 0, 0]
+
+  for title in ["Cobalt", "Oxblood", "Plum", "Shino"] {
+    tab.click("Back to the test")
+    expect numbers(tab, ".finale h2 b") == [703] and tab.is_visible("That's your best yet.")
+    expect tab.is_disabled("Practice with the {title} pot")
+    wait(1s)
+    tab.click("Practice with the {title} pot")
+    expect header(tab) == ["Practice", "{title} pot"] and place(tab) == ["Cup 1 of 5"]
+  }
+
+  tab.reload()
+  expect header(tab) == ["Pot 1 of 5", "Score 0"] and ledger(tab) == full_pot
+  expect tab.stored_keys(:local) == ["best-score"]
+  expect tab.stored(:local, "best-score") == some("703")
 }
 
 test "R does nothing in the test" {
