@@ -25,8 +25,24 @@ pub data Drop { number: Int, course: Course, at: Vector, velocity: Vector = Vect
 pub type Fate = airborne(Drop) | caught(index: Size) | landed(x: Int, source: Spill)
 
 pub fn thrown_from(pot: Pot, number: Int, cup_x: F64) -> Drop {
-  velocity = pot.outline.aim.turned(pot.tilt) * F64(pot.speed())
+  thrown_at(pot.speed(), pot, number, cup_x)
+}
+
+fn thrown_at(speed: Int, pot: Pot, number: Int, cup_x: F64) -> Drop {
+  velocity = pot.outline.aim.turned(pot.tilt) * F64(speed)
   Drop { number, course: :thrown(cup_x), at: pot.place(pot.outline.tip()), velocity }
+}
+
+// About how far past the cup's middle a drop would cross its rim, if it left the lip now at this
+// speed.
+pub fn miss_at(speed: Int, pot: Pot, cup: Cup) -> F64 {
+  var drop = thrown_at(speed, pot, 0, cup.x)
+  while drop.at.y < cup.rim_y() { drop = drop.fallen() }
+
+  // A cup looks for a drop up to a tick after it crosses. Counting that as half a tick keeps the
+  // answer from jittering as the pot tilts.
+  seconds_late = (drop.at.y - cup.rim_y()) / drop.velocity.y
+  drop.at.x + drop.velocity.x * (tick_seconds / 2.0 - seconds_late) - cup.x
 }
 
 pub fn clinging_to(pot: Pot, number: Int) -> Drop {

@@ -32,7 +32,7 @@ pub fn Spout.new() -> Spout {
 pub fn Spout.breakaway_speed(self) -> Int { 80 + @lip }
 
 // Below the breakaway speed, the stream splits over this range of speeds, until all of it clings.
-const splitting_range = 50
+pub const splitting_range = 50
 
 // How many drops in a hundred cling to the lip.
 pub fn Spout.cling_percent(self, speed: Int) -> Int {
