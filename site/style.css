@@ -109,13 +109,28 @@ h1 { margin: 0 auto 0 0; font-size: 1.6rem; font-weight: 600; font-style: italic
 .offer { position: absolute; bottom: calc(100% + 0.4rem); left: 50%; translate: -50% }
 .offer, .ways-back button, .review button:not(.primary) { border-color: var(--rule); background: var(--panel) }
 
-.tries { grid-template-areas: "try back ledger" "try buttons ledger"; align-items: center; row-gap: 0.5rem }
+.tries { grid-template-areas: "try gauge ledger" "try buttons back"; row-gap: 0.5rem }
 .tries .ledger { grid-area: ledger }
 .tries .buttons { grid-area: buttons; grid-template-columns: 13rem 8rem }
 .buttons p { align-self: center; margin: 0; font-size: 0.85rem; line-height: 1.2; color: var(--faded) }
 #pour[aria-disabled="true"] { opacity: 0.4 }
 .ways-back { display: flex; grid-area: back; gap: 0.35rem }
 .ways-back button { flex: auto; padding-inline: 0.4rem; font-size: 0.9rem }
+
+.gauge { --mark: #f2837a; --shading: #4f9c7b; grid-area: gauge }
+.gauge p { display: flex; align-items: baseline; gap: 0.7rem; margin: 0 0 0.3rem; line-height: 1.2; white-space: nowrap }
+.gauge b { flex: 1; font-size: 0.9rem; color: var(--faded) }
+.gauge.clinging b { color: var(--mark) }
+.gauge.clear b { color: #8fc9ad }
+.gauge small { font-size: 0.72rem; color: var(--faded) }
+.gauge small::before { content: ""; display: inline-block; height: 0.6rem; margin-right: 0.3rem }
+.of-mark::before { width: 3px; background: var(--mark) }
+.of-shading::before { width: 0.8rem; background: var(--shading) }
+.scale { position: relative; height: 1rem; border-radius: 4px; background: var(--panel); outline: 1px solid var(--rule) }
+.scale i { position: absolute; inset-block: 0 }
+.scale .shading { background: var(--shading) }
+.scale .mark { width: 3px; translate: -50%; background: var(--mark) }
+.scale .needle { inset-block: -0.2rem; width: 5px; translate: -50%; border-radius: 3px; background: var(--cream); outline: 1px solid var(--wall) }
 
 /* A try's figures take the place of the potter's words, at the same height. */
 .try { display: grid; grid-area: try; grid-template-rows: 1.25rem 1.75rem 1.25rem; align-items: center; color: var(--faded) }
@@ -188,7 +203,7 @@ h1 { margin: 0 auto 0 0; font-size: 1.6rem; font-weight: 600; font-style: italic
   .reshaping, .finale { grid-column: 1 / -1 }
   .controls { grid-template-columns: 1fr 1fr; column-gap: 1.5rem }
   .buttons { grid-column: 1 / -1; grid-template-columns: 2fr 1fr; order: 1 }
-  .tries { grid-template-areas: "try ledger" "back buttons"; align-items: start }
+  .tries { grid-template-areas: "gauge gauge" "try ledger" "back buttons" }
   .tries .buttons { grid-template-columns: 1fr 7.5rem }
   .tries .buttons small { display: none }
   .ways-back { align-self: center }
@@ -226,7 +241,7 @@ h1 { margin: 0 auto 0 0; font-size: 1.6rem; font-weight: 600; font-style: italic
 }
 
 @media (max-width: 40rem), (max-height: 30rem) and (orientation: landscape) {
-  .tries { grid-template-areas: "try" "ledger" "back" "buttons"; row-gap: 0.35rem }
+  .tries { grid-template-areas: "gauge" "try" "ledger" "back" "buttons"; row-gap: 0.35rem }
 }
 
 /* Where a whole review won't fit, the potter's words and the way on come right after the picture. */

@@ -3,6 +3,7 @@ import icons { Icon }
 import ./controls { Ledger, MoveOn, PourButton }
 import ./play
 import ./rules/cloth { Spill }
+import ./rules/gauge { Flow, Reading, top_speed }
 import ./rules/practice { Practice }
 import ./rules/score { cup_points }
 import ./rules/session { Switch }
@@ -16,6 +17,7 @@ pub view Tries(practice: Practice) {
   }
 
   <section class="controls tries" aria-label="Practicing">
+    <Gauge reading={gauge.read(practice.round)}/>
     <Try practice={practice}/>
     <Ledger/>
     <div class="ways-back">
@@ -49,6 +51,34 @@ pub view Tries(practice: Practice) {
       <small class="wide-only"><kbd>"→"</kbd></small>
     </div>
   </section>
+}
+
+table caption(flow: Flow) -> Str {
+  :stopped  => "Stream speed"
+  :clinging => "Clinging"
+  :clear    => "Running clear"
+}
+
+fn percent(speed: Int) -> F64 { 100.0 * F64(speed) / F64(top_speed) }
+
+// This is under the picture and not on it, so it hides nothing.
+view Gauge(reading: Reading) {
+  <div class="gauge {reading.flow.name}" role="group" aria-label="The stream's speed">
+    <p>
+      <b>{caption(reading.flow)}</b> " "
+      <small class="of-mark">"Lip lets go"</small> " "
+      <small class="of-shading">"Lands in the cup"</small>
+    </p>
+    <div class="scale" aria-hidden="true">
+      <i
+        class="shading"
+        style.left="{percent(reading.lands_from)}%"
+        style.width="{percent(reading.lands_below - reading.lands_from)}%"
+      ></i>
+      <i class="mark" style.left="{percent(reading.mark)}%"></i>
+      <i class="needle" style.left="{percent(reading.speed)}%"></i>
+    </div>
+  </div>
 }
 
 view Try(practice: Practice) {

@@ -25,6 +25,38 @@ fn figures(tab: BrowserTab) -> List<Text> { tab.texts(css(".figures > *")) }
 // What was dribbled, fell short, overshot and ran over.
 fn spills(tab: BrowserTab) -> List<Int> { numbers(tab, ".try li b") }
 
+// The speeds at which the gauge draws its parts, on its scale of 700.
+data Drawn { needle: F64, mark: F64, shading_from: F64, shading_to: F64 }
+
+fn drawn(tab: BrowserTab) -> Drawn {
+  [scale, shading, mark, needle] =
+    tab.bounding_boxes(css(".scale, .scale i")) else panic("the gauge has three parts")
+  unit = scale.width / 700.0
+  Drawn {
+    needle: (needle.x + needle.width / 2.0 - scale.x) / unit,
+    mark: (mark.x + mark.width / 2.0 - scale.x) / unit,
+    shading_from: (shading.x - scale.x) / unit,
+    shading_to: (shading.x + shading.width - scale.x) / unit,
+  }
+}
+
+test "the gauge says Clinging as the stream begins, and a hard pour goes past its shading" {
+  tab = open_practice()
+  expect drawn(tab).needle.is_near(0.0, 0.5) and drawn(tab).mark.is_near(170.0, 0.5)
+  expect drawn(tab).shading_from.is_near(121.0, 0.5) and not tab.is_visible("Clinging")
+  tab.key_down("space")
+  wait(1s)
+  expect tab.is_visible("Clinging") and 0.0 < drawn(tab).needle < 170.0
+  wait(500ms)
+  expect not tab.is_visible("Clinging") and 170.0 < drawn(tab).needle < drawn(tab).shading_to
+  expect ledger(tab).cloth < 20
+  wait(1300ms)
+  expect not tab.is_visible("Clinging") and drawn(tab).needle > drawn(tab).shading_to + 50.0
+  tab.key_up("space")
+  wait(3s)
+  expect not tab.is_visible("Clinging") and drawn(tab).needle.is_near(0.0, 0.5)
+}
+
 test "a try shows its figures and waits, and R starts it again" {
   set_time_limit(2m)
   tab = open_practice()
@@ -105,12 +137,12 @@ test "going back in mid-pour leaves the test untouched, and it offers practice u
   tab = open_practice()
   tab.key_down("space")
   wait(1500ms)
-  expect ledger(tab).air > 0
+  expect ledger(tab).air > 0 and tab.is_visible(css(".gauge"))
   tab.click("Back to the test")
   tab.key_repeat("space")
   wait(4s)
   expect ledger(tab) == full_pot and header(tab) == ["Pot 1 of 5", "Score 0"]
-  expect tab.is_visible("Practice")
+  expect tab.is_visible("Practice") and not tab.is_visible(css(".gauge"))
 
   tab.key_up("space")
   picture = tab.bounding_box(css("#scene"))
@@ -192,6 +224,9 @@ test "after the game, any of its pots can be practiced, and the best score stays
 
   expect tab.texts(css(".tally")) == ["135 + 197 + 219 + 0 + 152"]
   tab.click("Practice with the Celadon pot")
+
+  // A lip of 5.4 mm lets go at 134, and the Cobalt pot's at 170.
+  expect drawn(tab).mark.is_near(134.0, 0.5)
   pour(tab, 2100ms)
   expect figures(tab) == ["22 short", "66 points", "Net 56"] and spills(tab) == [9, 1, 0, 0]
 

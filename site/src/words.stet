@@ -33,7 +33,7 @@ pub fn remark(game: Game) -> Text {
 // What the potter says during a try.
 pub fn practice_remark(round: Round) -> Text {
   if round.stage == :pouring and is_waiting_for_more(round) { return on_pause(round) }
-  "Take your time. None of this counts."
+  "None of this counts. Keep the needle past the red mark, and in the green."
 }
 
 // The potter doesn't chatter between the taps of a single pour.
