@@ -133,9 +133,10 @@ h1 { margin: 0 auto 0 0; font-size: 1.6rem; font-weight: 600; font-style: italic
 .scale .needle { inset-block: -0.2rem; width: 5px; translate: -50%; border-radius: 3px; background: var(--cream); outline: 1px solid var(--wall) }
 
 /* A try's figures take the place of the potter's words, at the same height. */
-.try { display: grid; grid-area: try; grid-template-rows: 1.25rem 1.75rem 1.25rem; align-items: center; color: var(--faded) }
+.try { display: grid; grid-area: try; grid-template-rows: 1.25rem 1.75rem minmax(1.25rem, auto); align-items: center; color: var(--faded) }
 .try :is(.place, .figures, ul) { display: flex; justify-content: space-between; align-items: baseline; gap: 0.3rem; margin: 0; padding: 0 }
 .try :is(.place, .figures, li) { margin: 0; font-size: 0.78rem; white-space: nowrap; list-style: none }
+.try ul { flex-wrap: wrap; row-gap: 0 }
 .try b, .try .remark { color: var(--cream) }
 .try .figures b { font: 600 1.25rem var(--font-heading) }
 .try .net b, .try .best-net b { color: var(--tea) }
@@ -231,6 +232,7 @@ h1 { margin: 0 auto 0 0; font-size: 1.6rem; font-weight: 600; font-style: italic
 /* A phone on its side has the controls beside the picture. */
 @media (max-height: 30rem) and (orientation: landscape) {
   main:has(.controls) { display: grid; grid-template: auto 1fr / 1fr 19rem }
+  main:has(.tries) { grid-template-columns: 1fr clamp(19rem, 52vw, 21.5rem) }
   main > header { grid-column: 1 / -1; padding-block: 0.2rem }
   .controls { grid-template-columns: 1fr; align-content: space-between; gap: 0.4rem; padding: 0 0.7rem 0.7rem }
   .controls .remark { font-size: 1rem }

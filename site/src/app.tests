@@ -179,6 +179,7 @@ test "opening the help lets go of the pot, and nothing pours behind it" {
   tab.key_down("space")
   tab.click("How to play")
   expect not is_tilting(tab) and tab.has_text(css("dialog"), "within 5 drops of the line")
+  expect tab.has_text(css("dialog"), "Practice with a pot before you first tilt it")
   tab.key_repeat("space")
   wait(2s)
   tab.click("Back to the tea")

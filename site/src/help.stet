@@ -24,6 +24,11 @@ pub view Help(on.close) {
       </li>
       <li>"If a cup is short, you can top it up or move on. Every fresh start dribbles again."</li>
       <li>"Between pots, the potter reshapes the spout to cure whatever spilled the most."</li>
+      <li>
+        <b>"Practice"</b> " with a pot before you first tilt it, or after the last, and nothing "
+        "counts. A gauge shows the stream's speed, and R tries a cup again. A try's net is its "
+        "points less its spills."
+      </li>
     </ul>
     <div class="way-back">
       <button class="primary" on.click={on.close()}>"Back to the tea"</button>

@@ -74,6 +74,12 @@ pub fn Screen.shows(self, box: BoundingBox) -> Bool {
   is_inside(box, BoundingBox { x: 0.0, y: 0.0, width: F64(@width), height: F64(@height) })
 }
 
+// Whether all of these are in the window, with none on top of another.
+pub fn are_in_view(tab: BrowserTab, screen: Screen, targets: [Text]) -> Bool {
+  boxes = targets.flat_map(target => tab.bounding_boxes(target))
+  boxes.all(box => screen.shows(box) and boxes.count(other => other.overlaps(box)) == 1)
+}
+
 // A browser scrolls by whole pixels, so an edge can be out by a fraction of one.
 pub fn is_inside(box: BoundingBox, frame: BoundingBox) -> Bool {
   box.x > frame.x - 1.0

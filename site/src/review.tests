@@ -1,6 +1,6 @@
 import test_tabs { BrowserTab, becomes_true, css, wait }
 import ./helpers {
-  Drops, Screen, hold_space, ledger, numbers, open_game, phones, play_rough_round, play_round,
+  Drops, Screen, are_in_view, hold_space, ledger, numbers, open_game, phones, play_rough_round, play_round,
   pour_pot_dry, remark,
 }
 
@@ -157,12 +157,6 @@ test "on a phone, the rough round's review opens on the picture, the potter's wo
   for target in [css("#scene"), css(".remark"), "Try the Celadon pot", "Practice"] {
     expect screen.shows(tab.bounding_box(target))
   }
-}
-
-// Whether all of these are in the window, with none on top of another.
-fn are_in_view(tab: BrowserTab, screen: Screen, targets: [Text]) -> Bool {
-  boxes = targets.flat_map(target => tab.bounding_boxes(target))
-  boxes.all(box => screen.shows(box) and boxes.count(other => other.overlaps(box)) == 1)
 }
 
 fn expect_essentials_in_view(tab: BrowserTab, screen: Screen) {

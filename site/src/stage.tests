@@ -2,7 +2,7 @@
 // by hand from the shapes of the cup, the bowl and the lip.
 import test_tabs { BrowserTab, TestColor, becomes_true, css, wait }
 import ./helpers {
-  Screen, hold_space, ledger, open_game, phones, play_rough_round, play_round, pour_pot_dry,
+  Screen, hold_space, ledger, open_game, phones, play_rough_round, play_round, pour, pour_pot_dry,
 }
 import ./picture/camera
 import ./rules/cloth { Spill }
@@ -60,6 +60,28 @@ test "the pale band reaches the level that the tea then rises to" {
   expect is_pale_band(color(tab, -25.0, -37.0)) and is_china(color(tab, -25.0, -41.0))
   wait(3s)
   expect is_tea(color(tab, -25.0, -37.0)) and is_china(color(tab, -25.0, -41.0))
+}
+
+// The camera follows the pot, so each cup comes to the first one's place in the picture.
+test "the fourth cup has a pale band in practice, and then none in the test" {
+  set_time_limit(2m)
+  tab = open_game()
+  tab.set_frame_rate(4)
+  tab.click("Practice")
+  for is_practice in [true, false] {
+    for _ in 0..3 {
+      pour(tab, 2100ms)
+      tab.press("right")
+    }
+
+    enlarge(tab)
+    hold_space(tab, 1750ms)
+    expect is_pale_band(color(tab, -25.0, -37.0)) == is_practice
+    wait(3s)
+    expect is_tea(color(tab, -25.0, -37.0))
+    tab.resize(640, 600)
+    if is_practice { tab.click("Back to the test") }
+  }
 }
 
 // Whether there's tea about 150 above the table, between two points. Drips are far apart, so this
@@ -314,6 +336,16 @@ test "the rough round's nine tags are whole and apart" {
   tab = Screen(640, 600).open_game()
   play_rough_round(tab)
   for screen in phones { expect count_tags(tab, screen) == [5, 0, 2, 2] }
+}
+
+test "a review that's come back to shows its own stains at once" {
+  set_time_limit(2m)
+  tab = Screen(640, 600).open_game()
+  play_rough_round(tab)
+  tab.click("Practice")
+  pour(tab, 2100ms)
+  tab.click("Back to the test")
+  expect count_tags(tab, Screen(360, 640)) == [5, 0, 2, 2]
 }
 
 // On the laptop, the tags have words too.

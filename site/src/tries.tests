@@ -1,6 +1,7 @@
 import test_tabs { BrowserTab, becomes_true, css, wait }
 import ./helpers {
-  Drops, hold_space, ledger, numbers, open_game, play_rough_round, play_round, pour, remark,
+  Drops, Screen, are_in_view, hold_space, ledger, numbers, open_game, phones, play_rough_round,
+  play_round, pour, remark,
 }
 
 with test_tabs
@@ -276,6 +277,63 @@ test "while the potter waits, either key presses a button, but a late one presse
   tab.press_in("Again", key)
   wait(1s)
   expect ledger(tab) == full_pot and tab.is_focused("Hold to pour")
+}
+
+fn hold_button(tab: BrowserTab, time: Duration) {
+  tab.finger_down("Hold to pour", 20.0, 20.0)
+  wait(time)
+  tab.finger_up()
+}
+
+fn expect_practice_in_view(tab: BrowserTab, screen: Screen) {
+  parts = css("header, #scene, .gauge, .try :is(p, li), .ledger, .tries button")
+  expect are_in_view(tab, screen, [parts])
+  expect not tab.overflows_horizontally(css("html, .gauge p, .try p, .try ul, .tries button"))
+}
+
+test "on a phone, a finger can play three tries, with everything in view and a picture that stays put" {
+  set_time_limit(2m)
+  screen = each(Screen(360, 640), Screen(667, 375))
+  tab = screen.open_game()
+  expect are_in_view(tab, screen, ["Practice", "Hold to pour", css(".remark")])
+  tab.tap("Practice")
+  picture = tab.bounding_box(css("#scene"))
+  expect picture.width > 300.0 and picture.height > 260.0
+  hold_button(tab, 2800ms)
+  expect_practice_in_view(tab, screen)
+  tab.tap("Move on")
+  wait(4s)
+  expect figures(tab) == ["82 short", "0 points", "Net -208"] and tab.is_enabled("Next cup")
+  expect_practice_in_view(tab, screen)
+  expect tab.bounding_box(css("#scene")) == picture
+
+  tab.tap("Again")
+  hold_button(tab, 1850ms)
+  wait(200ms)
+  hold_button(tab, 700ms)
+  wait(4s)
+  expect figures(tab) == ["On the line", "100 points", "Net 83"]
+  expect_practice_in_view(tab, screen)
+
+  tab.tap("Again")
+  hold_button(tab, 1850ms)
+  tab.tap("Move on")
+  wait(4s)
+  expect figures(tab)[2] == "Net -17" and place(tab)[1] == "Best net 83"
+}
+
+test "the longest figures, a dry pot's, are in view on every phone, and in larger windows" {
+  set_time_limit(3m)
+  tab = Screen(640, 600).open_game(has_touch: each(false, true))
+  play_rough_round(tab)
+  tab.click("Practice")
+  tab.key_down("space")
+  expect becomes_true(40s, () => figures(tab) != [])
+  for screen in phones + [Screen(641, 560), Screen(992, 600), Screen(993, 561), Screen(1280, 800)] {
+    tab.resize(screen.width, screen.height)
+    wait(250ms)
+    expect_practice_in_view(tab, screen)
+  }
 }
 
 test "random clicks and keys don't break practice" {

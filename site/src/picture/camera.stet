@@ -22,6 +22,14 @@ pub fn close_up(round: Round, pixels: Vector) -> Camera {
   Camera { corner: Vector(left, drape_height - size.y), zoom, pixels }
 }
 
+// The gauge leaves the picture less height, so this raises the table until both lines of tags show.
+// They end 50 pixels below a point that's 44 under the tabletop, and raising it shrinks the drape.
+pub fn in_practice(round: Round, pixels: Vector) -> Camera {
+  room = drape_height - 44.0
+  rise = max(50.0 - room * close_up(round, pixels).zoom, 0.0) / (1.0 - room / close_size.y)
+  Camera { ..close_up(round, pixels - Vector(0.0, rise)), pixels }
+}
+
 // Tags start this far below the tabletop, and the rack's pots end this far above it.
 const tag_depth = 40.0
 const rack_height = 306.0

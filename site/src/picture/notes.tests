@@ -1,6 +1,7 @@
 import ../rules/cloth { Cloth }
 import ../rules/game { Game }
 import ../rules/helpers { Player, every_spout }
+import ./camera
 import ./helpers as shots { Height, Width, review_shot, shows }
 
 test "a tag adds up one kind of spill at one cup" {
@@ -146,4 +147,17 @@ test "while pouring, the tags keep to two lines, and those of far cups stay out 
   expect pills.filter(pill => pill.center.x < 360.0).size == 5
   expect pills.all(pill => shows(shot, Vector(180.0, pill.center.y), Vector(0.0, 0.0)))
   for index, pill in pills { expect pills[..index].all(other => are_apart(pill, other)) }
+}
+
+test "in practice, both lines of tags end above the bottom of a picture of any size" (
+  width: Width,
+  height: Height,
+) {
+  shot = camera.in_practice(Game().round, Vector(F64(width), F64(height)))
+  all = [
+    Tag { source: :dribble, x: -140.0, drops: 17 },
+    Tag { source: :overshoot, x: 70.0, drops: 191 },
+  ]
+  pills = hang(all, shot, Game().round, wide)
+  expect pills.size == 2 and pills.all(pill => pill.center.y + 11.0 <= F64(height))
 }
