@@ -17,7 +17,9 @@ pub view Controls() {
     </div>
     <Ledger/>
     if play.game.spout_to_practice(play.game.glaze()) is not none {
-      <button class="offer" on.click={play.begin_practice(play.game.glaze(), event)}>"Practice"</button>
+      <button class="offer" on.click={play.begin_practice(play.game.glaze(), event)}>
+        "Practice"
+      </button>
     }
   </section>
 }

@@ -1,7 +1,7 @@
 import test_tabs { BrowserTab, becomes_true, css, wait }
 import ./helpers {
-  Drops, Screen, are_in_view, hold_space, ledger, numbers, open_game, phones, play_rough_round, play_round,
-  pour_pot_dry, remark,
+  Drops, Screen, are_in_view, hold_space, ledger, numbers, open_game, phones, play_rough_round,
+  play_round, pour_pot_dry, remark,
 }
 
 with test_tabs

@@ -75,10 +75,32 @@ pub fn Game.next_spout(self) -> Spout {
 
 // The spout that a pot can be practiced with now. It's none if that pot isn't on offer.
 pub fn Game.spout_to_practice(self, glaze: Glaze) -> Spout? {
+  // After the game it's any pot, in a review the new one, and otherwise this one until it tilts.
+  claim (result is not none)
+    == if @round.stage != :over {
+      Int(glaze) == @earlier.size and not @round.has_tilted
+    } else {
+      Int(glaze) == @earlier.size + 1 or @earlier.size == 4
+    }
+
+  // It's the spout that this pot has, had or is about to get in the test.
+  claim if result is some(spout) {
+    spout
+      == if Int(glaze) < @earlier.size {
+        @earlier[Int(glaze)].pot.spout
+      } else if Int(glaze) == @earlier.size {
+        @round.pot.spout
+      } else {
+        @next_spout()
+      }
+  }
+
   if @is_over() { return @finished()[Int(glaze)].pot.spout }
-  if @is_between_pots() and glaze == @next_glaze() { return @next_spout() }
-  if not @round.has_tilted and glaze == @glaze() { return @round.pot.spout }
-  none
+  if @is_between_pots() {
+    return if glaze == @next_glaze() { @next_spout() } else { none }
+  }
+
+  if glaze == @glaze() and not @round.has_tilted { @round.pot.spout } else { none }
 }
 
 // Does nothing in the middle of a round, or after the last.
@@ -95,6 +117,10 @@ pub fn Game.next_pot(edit self) {
     @round.pot.spout == old @next_spout()
       and @round.tea.in_pot == 1850
       and @round.tea.cloth.stains.is_empty()
+  }
+
+  claim if old @is_between_pots() {
+    identical(@round, Round(old @next_spout(), cups_for(old @next_glaze())))
   }
 
   if not @is_between_pots() { return }

@@ -13,6 +13,15 @@ pub type Flow = stopped | clinging | clear
 pub data Reading { speed: Int, flow: Flow, mark: Int, lands_from: Int, lands_below: Int }
 
 pub fn read(round: Round) -> Reading {
+  // The lip holds some tea at just the speeds that are under the mark.
+  claim every speed: Int {
+    (round.pot.spout.cling_percent(speed) > 0) == (speed < result.mark)
+  }
+
+  claim result.speed == round.pot.speed()
+  claim (result.flow == :clinging)
+    == (round.pot.head > 0.0 and round.tea.in_pot > 0 and result.speed < result.mark)
+
   (pot, mouth) = (round.pot, round.cup().style.mouth)
   is_flowing = pot.head > 0.0 and round.tea.in_pot > 0
   flow: Flow = if not is_flowing {

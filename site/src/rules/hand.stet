@@ -24,6 +24,13 @@ pub fn Hand.let_go_of_all(edit self) { @grips = Set<Grip>() }
 
 // The ticks before an act are played first, so a pour doesn't depend on when the frames come.
 pub fn Hand.act(edit self, edit session: Session, act: Act, time: F64) {
+  // Again, Start over and going in or out of practice let go of everything, and a key's repeats
+  // don't take hold again.
+  claim if Session.switch returned true { not @is_held() and @needs_fresh_key }
+  claim if old @needs_fresh_key and act is not :hold(_) {
+    @needs_fresh_key and (old @is_held() or not @is_held())
+  }
+
   @play_until(edit session, time)
   match act {
     :hold(grip) => {

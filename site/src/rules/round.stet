@@ -41,6 +41,8 @@ pub fn Round.new(spout: Spout, take cups: List<Cup>) -> Round {
   claim result.tea.in_pot == 1850
     and result.tea.air.is_empty()
     and result.tea.cloth.stains.is_empty()
+  claim identical(result.tea.cups, old cups) and result.cup_index == 0
+  claim result.stage == :pouring and not result.has_tilted
 
   Round { pot: Pot(spout, cups[0].x - standoff), tea: Tea(pot_drops, cups) }
 }
@@ -79,6 +81,7 @@ pub fn Round.serve(edit self) {
 pub fn Round.tick(edit self, is_held: Bool) {
   claim @tea.brewed == old @tea.brewed
   claim @pot.spout == old @pot.spout
+  claim @has_tilted == (old @has_tilted or @pot.tilt > 0.0)
 
   // Dribbles come only from the share that clings at this speed, and shortfalls and overshoots only
   // from the rest.

@@ -5,6 +5,14 @@ import ./practice { Practice }
 import ./round { Round }
 
 pub type Session { pub readonly game: Game, pub readonly practice: Practice? = none }
+  // Nothing that's done in practice, or to go in or out of it, changes the test.
+  claim every method {
+    if old @practice is not none or @practice is not none { identical(@game, old @game) }
+  }
+  // The test's tea stays where it is until its pot is done with, whatever else is pressed.
+  claim every method except [next_pot, play_again] {
+    identical(@game.earlier, old @game.earlier) and @game.round.tea.keeps(old @game.round.tea)
+  }
 
 pub fn Session.new() -> Session { Session { game: Game() } }
 
@@ -12,6 +20,8 @@ pub fn Session.is_practicing(self) -> Bool { @practice is not none }
 
 // The round that the player sees and pours.
 pub fn Session.round(self) -> read Round {
+  claim identical(result, if @practice is some(practice) { practice.round } else { @game.round })
+
   if @practice is some(practice) { practice.round } else { @game.round }
 }
 
@@ -47,6 +57,18 @@ pub type Switch = practice(Glaze) | again | start_over | back_to_test
 
 // Returns false, and does nothing, if that isn't on offer.
 pub fn Session.switch(edit self, switch: Switch) -> Bool {
+  claim identical(@game, old @game)
+  claim if not result { identical(self, old self) }
+
+  // In practice, all three ways back work at any moment.
+  claim if switch is not :practice(_) { result == (old @practice is not none) }
+  claim if switch is :back_to_test { @practice is none }
+
+  // Practice begins afresh, with the spout that's on offer.
+  claim if switch is :practice(glaze) and old @practice is none {
+    identical(@practice, @game.spout_to_practice(glaze).map(spout => Practice(glaze, spout)))
+  }
+
   if edit @practice is some(practice) {
     match switch {
       :practice(_) => return false
