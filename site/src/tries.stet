@@ -4,15 +4,15 @@ import ./controls { Ledger, MoveOn, PourButton }
 import ./play
 import ./rules/cloth { Spill }
 import ./rules/gauge { Flow, Reading, top_speed }
+import ./rules/hand { Act }
 import ./rules/practice { Practice }
 import ./rules/score { cup_points }
-import ./rules/session { Switch }
 import ./words
 
 pub view Tries(practice: Practice) {
-  // The focus mustn't stay on a button that a late Space would press.
-  fn switch(to: Switch, event: PointerEvent) {
-    play.act_by_pointer(:switch(to), event)
+  // Each of these buttons begins a try, so the focus goes back to where Enter pours.
+  fn press(act: Act, event: PointerEvent) {
+    play.act_by_pointer(act, event)
     Window.focus("pour")
   }
 
@@ -21,19 +21,16 @@ pub view Tries(practice: Practice) {
     <Try practice={practice}/>
     <Ledger/>
     <div class="ways-back">
-      <button on.click={switch(:again, event)}>"Again"</button>
-      <button on.click={switch(:start_over, event)}>"Start over"</button>
-      <button on.click={switch(:back_to_test, event)}>"Back to the test"</button>
+      <button on.click={press(:switch(:again), event)}>"Again"</button>
+      <button on.click={press(:switch(:start_over), event)}>"Start over"</button>
+      <button on.click={press(:switch(:back_to_test), event)}>"Back to the test"</button>
     </div>
     <div class="buttons">
       <PourButton/>
       if not practice.is_waiting() {
         <MoveOn/>
       } else if practice.has_next_cup() {
-        <button
-          disabled={not practice.can_go_on()}
-          on.click={play.act_by_pointer(:next_cup, event)}
-        >
+        <button disabled={not practice.can_go_on()} on.click={press(:next_cup, event)}>
           "Next cup" <Icon name={icons.arrow_right}/>
         </button>
       } else {

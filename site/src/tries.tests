@@ -101,6 +101,7 @@ test "Next cup keeps a try, Again goes back to this cup, and Start over to the f
   expect figures(tab) == ["On the line", "100 points", "Net 78"] and spills(tab) == [15, 0, 7, 0]
   tab.click("Next cup")
   expect ledger(tab) == Drops { pot: 1156, air: 0, cups: 587, cloth: 107 }
+  expect tab.is_focused("Hold to pour")
 
   hold_space(tab, 1500ms)
   tab.click("Start over")
