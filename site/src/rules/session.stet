@@ -33,6 +33,10 @@ pub fn Session.forecast(self) -> Int? {
 }
 
 pub fn Session.tick(edit self, is_held: Bool) {
+  claim if old @practice is not none {
+    Practice.tick(is_held: is_held) called and Practice.tick.calls.size == 1
+  }
+
   if edit @practice is some(practice) { practice.tick(is_held) } else { @game.tick(is_held) }
 }
 
@@ -63,6 +67,8 @@ pub fn Session.switch(edit self, switch: Switch) -> Bool {
   // In practice, all three ways back work at any moment.
   claim if switch is not :practice(_) { result == (old @practice is not none) }
   claim if switch is :back_to_test { @practice is none }
+  claim (Practice.again called) == (result and switch is :again)
+  claim (Practice.start_over called) == (result and switch is :start_over)
 
   // Practice begins afresh, with the spout that's on offer.
   claim if switch is :practice(glaze) and old @practice is none {
