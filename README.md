@@ -16,7 +16,8 @@ reshapes the spout.
 That scored game is "the test". **Practice** lets you try a pot without it counting.
 
 - It's offered at each pot's first cup until the pot first tilts, in a review for the new pot, and
-  after the last pot for any of that game's five. In a review it waits the same second as the way on.
+  after the last pot for any of that game's five. In a review it waits the same second as the way
+  on.
 - It starts with that pot's own glaze, spout and cups, a full pot and a clean cloth. It has no
   review and no reshaping, and none of it is saved.
 - A try is one cup, poured and finished as in the test. Then the potter waits, and nothing pours.
@@ -102,7 +103,8 @@ which cups count as served, that a served cup gets no more tea, the game's total
 are only tested.
 
 **A review opens on the stains, the potter's words and the way on,** with no scrolling, and after
-the last pot on the game's total too. On a small screen, the other figures follow below. Space
+the last pot on the game's total too. Between pots, Practice is in view as well. On a small screen,
+the other figures follow below, and after the last pot so do the five pots to practice with. Space
 doesn't scroll a review in its first second, or while it's still held from the pour. Each finished
 pot shows whole on the rack, with its score, and a source has a bar just when it has drops. The help
 opens at its top. All of that is only tested, and the review in windows from 360×520 and 480×320 up,
@@ -116,23 +118,48 @@ line apart, and between the edges if there's room for them all. Measuring and dr
 tested. So is that in a review there always is room, and that each tag stays near its stain, which
 is tried on generated counts in pictures from 360 pixels wide.
 
-**Nothing in practice changes the test:** its tea, stains, scores, next spout or the best score.
+**Nothing in practice changes the test.** It's proved that no tick or press in practice, and no way
+in or out of it, changes the test's game at all, which has its tea, stains and scores and decides
+its next spout. It's also proved which pots are on offer when, and that practice begins with the
+round that a new pot gets in the test, from that pot's own spout. That the best score stays, that
+nothing is saved, and that the page shows the test as it was left, after a review's wait, are only
+tested.
 
 **The same presses pour the same tea in practice as in the test,** however many tries were thrown
-away.
+away. It's proved that each tick of a try is the test's own, and that Again and Start over bring
+back exactly the round that was there on arrival or at the start, down to its fractions of a drop.
+**Move on** and the way from one cup to the next are only tested: with every spout that a game can
+reach, and on generated presses against a round of the test that gets just those that were kept.
+Next cup takes no time, so a press just after it counts in full, where the test would still be
+carrying the pot.
 
-**In practice too, every drop is in the pot, in the air, in a cup or on the cloth.** Again and Start
-over lay the table afresh, and apart from that, all the rules about drops and stains hold there.
+**In practice too, every drop is in the pot, in the air, in a cup or on the cloth.** Practice pours
+the same kind of round, so what's proved above about drops, spills and the picture holds there too.
+It's proved that its drops add up to 1,850, that only Again and Start over take back any tea or
+stain, and that no tea moves while the potter waits. It's proved that a net is the cup's points less
+the spills since the pot arrived, that only a finished try can raise a best net, and only its own
+cup's, and that Next cup is refused after the fifth cup or with an empty pot. It's proved that
+Again, Start over and going in or out let go of everything. Next cup's second, the keys, the figures
+on the page, and that all of it fits at 360×640 and 667×375 with no scrolling are only tested.
+
+**The gauge's shading is right to within 3 mm at the cup's rim.** It shades the speeds at which tea
+that left the lip now would go into the cup, leaving out those at which all of it clings. It's only
+wrong about tea that would pass within 3 mm of the rim's edge, and a cup is 84 to 120 mm across.
+That's only tested, with every spout that a game can reach, at each of its cups, as the pot goes
+from full to dry. It's proved that the lip holds some tea at just the speeds under the mark, and
+that the reading is "clinging" just when tea is flowing that slowly. Drawing the reading is only
+tested. The gauge is beside or under the picture, so it hides none of it.
 
 **A reload begins a new game.** Only the best score and the sound setting last through one.
 
 **A pour is the same on every screen.** A press counts from its own time, to the nearest earlier
 120th of a second, wherever the frames fall. No handler passes a time: those for Space, Enter, a
-pointer, → and **Move on** all hand over their whole event, and it's proved that every press reaches
-the game with the time of the event that was handed over. That leaves out only a handler that made
-up an event of its own. That the game then plays the right ticks is only tested, on generated
-presses and frame rates. The exceptions are a stall of over a quarter of a second, which counts as
-that much, and a press that the browser reports after a later frame, which counts from that frame.
+pointer, →, R, **Move on** and practice's buttons all hand over their whole event, and it's proved
+that every press reaches the game with the time of the event that was handed over. That leaves out
+only a handler that made up an event of its own. That the game then plays the right ticks is only
+tested, on generated presses and frame rates. The exceptions are a stall of over a quarter of a
+second, which counts as that much, and a press that the browser reports after a later frame, which
+counts from that frame.
 
 The proofs say nothing about a call that panics or never ends, and most of them would also hold of a
 pot that never poured, so it's tests that show that it does. That a spout is only reshaped, or the
@@ -148,10 +175,12 @@ been looked at. The sounds run in the tests, but nobody has listened to them.
 
 - site/src/rules/ has the game, with no vars or views. The three rules are in tea.stet, spout.stet
   and game.stet, the kinds of spill are in drop.stet, and hand.stet turns presses and frames into
-  ticks. Nothing there is random.
+  ticks. session.stet keeps a practice beside the test, and gauge.stet reads the stream. Nothing
+  there is random.
 - site/src/picture/ draws on the canvas, and scene.stet puts the picture together.
 - site/src/play.stet has the state, and the files beside it have the views, the words and the sound.
 
 The page uses Stet's look, icons and dialog. It leaves out widgets/shortcuts, which runs a command
 on a press and can't tell how long a key is held. It leaves out extra/data_table too, since its
-figures are a few labeled numbers, with no rows to sort or search.
+figures are a few labeled numbers, with no rows to sort or search. The five pots to practice with
+are plain buttons and not a menu, so that each takes one tap.
