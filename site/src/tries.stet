@@ -10,7 +10,7 @@ import ./rules/score { cup_points }
 import ./words
 
 pub view Tries(practice: Practice) {
-  // Each of these buttons begins a try, so the focus goes back to where Enter pours.
+  // After a button that begins a try, the focus goes back to where Enter pours.
   fn press(act: Act, event: PointerEvent) {
     play.act_by_pointer(act, event)
     Window.focus("pour")
@@ -23,7 +23,9 @@ pub view Tries(practice: Practice) {
     <div class="ways-back">
       <button on.click={press(:switch(:again), event)}>"Again"</button>
       <button on.click={press(:switch(:start_over), event)}>"Start over"</button>
-      <button on.click={press(:switch(:back_to_test), event)}>"Back to the test"</button>
+      <button on.click={play.act_by_pointer(:switch(:back_to_test), event)}>
+        "Back to the test"
+      </button>
     </div>
     <div class="buttons">
       <PourButton/>

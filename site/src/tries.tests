@@ -141,6 +141,7 @@ test "going back in mid-pour leaves the test untouched, and it offers practice u
   wait(1500ms)
   expect ledger(tab).air > 0 and tab.is_visible(css(".gauge"))
   tab.click("Back to the test")
+  expect tab.is_focused("Hold to pour")
   tab.key_repeat("space")
   wait(4s)
   expect ledger(tab) == full_pot and header(tab) == ["Pot 1 of 5", "Score 0"]
