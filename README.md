@@ -13,6 +13,19 @@ reshapes the spout.
   the cloth costs 1. No cup or pot goes below zero. The browser keeps your best score.
 - After each pot, the review stays up for at least a second, so that a late tap can't skip it.
 
+A pot is **past saving** when the drops on its cloth are at least the points of the cups that have
+had their verdict, plus 100 for each cup that hasn't.
+
+- From then on, while some cup has no verdict, the potter says so in place of the usual remarks, and
+  **Put it down**, or D, is on offer. You can ignore it and pour on, and nothing else changes. It's
+  never offered while the pot could still score a point, or in practice.
+- It ends the pot at once, with a score of 0, and the usual review opens on the cups and the cloth as
+  they stand. A cup with tea in it gets its usual verdict and points, and the others are "Empty".
+- If you put it down in mid-pour, nothing more leaves the pot, but the tea that's already in the air
+  lands first, in no time, since no cup is judged while tea is in the air.
+- A D that was already held when the offer came doesn't press it.
+- The button is beside the potter's words, off the picture, and moves nothing when it appears.
+
 That scored game is "the test". **Practice** lets you try a pot without it counting.
 
 - It's offered at each pot's first cup until the pot first tilts, in a review for the new pot, and
