@@ -360,3 +360,20 @@ test "a dry pot's four tags are whole and apart" {
 
   for screen in phones + [Screen(1366, 650)] { expect count_tags(tab, screen) == [1, 1, 1, 1] }
 }
+
+// A tag is 22 pixels high, and the rough round's second overshoot is the only one in this picture.
+test "on a phone, the tag 177 shows whole on the second line while the third cup is poured" {
+  set_time_limit(2m)
+  tab = each(Screen(360, 640), Screen(667, 375)).open_game()
+  for _ in 0..2 { pour(tab, 2800ms) }
+  hold_space(tab, 1850ms)
+  wait(4s)
+
+  box = tab.bounding_box(css("#scene"))
+  shot = camera.close_up(Game().round, Vector(box.width, box.height))
+  x = shot.to_pixels(Vector(-210.0, 0.0)).x
+  column = List.filled_by(60, up => tab.color_at(css("#scene"), x, box.height - 1.0 - F64(up)))
+  is_blue = column.map(color => has_color(color, words.name_of(:overshoot).color))
+  bottom = is_blue.find(true) else panic("the tag isn't there")
+  expect bottom > 0 and is_blue[bottom + 20]
+}

@@ -15,19 +15,19 @@ const close_size = Vector { x: 510.0, y: 570.0 }
 const drape_height = 112.0
 
 // Follows the pot along the row. A wide canvas uses its extra room for the cups to come.
-pub fn close_up(round: Round, pixels: Vector) -> Camera {
+fn following_pot(round: Round, pixels: Vector) -> Camera {
   zoom = min(pixels.x / close_size.x, pixels.y / close_size.y)
   size = pixels / zoom
   left = round.pot.x - 292.0 - (size.x - close_size.x) * 0.39
   Camera { corner: Vector(left, drape_height - size.y), zoom, pixels }
 }
 
-// The gauge leaves the picture less height, so this raises the table until both lines of tags show.
-// They end 50 pixels below a point that's 44 under the tabletop, and raising it shrinks the drape.
-pub fn in_practice(round: Round, pixels: Vector) -> Camera {
+// In a small picture, this raises the table until both lines of tags show. They end 50 pixels below
+// a point that's 44 under the tabletop, and raising it shrinks the drape.
+pub fn close_up(round: Round, pixels: Vector) -> Camera {
   room = drape_height - 44.0
-  rise = max(50.0 - room * close_up(round, pixels).zoom, 0.0) / (1.0 - room / close_size.y)
-  Camera { ..close_up(round, pixels - Vector(0.0, rise)), pixels }
+  rise = max(50.0 - room * following_pot(round, pixels).zoom, 0.0) / (1.0 - room / close_size.y)
+  Camera { ..following_pot(round, pixels - Vector(0.0, rise)), pixels }
 }
 
 // Tags start this far below the tabletop, and the rack's pots end this far above it.

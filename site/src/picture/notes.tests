@@ -149,11 +149,11 @@ test "while pouring, the tags keep to two lines, and those of far cups stay out 
   for index, pill in pills { expect pills[..index].all(other => are_apart(pill, other)) }
 }
 
-test "in practice, both lines of tags end above the bottom of a picture of any size" (
+test "while pouring, both lines of tags end above the bottom of a picture of any size" (
   width: Width,
   height: Height,
 ) {
-  shot = camera.in_practice(Game().round, Vector(F64(width), F64(height)))
+  shot = camera.close_up(Game().round, Vector(F64(width), F64(height)))
   all = [
     Tag { source: :dribble, x: -140.0, drops: 17 },
     Tag { source: :overshoot, x: 70.0, drops: 191 },

@@ -38,12 +38,7 @@ pub fn draw(pen: Pen, session: Session, pull_back: F64, seconds: F64) {
   if pixels.x == 0.0 or pixels.y == 0.0 { return }
 
   (round, away) = (session.round(), gently(pull_back))
-  shot = if session.is_practicing() {
-    camera.in_practice(round, pixels)
-  } else {
-    camera.close_up(round, pixels).toward(camera.overview(round, pixels), away)
-  }
-
+  shot = camera.close_up(round, pixels).toward(camera.overview(round, pixels), away)
   layer(pen, () => {
     pen.scale(shot.zoom, shot.zoom)
     pen.translate(-shot.corner.x, -shot.corner.y)
