@@ -63,6 +63,8 @@ pub fn Game.serve(edit self) {
   @round.serve()
 }
 
+pub fn Game.put_down(edit self) { @round.put_down() }
+
 // What the potter makes of this round's spout. A clean cloth gives no reason to change it.
 pub fn Game.next_spout(self) -> Spout {
   require @is_between_pots()

@@ -60,7 +60,7 @@ test "only the first three cups of a game have a forecast" {
   expect has_forecast == [true, true, true, false, false, false]
 }
 
-type Move = hold(ticks: u8) | wait(ticks: u8) | serve | next_pot
+type Move = hold(ticks: u8) | wait(ticks: u8) | serve | put_down | next_pot
 
 test "whatever is pressed, the drops add up and served cups stay as they were" (moves: [Move]) {
   var game = Game()
@@ -70,6 +70,7 @@ test "whatever is pressed, the drops add up and served cups stay as they were" (
       :hold(ticks) => for _ in 0..ticks { game.tick(true) }
       :wait(ticks) => for _ in 0..ticks { game.tick(false) }
       :serve => game.serve()
+      :put_down => game.put_down()
       :next_pot => {
         game.next_pot()
         continue

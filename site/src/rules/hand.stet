@@ -9,7 +9,14 @@ const longest_gap_ticks = ticks_a_second / 4
 pub type Grip = key(Text) | pointer(Int)
 
 // A key that stays down goes on sending `repeat`.
-pub type Act = hold(Grip) | repeat(Grip) | let_go(Grip) | serve | next_cup | switch(Switch)
+pub type Act =
+  | hold(Grip)
+  | repeat(Grip)
+  | let_go(Grip)
+  | serve
+  | put_down
+  | next_cup
+  | switch(Switch)
 
 // Times are in milliseconds, on the clock that frames and events share.
 pub type Hand { grips: Set<Grip>, latest_tick: Int = 0, needs_fresh_key: Bool = false }
@@ -40,6 +47,7 @@ pub fn Hand.act(edit self, edit session: Session, act: Act, time: F64) {
     :repeat(grip) => if not @needs_fresh_key { _ = @grips.add(grip) }
     :let_go(grip) => _ = @grips.swap_remove(grip)
     :serve => session.serve()
+    :put_down => session.put_down()
     :next_cup => session.next_cup()
     :switch(switch) => if session.switch(switch) {
       @let_go_of_all()

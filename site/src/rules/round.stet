@@ -2,7 +2,7 @@
 import ./cup { Cup }
 import ./drop { clinging_to, thrown_from }
 import ./pot { Pot, tick_seconds }
-import ./score { cup_points, is_filled, pot_points }
+import ./score { cup_points, full_marks, is_filled, pot_points }
 import ./spout { Spout }
 import ./tea { Tea }
 
@@ -78,6 +78,19 @@ pub fn Round.serve(edit self) {
   if @can_serve() { @stage = :settling }
 }
 
+// Whether the pot is past saving, and still has a cup with no verdict.
+pub fn Round.can_put_down(self) -> Bool {
+  to_come = @tea.cups.size - @served().size
+  to_come > 0 and @tea.cloth.drops() >= @served().sum(cup_points) + full_marks * to_come
+}
+
+// Ends the round at once. No cup is judged while tea is in the air, so that lands first.
+pub fn Round.put_down(edit self) {
+  if not @can_put_down() { return }
+  while not @tea.air.is_empty() { @tea.fall(@pot) }
+  @stage = :over
+}
+
 pub fn Round.tick(edit self, is_held: Bool) {
   claim @tea.brewed == old @tea.brewed
   claim @pot.spout == old @pot.spout
@@ -99,6 +112,9 @@ pub fn Round.tick(edit self, is_held: Bool) {
 
   @pot.swing(is_held and @stage == :pouring, @tea.in_pot)
   if @pot.tilt > 0.0 { @has_tilted = true }
+
+  // A pot that was put down in mid-pour still has tea at its lip, and keeps it.
+  if @stage == :over { return }
   @release_drops()
   @tea.fall(@pot)
   @stage = @next_stage(is_held)

@@ -2,7 +2,7 @@ import ./cloth { Cloth, Spill, Stain }
 import ./cup { Cup }
 import ./helpers { Player, spout_after, spouts_after }
 import ./lineup { Glaze, cups_for }
-import ./score { is_filled }
+import ./score { cup_points, is_filled }
 import ./spout { Spout }
 
 // Its cups each take 240 drops to the line, and 320 to the brim.
@@ -224,4 +224,77 @@ test "a whole round of the same presses spills less from the source that the pot
   }
 
   expect cured.size == 4
+}
+
+// Holds the button for this many ticks at each cup in turn, and moves on.
+fn after_presses(presses: [Int]) -> Round {
+  var round = first_round()
+  for ticks in presses {
+    run(edit round, true, ticks)
+    round.serve()
+    run(edit round, false, 480)
+  }
+
+  round
+}
+
+test "a pot is past saving once its cloth has as many drops as its cups could earn" {
+  (level, one_under) = (after_presses([342, 324]), after_presses([348, 321]))
+  expect level.served().map(cup_points) == [0, 84] and level.tea.cloth.drops() == 384
+  expect one_under.served().map(cup_points) == [0, 88] and one_under.tea.cloth.drops() == 387
+  expect level.can_put_down() and not one_under.can_put_down()
+
+  var refused = copy one_under
+  refused.put_down()
+  expect refused == one_under
+}
+
+test "it can be put down from then on, at every stage, until the last cup has its verdict" {
+  var round = after_presses([336, 336]), moves = 0
+  while round.served().size < 5 {
+    var lost = copy round
+    lost.put_down()
+    expect round.can_put_down() and lost.stage == :over and lost.points() == 0
+    if round.stage is :moving(1) { moves += 1 }
+    if round.cup().drops > 100 { round.serve() }
+    round.tick(true)
+  }
+
+  expect moves == 2 and round.stage is :admiring(_) and not round.can_put_down()
+}
+
+test "a pot that's put down in mid-pour lands what's in the air, and then nothing more" (
+  cures: [Spill],
+  ticks: u8,
+) {
+  var round = Round(spout_after(cures), cups_for(:cobalt))
+  while not round.can_put_down() { round.tick(true) }
+  run(edit round, true, ticks)
+  before = copy round.tea
+  round.put_down()
+  expect not before.air.is_empty() and round.tea.air.is_empty()
+  expect round.tea.in_pot == before.in_pot and round.stage == :over and round.points() == 0
+
+  reviewed = copy round.tea
+  run(edit round, true, 240)
+  expect round.tea == reviewed and round.stage == :over and round.is_still()
+}
+
+// A pot that's past saving could score again if a served cup got more tea. Dribbles come nearest.
+test "however far any spout is tipped at any cup, no tea goes near the cup before" {
+  set_time_limit(2m)
+  for count, glaze in Glaze.all {
+    for spout in spouts_after(count) {
+      var arrival = Round(spout, cups_for(glaze))
+      for served in cups_for(glaze)[..4] {
+        Player { speed: 260, early: 150 }.pour_cup(edit arrival)
+        var round = copy arrival
+        expect round.stage == :pouring
+        while round.stage is :pouring | :settling {
+          round.tick(true)
+          expect round.tea.air.all(drop => drop.at.x > served.x + served.style.mouth + 10.0)
+        }
+      }
+    }
+  }
 }

@@ -44,6 +44,10 @@ pub fn Session.serve(edit self) {
   if edit @practice is some(practice) { practice.serve() } else { @game.serve() }
 }
 
+pub fn Session.put_down(edit self) {
+  if not @is_practicing() { @game.put_down() }
+}
+
 pub fn Session.next_pot(edit self) {
   if not @is_practicing() { @game.next_pot() }
 }

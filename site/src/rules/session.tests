@@ -73,10 +73,22 @@ test "in practice every cup has a forecast, and the best nets go when it's left"
   expect session.practice is some(practice) and practice.best() is none
 }
 
+test "a pot that's past saving can be put down in the test, and not in practice" {
+  var session = Session()
+  is_practice = each(false, true)
+  if is_practice { expect session.switch(:practice(:cobalt)) }
+  run(edit session, true, 1080)
+  expect session.round().can_put_down()
+  before = copy session
+  session.put_down()
+  expect if is_practice { session == before } else { session.game.is_between_pots() }
+}
+
 type Move =
   | hold(ticks: u8)
   | wait(ticks: u8)
   | serve
+  | put_down
   | next_cup
   | next_pot
   | play_again
@@ -92,6 +104,7 @@ test "whatever is pressed in practice, the test is as it was left" (moves: [Move
       :hold(ticks) => run(edit session, true, ticks)
       :wait(ticks) => run(edit session, false, ticks)
       :serve => session.serve()
+      :put_down => session.put_down()
       :next_cup => session.next_cup()
       :next_pot => session.next_pot()
       :play_again => session.play_again()
