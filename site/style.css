@@ -61,13 +61,14 @@ h1 { margin: 0 auto 0 0; font-size: 1.6rem; font-weight: 600; font-style: italic
 .remark { margin: 0; font: italic 1.25rem/1.3 var(--font-heading) }
 .remark::before { content: "“"; color: var(--tea) }
 .remark::after { content: "”"; color: var(--tea) }
-.controls .remark { grid-column: 1 / -1; text-align: center }
+.controls .remark { text-align: center }
+.potter { display: flex; grid-column: 1 / -1; justify-content: center; align-items: center; gap: 0.6rem }
 
 .buttons { display: grid; grid-template-columns: 13rem auto; gap: 0.35rem 0.6rem; text-align: center }
 .buttons button { width: 100%; height: 3.5rem; font-size: 1rem }
-.buttons > button { border-color: var(--rule); background: var(--panel) }
-.buttons kbd { border-color: var(--rule); color: inherit }
-.buttons small { color: var(--faded) }
+.buttons > button, .potter button { border-color: var(--rule); background: var(--panel) }
+.controls kbd { border-color: var(--rule); color: inherit }
+.buttons small, .potter small { color: var(--faded) }
 .grip, .grip button { touch-action: none; user-select: none; -webkit-user-select: none; cursor: pointer }
 #pour { font-size: 1.15rem; font-weight: 600; box-shadow: 0 4px 0 #94591c }
 #pour.held { translate: 0 3px; box-shadow: 0 1px 0 #94591c }

@@ -21,6 +21,8 @@ fn press(event: KeyEvent) {
     " " => play.act_by_key(:hold(:key(event.key)), event)
     "ArrowRight" if play.is_waiting and not event.repeat => play.act_by_key(:next_cup, event)
     "ArrowRight" => play.act_by_key(:serve, event)
+    "d" | "D" if not play.session.is_practicing() and not event.repeat =>
+      play.act_by_key(:put_down, event)
     "r" | "R" if play.session.is_practicing() and not event.repeat =>
       play.act_by_key(:switch(:again), event)
     else => return

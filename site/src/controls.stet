@@ -7,7 +7,13 @@ import ./words
 
 pub view Controls() {
   <section class="controls" aria-label="Pouring">
-    <p class="remark" role="status">{words.remark(play.game)}</p>
+    <div class="potter">
+      <p class="remark" role="status">{words.remark(play.game)}</p>
+      if play.game.round.can_put_down() {
+        <button on.click={play.act_by_pointer(:put_down, event)}>"Put it down"</button>
+        <small class="wide-only"><kbd>"D"</kbd></small>
+      }
+    </div>
     <Scorecard/>
     <div class="buttons">
       <PourButton/>

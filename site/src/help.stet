@@ -23,6 +23,9 @@ pub view Help(on.close) {
         "beyond that costs {points_a_missed_drop}. Each drop on the cloth costs 1."
       </li>
       <li>"If a cup is short, you can top it up or move on. Every fresh start dribbles again."</li>
+      <li>
+        "When a pot has spilled too much to score, " <b>"Put it down"</b> ", or D, ends it at once."
+      </li>
       <li>"Between pots, the potter reshapes the spout to cure whatever spilled the most."</li>
       <li>
         <b>"Practice"</b> " with a pot before you first tilt it, or after the last, and nothing "

@@ -292,6 +292,22 @@ test "on every phone, five dry pots show whole on the rack, with their scores" {
   }
 }
 
+test "pots that were put down show whole on the rack too, with their scores" {
+  set_time_limit(3m)
+  tab = Screen(640, 600).open_game()
+  for _ in 0..5 {
+    pour(tab, 6s)
+    tab.press("d")
+    wait(1s)
+    tab.press("enter")
+  }
+
+  expect tab.texts(css(".tally")) == ["0 + 0 + 0 + 0 + 0"]
+  tab.resize(360, 640)
+  wait(500ms)
+  expect_whole_pots(tab, 5)
+}
+
 // The part of a row of pixels that has one kind's color.
 data Run { source: Spill, from: Int, to: Int }
 

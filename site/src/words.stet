@@ -23,6 +23,7 @@ pub fn verdict(cup: Cup) -> Text {
 
 pub fn remark(game: Game) -> Text {
   round = game.round
+  if round.can_put_down() { return "This one's past saving." }
   match round.stage {
     :pouring if is_waiting_for_more(round) => on_pause(round)
     :pouring | :settling => advice(game)
