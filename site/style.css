@@ -64,6 +64,10 @@ h1 { margin: 0 auto 0 0; font-size: 1.6rem; font-weight: 600; font-style: italic
 .controls .remark { text-align: center }
 .potter { display: flex; grid-column: 1 / -1; justify-content: center; align-items: center; gap: 0.6rem }
 
+/* Put it down may be taller than the potter's words, and mustn't move anything when it appears. */
+.potter > :not(.remark) { flex: none; margin-block: -1rem }
+.potter button { height: 2.5rem; min-height: 0; padding-inline: 0.7rem }
+
 .buttons { display: grid; grid-template-columns: 13rem auto; gap: 0.35rem 0.6rem; text-align: center }
 .buttons button { width: 100%; height: 3.5rem; font-size: 1rem }
 .buttons > button, .potter button { border-color: var(--rule); background: var(--panel) }
@@ -212,7 +216,7 @@ h1 { margin: 0 auto 0 0; font-size: 1.6rem; font-weight: 600; font-style: italic
 }
 
 /* There's always room for two lines, so that the picture doesn't jump in the middle of a pour. */
-@media (max-width: 52rem) {
+@media (max-width: 52rem), (max-height: 30rem) and (orientation: landscape) {
   .controls .remark { align-content: center; min-height: 2.6em }
 }
 
@@ -237,7 +241,8 @@ h1 { margin: 0 auto 0 0; font-size: 1.6rem; font-weight: 600; font-style: italic
   main > header { grid-column: 1 / -1; padding-block: 0.2rem }
   .controls { grid-template-columns: 1fr; align-content: space-between; gap: 0.4rem; padding: 0 0.7rem 0.7rem }
   .controls .remark { font-size: 1rem }
-  .controls .buttons small { display: none }
+  .buttons { grid-template-columns: 2fr 1fr }
+  .controls :is(.buttons, .potter) small { display: none }
   .offer { bottom: 0.4rem; left: calc(9.5rem - 50vw) }
   .help { width: 46rem; max-width: 92vw; font-size: 0.875rem }
   .help li { margin-block: 0.2rem }

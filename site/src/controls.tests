@@ -1,6 +1,9 @@
 // Putting down a pot that's past saving.
-import test_tabs { BrowserTab, becomes_true, css, wait }
-import ./helpers { Drops, hold_space, ledger, numbers, open_game, play_round, pour, remark }
+import test_tabs { BoundingBox, BrowserTab, becomes_true, css, wait }
+import ./helpers {
+  Drops, Screen, are_in_view, hold_button, hold_space, ledger, numbers, open_game, phones,
+  play_round, pour, remark,
+}
 
 with test_tabs
 
@@ -159,4 +162,62 @@ test "in mid-pour, the review opens at once with the air's tea landed, and its f
   tab.click("Try the Celadon pot")
   wait(2s)
   expect ledger(tab).pot == 1850
+}
+
+// All that has to stay where it is when the button appears.
+const fixtures = "header, #scene, .scorecard, .ledger, .buttons button"
+
+fn places(tab: BrowserTab) -> List<BoundingBox> { tab.bounding_boxes(css(fixtures)) }
+
+fn expect_offer_in_view(tab: BrowserTab, screen: Screen) {
+  expect is_offered(tab)
+  expect are_in_view(tab, screen, [css(fixtures), css(".remark"), "Put it down"])
+  expect not tab.overflows_horizontally(css("html, .potter, .potter button"))
+}
+
+test "on a phone, a finger can put a pot down, and the button moves nothing when it appears" {
+  set_time_limit(2m)
+  screen = each(Screen(360, 640), Screen(667, 375))
+  tab = screen.open_game()
+  before = places(tab)
+  for is_lost in [false, true] {
+    hold_button(tab, 2800ms)
+    tab.tap("Move on")
+    wait(4s)
+    expect is_offered(tab) == is_lost and places(tab) == before
+  }
+
+  expect_offer_in_view(tab, screen)
+  tab.tap("Put it down")
+  expect cups(tab) == ["0 82 short", "78 16 short", "0 Empty", "0 Empty", "0 Empty"]
+  expect spills(tab) == [32, 0, 368, 0] and tab.is_visible("0° → 6°")
+  wait(1s)
+  tab.tap("Try the Celadon pot")
+  expect ledger(tab).pot == 1850 and not is_offered(tab)
+}
+
+// These are on both sides of each size at which the controls' layout changes.
+const other_windows: List<Screen> = [
+  Screen(568, 320), Screen(640, 600), Screen(641, 600), Screen(832, 600), Screen(833, 600),
+  Screen(992, 600), Screen(993, 600), Screen(1280, 480), Screen(1280, 481), Screen(1280, 800),
+]
+
+// Here the potter's longest remark gives way to the offer.
+test "in any window, the button is in view, off the picture, and moves nothing" {
+  set_time_limit(3m)
+  tab = Screen(640, 600).open_game(has_touch: each(false, true))
+  screens = phones + other_windows
+  var before = List<List<BoundingBox>>()
+  for screen in screens {
+    tab.resize(screen.width, screen.height)
+    before.push(places(tab))
+  }
+
+  tab.resize(640, 600)
+  pour(tab, 9s)
+  for index, screen in screens {
+    tab.resize(screen.width, screen.height)
+    expect_offer_in_view(tab, screen)
+    expect places(tab) == before[index]
+  }
 }

@@ -15,6 +15,12 @@ pub fn hold_space(tab: BrowserTab, time: Duration) {
   tab.key_up("space")
 }
 
+pub fn hold_button(tab: BrowserTab, time: Duration) {
+  tab.finger_down("Hold to pour", 20.0, 20.0)
+  wait(time)
+  tab.finger_up()
+}
+
 pub fn numbers(tab: BrowserTab, selector: Str) -> List<Int> {
   tab.texts(css(selector)).map(text => text.replace(",", "").to_int() else panic("not a number"))
 }

@@ -1,7 +1,7 @@
 import test_tabs { BrowserTab, becomes_true, css, wait }
 import ./helpers {
-  Drops, Screen, are_in_view, hold_space, ledger, numbers, open_game, phones, play_rough_round,
-  play_round, pour, remark,
+  Drops, Screen, are_in_view, hold_button, hold_space, ledger, numbers, open_game, phones,
+  play_rough_round, play_round, pour, remark,
 }
 
 with test_tabs
@@ -279,12 +279,6 @@ test "while the potter waits, either key presses a button, but a late one presse
   tab.press_in("Again", key)
   wait(1s)
   expect ledger(tab) == full_pot and tab.is_focused("Hold to pour")
-}
-
-fn hold_button(tab: BrowserTab, time: Duration) {
-  tab.finger_down("Hold to pour", 20.0, 20.0)
-  wait(time)
-  tab.finger_up()
 }
 
 fn expect_practice_in_view(tab: BrowserTab, screen: Screen) {
