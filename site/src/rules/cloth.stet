@@ -31,6 +31,26 @@ pub spec fn Cloth.soaked_by(self, source: Spill) -> Int {
   @stains.sum(stain => if stain.source == source { Int(stain.drops) } else { 0 })
 }
 
+// The first `count` stains hold at least as many drops as they did.
+proof fn stains_only_grow(earlier: Cloth, later: Cloth, count: Size) {
+  require later.keeps(earlier) and count <= earlier.stains.size
+  claim later.stains[..count].sum(stain => Int(stain.drops))
+    >= earlier.stains[..count].sum(stain => Int(stain.drops))
+
+  if count > 0 { stains_only_grow(earlier, later, count - 1) }
+}
+
+pub proof fn a_cloth_never_dries(earlier: Cloth, later: Cloth) {
+  require later.keeps(earlier)
+  claim later.soaked() >= earlier.soaked()
+
+  stains_only_grow(earlier, later, earlier.stains.size)
+  prove identical(
+    later.stains,
+    later.stains[..earlier.stains.size] + later.stains[earlier.stains.size..],
+  )
+}
+
 pub fn Cloth.drops(self) -> Int {
   claim result == @soaked()
   claim result

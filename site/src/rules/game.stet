@@ -63,7 +63,11 @@ pub fn Game.serve(edit self) {
   @round.serve()
 }
 
-pub fn Game.put_down(edit self) { @round.put_down() }
+pub fn Game.put_down(edit self) {
+  claim if old @round.can_put_down() { @round.stage == :over } else { identical(self, old self) }
+
+  @round.put_down()
+}
 
 // What the potter makes of this round's spout. A clean cloth gives no reason to change it.
 pub fn Game.next_spout(self) -> Spout {

@@ -38,6 +38,9 @@ pub fn Hand.act(edit self, edit session: Session, act: Act, time: F64) {
     @needs_fresh_key and (old @is_held() or not @is_held())
   }
 
+  // No other press puts a pot down.
+  claim (Session.put_down called) == (act is :put_down)
+
   @play_until(edit session, time)
   match act {
     :hold(grip) => {

@@ -1,4 +1,5 @@
 // One pot's test: the potter carries it along a row of cups, and the player pours.
+import ./cloth
 import ./cup { Cup }
 import ./drop { clinging_to, thrown_from }
 import ./pot { Pot, tick_seconds }
@@ -28,6 +29,7 @@ pub type Round {
   cling_due: Int = 0,
 }
   claim 0 <= @cling_due < 100
+  claim @cup_index < @tea.cups.size
   claim every method { @tea.keeps(old @tea) }
   // However a cup is finished, it isn't judged or left while any tea is in the air.
   claim every method {
@@ -80,15 +82,51 @@ pub fn Round.serve(edit self) {
 
 // Whether the pot is past saving, and still has a cup with no verdict.
 pub fn Round.can_put_down(self) -> Bool {
+  claim result
+    == (@served().size < @tea.cups.size
+      and @tea.cloth.soaked()
+        >= @served().sum(cup_points) + 100 * (@tea.cups.size - @served().size))
+
   to_come = @tea.cups.size - @served().size
   to_come > 0 and @tea.cloth.drops() >= @served().sum(cup_points) + full_marks * to_come
 }
 
 // Ends the round at once. No cup is judged while tea is in the air, so that lands first.
 pub fn Round.put_down(edit self) {
+  claim if old @can_put_down() {
+    @stage == :over and @tea.air.is_empty()
+  } else {
+    identical(self, old self)
+  }
+
+  // Nothing more leaves the pot, so only tea that was in the air can change the cups or the cloth.
+  claim @tea.in_pot == old @tea.in_pot and identical(@pot, old @pot)
+  claim if old @tea.air.is_empty() { identical(@tea, old @tea) }
+  claim if old @can_put_down() and @follows(old self) { @points() == 0 }
+
   if not @can_put_down() { return }
   while not @tea.air.is_empty() { @tea.fall(@pot) }
   @stage = :over
+  proof a_pot_past_saving_never_scores(old self, self)
+}
+
+// Whatever else was poured or spilled since `earlier`, its served cups have had no more tea.
+spec fn Round.follows(self, earlier: Round) -> Bool {
+  @tea.keeps(earlier.tea)
+    and @served().size >= earlier.served().size
+    and every index, was in earlier.served() { @tea.cups[index].drops == was.drops }
+}
+
+// Nobody is asked to give up a pot that could still score, and the offer isn't taken back.
+pub proof fn a_pot_past_saving_never_scores(offered: Round, later: Round) {
+  claim if offered.can_put_down() and later.follows(offered) {
+    later.points() == 0 and later.can_put_down() == (later.served().size < later.tea.cups.size)
+  }
+
+  if later.follows(offered) {
+    cloth.a_cloth_never_dries(offered.tea.cloth, later.tea.cloth)
+    score.each_further_cup_adds_at_most_100(offered.served(), later.served())
+  }
 }
 
 pub fn Round.tick(edit self, is_held: Bool) {
@@ -109,6 +147,9 @@ pub fn Round.tick(edit self, is_held: Bool) {
 
   // It isn't judged while any tea is in the air.
   claim if old @stage == :settling and @stage != :settling { @tea.air.is_empty() }
+
+  // The page goes on ticking behind a review, whose figures mustn't change.
+  claim if old @stage == :over { @stage == :over and identical(@tea, old @tea) }
 
   @pot.swing(is_held and @stage == :pouring, @tea.in_pot)
   if @pot.tilt > 0.0 { @has_tilted = true }

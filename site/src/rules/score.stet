@@ -39,3 +39,16 @@ pub proof fn a_closer_cup_never_scores_less(closer: Cup, further: Cup) {
 pub proof fn spilling_more_never_scores_more(served: [Cup], less: Size, more: Size) {
   claim if less <= more { pot_points(served, less) >= pot_points(served, more) }
 }
+
+pub proof fn each_further_cup_adds_at_most_100(first: [Cup], all: [Cup]) {
+  require first.size <= all.size
+  require every index, cup in first {
+    all[index].drops == cup.drops and all[index].line == cup.line
+  }
+
+  claim all.sum(cup_points) <= first.sum(cup_points) + 100 * (all.size - first.size)
+
+  if all.size > 0 {
+    each_further_cup_adds_at_most_100(first[..min(first.size, all.size - 1)], all[..all.size - 1])
+  }
+}

@@ -45,6 +45,12 @@ pub fn Session.serve(edit self) {
 }
 
 pub fn Session.put_down(edit self) {
+  claim if old @practice is none and old @game.round.can_put_down() {
+    @game.round.stage == :over
+  } else {
+    identical(self, old self)
+  }
+
   if not @is_practicing() { @game.put_down() }
 }
 
