@@ -45,10 +45,6 @@ pub proof fn a_cloth_never_dries(earlier: Cloth, later: Cloth) {
   claim later.soaked() >= earlier.soaked()
 
   stains_only_grow(earlier, later, earlier.stains.size)
-  prove identical(
-    later.stains,
-    later.stains[..earlier.stains.size] + later.stains[earlier.stains.size..],
-  )
 }
 
 pub fn Cloth.drops(self) -> Int {
