@@ -19,8 +19,8 @@ had their verdict, plus 100 for each cup that hasn't.
 - From then on, while some cup has no verdict, the potter says so in place of the usual remarks, and
   **Put it down**, or D, is on offer. You can ignore it and pour on, and nothing else changes. It's
   never offered while the pot could still score a point, or in practice.
-- It ends the pot at once, with a score of 0, and the usual review opens on the cups and the cloth as
-  they stand. A cup with tea in it gets its usual verdict and points, and the others are "Empty".
+- It ends the pot at once, with a score of 0, and the usual review opens on the cups and the cloth
+  as they stand. A cup with tea in it gets its usual verdict and points, and the others are "Empty".
 - If you put it down in mid-pour, nothing more leaves the pot, but the tea that's already in the air
   lands first, in no time, since no cup is judged while tea is in the air.
 - A D that was already held when the offer came doesn't press it.
@@ -115,6 +115,16 @@ that the verdict waits until no tea is in the air, after **Move on** too. When *
 which cups count as served, that a served cup gets no more tea, the game's total and the best score
 are only tested.
 
+**Put it down is never offered while the pot could still score a point.** It's proved that a pot can
+be put down just when it's past saving and some cup has no verdict, and that it then stays so and
+scores 0, whether it's put down or poured on. That last proof takes it as given that a served cup
+gets no more tea, which is only tested, by tipping every spout that a game can reach until it's dry,
+at each cup. It's proved that putting a pot down ends its round with no tea in the air and no more
+out of the pot, that it changes no cup or stain if the air was already empty, and that no tick moves
+any tea behind a review. It's also proved that it does nothing at other times or in practice, and
+that no other kind of press does it. The button, D, the potter's words, the layout, and that a pot
+pours as before if the offer is ignored are only tested.
+
 **A review opens on the stains, the potter's words and the way on,** with no scrolling, and after
 the last pot on the game's total too. Between pots, Practice is in view as well. On a small screen,
 the other figures follow below, and after the last pot so do the five pots to practice with. Space
@@ -129,7 +139,8 @@ review that's under 480 pixels wide, each kind has a line of its own. It's prove
 that are worked out for each kind's tags add up to its figure, and that sliding leaves the tags on a
 line apart, and between the edges if there's room for them all. Measuring and drawing them is only
 tested. So is that in a review there always is room, and that each tag stays near its stain, which
-is tried on generated counts in pictures from 360 pixels wide.
+is tried on generated counts in pictures from 360 pixels wide, and that while you pour, both lines
+of tags end above the bottom of the picture.
 
 **Nothing in practice changes the test.** It's proved that no tick or press in practice, and no way
 in or out of it, changes the test's game at all, which has its tea, stains and scores and decides
@@ -167,12 +178,12 @@ tested. The gauge is beside or under the picture, so it hides none of it.
 
 **A pour is the same on every screen.** A press counts from its own time, to the nearest earlier
 120th of a second, wherever the frames fall. No handler passes a time: those for Space, Enter, a
-pointer, →, R, **Move on** and practice's buttons all hand over their whole event, and it's proved
-that every press reaches the game with the time of the event that was handed over. That leaves out
-only a handler that made up an event of its own. That the game then plays the right ticks is only
-tested, on generated presses and frame rates. The exceptions are a stall of over a quarter of a
-second, which counts as that much, and a press that the browser reports after a later frame, which
-counts from that frame.
+pointer, →, R, D, **Move on**, **Put it down** and practice's buttons all hand over their whole
+event, and it's proved that every press reaches the game with the time of the event that was handed
+over. That leaves out only a handler that made up an event of its own. That the game then plays the
+right ticks is only tested, on generated presses and frame rates. The exceptions are a stall of over
+a quarter of a second, which counts as that much, and a press that the browser reports after a later
+frame, which counts from that frame.
 
 The proofs say nothing about a call that panics or never ends, and most of them would also hold of a
 pot that never poured, so it's tests that show that it does. That a spout is only reshaped, or the
