@@ -56,46 +56,67 @@ never on a real phone.
 
 ## The rules that it keeps
 
-**Every drop is in the pot, in the air, in a cup or on the cloth.** It's proved that those four
-always add up to what was brewed, and that no cup holds more than fits. Through any tick or press in
-a round, no cup loses tea, no stain moves, shrinks or changes its kind, and nothing goes back into
-the pot. A round's record never changes once the next pot has begun. The path that a drop takes
-through the air is only tested.
+Each rule below says what's proved of it, and what's only tested. These gaps are in all of them:
 
-**Each spill counts as what it was.** It's proved that the cloth gets just the drops that land, and
-that each counts as:
+- The proofs are about the rules' own steps, such as a press or a *tick*, which is a 120th of a
+  second of pouring. That each key, button and finger sets off the right step, and that the page
+  shows the right words and figures, are only tested.
+- The proofs about the picture say what's handed to the code that paints, and not what pixels come
+  of it. They rely on Stet's experimental model of a page.
+- Which cups count as served is only tested. So is that a served cup stays served and gets no more
+  tea.
+- No proof rules out a panic or a hang. Most would also hold of a pot that never poured, so it's
+  tests that show that it does pour.
 
-- dribbled, if it clung to the lip and missed every cup;
-- fell short or overshot, if it left the lip cleanly and missed every cup, by which side of its
-  cup's middle it was on in its last tick;
-- ran over, if a cup caught it and had no room, so that nothing runs over unless some cup is full.
+"Every spout" means every spout that a game can reach.
 
-It's also proved that a drop that's still falling goes into a cup just when it crosses its mouth.
-That each kind of stain lies where a player would look for it is only tested, on two whole rounds
-with every spout that a game can reach.
+### Pouring
+
+**Every drop is in the pot, in the air, in a cup or on the cloth.**
+
+- Proved: those four always add up to what was brewed, and no cup holds more than fits. During a
+  pot's test, no cup loses tea, no stain moves, shrinks or changes its kind, and nothing goes back
+  into the pot. A pot's results never change once the next has begun. Each frame of the picture is
+  given every cup, stain and falling drop.
+- Only tested: the path that a drop takes through the air.
+
+**Each spill counts as what it was.** A drop on the cloth has:
+
+- *dribbled*, if it clung to the lip and missed every cup;
+- *fallen short* or *overshot*, if it left the lip cleanly and missed every cup. That goes by which
+  side of its cup's middle it was on, just before it landed;
+- *run over*, if a cup caught it and had no room.
+
+It's proved that the cloth gets just the drops that land, each as its own kind, and that nothing
+runs over unless some cup is full. It's also proved that a falling drop goes into a cup just when it
+crosses its mouth. That each kind of stain lies where a player would look for it is only tested, on
+two rows of cups with every spout.
 
 **Dribbling depends on the flow and the drawn shape of the lip.** The share of a stream that clings
-is worked out from its speed and the lip's radius. It's proved that this share never falls as the
-tea gets slower or the lip gets rounder, that a rounder lip holds some stream that a sharper one
-lets go, and that every lip holds all of a slow stream and none of a fast one. It's proved that the
-tea that leaves the pot clings in just that share, with fractions of a drop carried over, and that
-the picture, the magnifier and the rack draw each pot from the outline of its own spout.
+is worked out from its speed and the lip's radius.
 
-The proofs stop at the geometry. That a stronger flow is faster, and that an outline's lip has its
-spout's radius, are only tested, on every spout that a game can reach. The lip and the bore are read
-back from the picture and the magnifier for eight spouts, which between them have had every cure.
+- Proved: slower tea or a rounder lip never makes less of it cling, and at some speed a rounder lip
+  makes more cling. Every lip holds all of a slow stream and none of a fast one. The tea that leaves
+  the pot clings in just that share, with fractions of a drop carried over. The picture, the
+  magnifier and the rack draw each pot from the outline of its own spout.
+- Only tested: with every spout, a stronger flow is faster, and the outline's lip has the spout's
+  radius. For eight spouts, which between them have had every cure, the lip and the bore are
+  measured in the picture and the magnifier.
 
 A fast stream needn't overshoot at every cup. A lighter pot or a reshaped spout may run the cup over
 instead, and that's part of learning the pour.
 
-**Each reshaping addresses the largest source of spills in the previous round.** It's proved that
-each new pot's spout has the cure below for the source that spilled the most, with its side effects
-and no other change, and that the cure always makes a real change. It's also proved that the
-potter's words blame that source and promise that cure. How far each measurement moves, and that the
-review shows those words and figures, are only tested. So is that the cured spout then spills less
-from that source. That's tried on every spout that a game can reshape, with one way of pouring a cup
-for each source, and with whole rounds of short and of long presses. It isn't so for every way of
-pouring: a longer spout can overshoot until the pot runs dry, and its last trickle falls short.
+**A pour is the same on every screen.** A press counts from the tick in which it happened, wherever
+the frames fall. There are two exceptions. A stall of over a quarter of a second counts as just a
+quarter, and a press that the browser reports after a later frame counts from that frame.
+
+- Proved: when a key or a button hands its event to the game, the press gets that event's time.
+- Only tested: the ticks that the game then plays, on generated presses and frame rates. No proof
+  stops a control from going around that, and changing the game with no time at all.
+
+### Between pots
+
+**Each reshaping addresses the largest source of spills in the previous round.**
 
 | Source | Cure | Side effect |
 |-|-|-|
@@ -104,96 +125,109 @@ pouring: a longer spout can overshoot until the pot runs dry, and its last trick
 | Overshot | The spout is bent down | None |
 | Ran over the brim | The bore is pinched | The lip is rounder |
 
-The brief leaves two cases open. A tie goes to the source that's first in this table, and a
-spotless cloth leaves the spout as it is. Both are proved. A spotless cloth needn't be possible, but
-the rule and the potter's words for one stay.
+SPEC.md leaves two cases open. A tie goes to the source that's first in this table, and a spotless
+cloth leaves the spout as it is. A spotless cloth needn't be possible, but the rule and the potter's
+words for one stay.
 
-**Scores.** It's proved that a cup and a pot get exactly the points given above, that a closer cup
-never scores less, and that spilling more never scores more. It's proved that a tick finishes a cup
-just when the pot is empty, or the player has let go with the cup no more than 5 drops short, and
-that the verdict waits until no tea is in the air, after **Move on** too. When **Move on** works,
-which cups count as served, that a served cup gets no more tea, the game's total and the best score
-are only tested.
+- Proved: each new spout has the cure for the source that spilled the most, with its side effect and
+  no other change, and both open cases go as above. A cure always changes the spout. The potter's
+  words blame that source and promise that cure.
+- Checked on every call: the potter only reads the stains and reshapes the spout between two pots.
+- Only tested: how far each measurement moves, and that the cured spout spills less from that source
+  with the same cups. That's tried on every spout that can be reshaped, with one way of pouring for
+  each source, and with whole rows of short and of long presses.
 
-**Put it down is never offered while the pot could still score a point.** It's proved that a pot can
-be put down just when it's past saving and some cup has no verdict, and that it then stays so and
-scores 0, whether it's put down or poured on. That last proof takes it as given that a served cup
-gets no more tea, which is only tested, by tipping every spout that a game can reach until it's dry,
-at each cup. It's proved that putting a pot down ends its round with no tea in the air and no more
-out of the pot, that it changes no cup or stain if the air was already empty, and that no tick moves
-any tea behind a review. It's also proved that it does nothing at other times or in practice, and
-that no other kind of press does it. The button, D, the potter's words, the layout, and that a pot
-pours as before if the offer is ignored are only tested.
+A cure doesn't help with every way of pouring. A longer spout can overshoot until the pot runs dry,
+and its last trickle falls short. The next pot has different cups too, so it may spill more from the
+source that was cured.
 
-**A review opens on the stains, the potter's words and the way on,** with no scrolling, and after
-the last pot on the game's total too. Between pots, Practice is in view as well. On a small screen,
-the other figures follow below, and after the last pot so do the five pots to practice with. Space
-doesn't scroll a review in its first second, or while it's still held from the pour. Each finished
-pot shows whole on the rack, with its score, and a source has a bar just when it has drops. The help
-opens at its top. All of that is only tested, and the review in windows from 360×520 and 480×320 up,
-both with a touch screen and without.
+**A review opens on the stains, the potter's words and the way on,** with no scrolling. Between
+pots, Practice is in view too, and after the last pot so is the game's total. On a small screen, the
+other figures and the five pots to practice with follow below. Space doesn't scroll a review in its
+first second, or while it's still held from the pour. Each finished pot shows whole on the rack,
+with its score, and a source of spills has a bar just when it has drops. The help opens at its top.
+
+All of that is only tested. The review is tried in windows from 360×520 and 480×320 up, both with a
+touch screen and without.
 
 **No stain's tag hides another, and each kind's tags add up to its figure in the review.** Crowded
 tags slide apart along their line, and leave out their words where there's no room for them. In a
-review that's under 480 pixels wide, each kind has a line of its own. It's proved that the counts
-that are worked out for each kind's tags add up to its figure, and that sliding leaves the tags on a
-line apart, and between the edges if there's room for them all. Measuring and drawing them is only
-tested. So is that in a review there always is room, and that each tag stays near its stain, which
-is tried on generated counts in pictures from 360 pixels wide, and that while you pour, both lines
-of tags end above the bottom of the picture.
+review that's under 480 pixels wide, each kind has a line of its own.
 
-**Nothing in practice changes the test.** It's proved that no tick or press in practice, and no way
-in or out of it, changes the test's game at all, which has its tea, stains and scores and decides
-its next spout. It's also proved which pots are on offer when, and that practice begins with the
-round that a new pot gets in the test, from that pot's own spout. That the best score stays, that
-nothing is saved, and that the page shows the test as it was left, after a review's wait, are only
-tested.
+- Proved: each kind's tags are given counts that add up to its figure. Sliding leaves the tags on a
+  line apart, and between the edges if there's room for them all.
+- Only tested: measuring and drawing the tags. In a review there always is room, and each tag stays
+  near its stain, which is tried on generated counts in pictures from 360 pixels wide. While you
+  pour, both lines of tags end above the bottom of the picture.
 
-**The same presses pour the same tea in practice as in the test,** however many tries were thrown
-away. It's proved that each tick of a try is the test's own, and that Again and Start over bring
-back exactly the round that was there on arrival or at the start, down to its fractions of a drop.
-**Move on** and the way from one cup to the next are only tested: with every spout that a game can
-reach, and on generated presses against a round of the test that gets just those that were kept.
-Next cup takes no time, so a press just after it counts in full, where the test would still be
-carrying the pot.
+### Scores
 
-**In practice too, every drop is in the pot, in the air, in a cup or on the cloth.** Practice pours
-the same kind of round, so what's proved above about drops, spills and the picture holds there too.
-It's proved that its drops add up to 1,850, that only Again and Start over take back any tea or
-stain, and that no tea moves while the potter waits. It's proved that a net is the cup's points less
-the spills since the pot arrived, that only a finished try can raise a best net, and only its own
-cup's, and that Next cup is refused after the fifth cup or with an empty pot. It's proved that
-Again, Start over and going in or out let go of everything. Next cup's second, the keys, the figures
-on the page, and that all of it fits at 360×640 and 667×375 with no scrolling are only tested.
+**Cups and pots get exactly the points given above.**
 
-**The gauge's shading is right to within 3 mm at the cup's rim.** It shades the speeds at which tea
-that left the lip now would go into the cup, leaving out those at which all of it clings. It's only
-wrong about tea that would pass within 3 mm of the rim's edge, and a cup is 84 to 120 mm across.
-That's only tested, with every spout that a game can reach, at each of its cups, as the pot goes
-from full to dry. It's proved that the lip holds some tea at just the speeds under the mark, and
-that the reading is "clinging" just when tea is flowing that slowly. Drawing the reading is only
-tested. The gauge is beside or under the picture, so it hides none of it.
+- Proved: a cup's points, and a pot's from its served cups and its cloth. A closer cup never scores
+  less, and spilling more never scores more. A cup is finished without **Move on** just when the pot
+  is empty, or you've let go with the cup no more than 5 drops short. However it's finished, its
+  verdict waits until no tea is in the air.
+- Only tested: when **Move on** works, the game's total and the best score.
+
+**Put it down is never offered while the pot could still score a point.**
+
+- Proved: a pot can be put down just when it's past saving and some cup has no verdict. At other
+  times, and in practice, putting it down does nothing. It ends the pot with no tea in the air and
+  no more poured, and if the air was already empty, it changes no cup or stain. No tea moves while a
+  review is open.
+- Proved, if a served cup stays served and gets no more tea: a pot that's past saving stays so and
+  scores 0, whether it's put down or poured on.
+- Only tested: no tea reaches a cup that has been served, which is tried by tipping every spout dry
+  at each cup. Only the button and D put a pot down, ignoring the offer changes no pour, and the
+  button moves nothing when it appears.
 
 **A reload begins a new game.** Only the best score and the sound setting last through one.
 
-**A pour is the same on every screen.** A press counts from its own time, to the nearest earlier
-120th of a second, wherever the frames fall. No handler passes a time: those for Space, Enter, a
-pointer, →, R, D, **Move on**, **Put it down** and practice's buttons all hand over their whole
-event, and it's proved that every press reaches the game with the time of the event that was handed
-over. That leaves out only a handler that made up an event of its own. That the game then plays the
-right ticks is only tested, on generated presses and frame rates. The exceptions are a stall of over
-a quarter of a second, which counts as that much, and a press that the browser reports after a later
-frame, which counts from that frame.
+### Practice
 
-The proofs say nothing about a call that panics or never ends, and most of them would also hold of a
-pot that never poured, so it's tests that show that it does. That a spout is only reshaped, or the
-stains only read, between two pots is checked at run time. The proofs about the picture say what's
-handed to the code that paints, which includes every cup, stain and falling drop in each frame. They
-don't say what pixels come of it, and they rely on Stet's experimental model of a page.
+**Nothing in practice changes the test.**
 
-The tests also cover the pot's swing, that every spout a game can reach can fill a row of cups, the
-controls, the page's figures, and the levels, stream and stains on the canvas. The scenery has only
-been looked at. The sounds run in the tests, but nobody has listened to them.
+- Proved: nothing that's done in practice, or to go in or out of it, changes the test's tea, stains,
+  scores or next spout. A pot is on offer just in the review before it, in its own test until it
+  first tilts, and after the game. Practice begins as a new pot does in the test, with that pot's
+  own spout.
+- Only tested: the best score stays, nothing is saved, a review waits its second, and the page shows
+  the test as it was left.
+
+**The same presses pour the same tea in practice as in the test,** however many tries were thrown
+away. Next cup takes no time, so a press just after it counts in full, where the test would still be
+carrying the pot.
+
+- Proved: Again and Start over bring back exactly what was there when the pot arrived or practice
+  began, down to its fractions of a drop. A try follows the rules of pouring, tick by tick.
+- Only tested: that the test then pours just the same, including **Move on** and the way from one
+  cup to the next. That's tried with every spout, and on generated presses, where the test gets just
+  the tries that were kept.
+
+**In practice too, every drop is in the pot, in the air, in a cup or on the cloth.** What's proved
+above about drops, spills and the picture holds there as well.
+
+- Proved: its drops add up to 1,850, only Again and Start over take back any tea or stain, and no
+  tea moves while the potter waits. A net is the cup's points less the spills since the pot arrived.
+  Only a finished try can raise a best net, and only its own cup's. Next cup is refused after the
+  fifth cup, or with an empty pot. Again, Start over and going in or out let go of everything.
+- Only tested: Next cup's second, and that all of it fits at 360×640 and 667×375 with no scrolling.
+
+**The gauge's shading is right to within 3 mm at the cup's rim.** It shades the speeds at which tea
+that left the lip now would go into the cup, leaving out those at which all of it clings. It's only
+wrong about tea that would pass within 3 mm of the rim's edge, and a cup is 84 to 120 mm across. The
+gauge is beside or under the picture, so it hides none of it.
+
+- Proved: the lip holds some tea at just the speeds under the mark, and the gauge reads "clinging"
+  just when tea is flowing that slowly.
+- Only tested: the shading, with every spout at each of its cups, as the pot goes from full to dry.
+
+### The rest
+
+The tests also cover the pot's swing, that every spout can fill a row of cups, and the levels,
+stream and stains on the canvas. The scenery has only been looked at. The sounds run in the tests,
+but nobody has listened to them.
 
 ## The code
 
