@@ -83,3 +83,93 @@ In a copy, I made four slips at once, and all 203 claims were still proved: the 
 when the button is up, Move on puts a pot down, a served cup goes back to being poured, and Move
 on's button passes no time. The program has none of these. README.md read as if each was ruled out
 by a proof, so I've corrected it.
+
+## 2027-01-09, a second look, at c0f7630
+
+I looked where the review above didn't, and found two bugs, of which the second is small. The code
+hasn't changed since, so that review's bug is still there too. Everything here was seen in headless
+Chromium or by running the rules, and none of it with a real keyboard or phone.
+
+### Bug 1: with Space held, the pot pours all through a stall
+
+**Input.** On a fresh page, hold for 1,550 ms. Freeze the page with a busy loop, as a slow machine
+might, and let go 50 ms after it wakes. While Space is down, send its repeats as a keyboard does. I
+sent one every 33 ms, after the first 500.
+
+**The right answer** is the pour of 1,850 ms, however it's held: 141 in the cup and 17 on the cloth.
+README.md says that "a stall of over a quarter of a second counts as just a quarter".
+
+**What the page did.** Each case was run four times, and varied by up to 3 drops.
+
+| Held with | Stall | In the cup | On the cloth |
+|-|-|-|-|
+| The mouse, or a Space that sends no repeats | 1 s or 2 s | 141 | 17 |
+| Space | None, and held for 1,850 ms | 141 | 17 |
+| Space | 1 s | 160 | 156 |
+| Space | 2 s | 167 | 427 |
+
+So a player at a keyboard is charged for tea that they couldn't see being poured, and one with a
+mouse isn't. A pot is worth 500 at most, and the longer stall cost 410 on the cloth.
+
+This fails if it's added to site/src/rules/hand.tests, and passes without its `for` line:
+
+    test "a stall counts as a quarter of a second, though a held Space repeats" {
+      var hand = Hand(), session = Session()
+      hand.act(edit session, :hold(:key(" ")), 0.0)
+      for time in 33..1000 by 33 { hand.act(edit session, :repeat(:key(" ")), F64(time)) }
+      hand.play_until(edit session, 1000.0)
+      expect session.game.round.pot.tilt == tilt_after(30)
+    }
+
+### Bug 2: after a click on the picture, Space scrolls a review that it shouldn't
+
+**Input.** At 640×600, hold Space for 9 s and press D. In the review's first second, click the
+picture, as a late pour would, and press Space.
+
+**The right answer** is that nothing moves. README.md says that "Space doesn't scroll a review in
+its first second, or while it's still held from the pour".
+
+**What the page did.** It scrolled down 263 pixels, away from the stains. So did a Space that was
+still held from the pour. After such a click, Enter no longer goes on to the next pot either, even
+once the second is up. Without the click, all three are right.
+
+This fails if it's added to site/src/app.tests, and passes without the click:
+
+    test "Space doesn't scroll a review in its first second, after a late click on the picture" {
+      tab = open_game()
+      hold_space(tab, 9s)
+      tab.press("d")
+      tab.click(css("#scene"))
+      tab.press("space")
+      wait(500ms)
+      expect tab.bounding_box(css("main")).y == 0.0
+    }
+
+### For the owner to decide
+
+- **There are three more ways to lose Practice by accident,** since any tilt ends the offer, even
+  one that pours nothing.
+  - A double tap or click on the help's "Back to the tea" lost it in 8 of 10 window sizes, including
+    all five phones.
+  - A double tap on "Try the Celadon pot" lost it at 844×390 and 768×1024.
+  - Tab to Practice and press Space. That tilts the pot, and the button goes.
+- **In high contrast (forced colors), the gauge has no mark and no shading,** only its needle. The
+  potter still says "Keep the needle past the red mark, and in the green."
+- **D goes by the letter, and not by the key.** With a Russian layout, where that key sends "в", it
+  doesn't put the pot down.
+- **A good round is slightly too wide for a small screen.** With five cups "On the line", the review
+  is 2 to 4 pixels too wide at 667×375, 480×320 and 320×568, with a touch screen.
+
+### What else I tried, and found right
+
+- 588 rounds of random taps and holds, six with each spout, many with a nearly empty pot at the
+  later cups. Every round ended, no tea reached another cup, and no stream went off the gauge's
+  scale.
+- A whole game that was played well, for 1,737 points, in 16 window sizes with and without touch. No
+  two parts overlapped, and every review opened with the potter's words and the way on in view.
+- Two tabs that each finish a game. The worse one left the best score alone.
+- Turning the phone, and windows from 1×1 to 9000×200, in mid-pour, and reduced motion. None changed
+  the pour.
+- Clicking Move on while Space is held, tabbing away while Enter is held, and holding a key or the
+  mouse until the pot is dry. Letting go always stopped the pour.
+- 300 tries in one practice. The next poured just as a first does, and the page held under 4 MB.
