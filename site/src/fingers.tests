@@ -1,6 +1,6 @@
 // Tapping a button while another finger is on the screen.
 import test_tabs { BrowserTab, css, wait }
-import ./helpers { Drops, Screen, ledger, numbers }
+import ./helpers { Drops, Screen, hold_space, ledger, numbers }
 
 with test_tabs
 
@@ -8,7 +8,14 @@ const full_pot = Drops { pot: 1850, air: 0, cups: 0, cloth: 0 }
 
 fn hold_picture(tab: BrowserTab) { tab.finger_down(css("#scene"), 100.0, 100.0) }
 
-fn touch(tab: BrowserTab, button: Str) { tab.finger_down(button, 20.0, 20.0, finger: 2) }
+fn is_help_open(tab: BrowserTab) -> Bool { tab.count(css("dialog")) == 1 }
+
+// This goes by the button's place, so that it can touch one that's disabled.
+fn touch(tab: BrowserTab, button: Str) {
+  frame = css(if is_help_open(tab) { "dialog" } else { "main" })
+  (box, origin) = (tab.bounding_box(button), tab.bounding_box(frame))
+  tab.finger_down(frame, box.x + 20.0 - origin.x, box.y + 20.0 - origin.y, finger: 2)
+}
 
 fn tap(tab: BrowserTab, button: Str) {
   touch(tab, button)
@@ -68,4 +75,136 @@ test "one tap of a second finger turns the sound off, and leaves it off" {
   tab.finger_up()
   wait(1s)
   expect tab.is_visible("Turn the sound on")
+}
+
+// What the first finger is doing while the second touches a button. Once one has drifted, the
+// browser takes it for a scroll.
+type Other = away | resting | drifted | on_picture | lifts_first | lands_later
+
+fn touch_beside(tab: BrowserTab, other: Other, button: Str, meanwhile: fn()) {
+  perch = css(match other {
+    _ if is_help_open(tab) => "dialog h2"
+    :on_picture => "#scene"
+    else => "h1"
+  })
+
+  if other is not :away | :lands_later { tab.finger_down(perch, 10.0, 10.0) }
+  if other == :drifted { tab.finger_move(perch, 50.0, 10.0) }
+  touch(tab, button)
+  if other == :lands_later { tab.finger_down(perch, 10.0, 10.0) }
+  if other == :lifts_first { tab.finger_up() }
+  meanwhile()
+  tab.finger_up(finger: 2)
+  if other is not :away | :lifts_first { tab.finger_up() }
+}
+
+type Step = press(Text) | pour(Duration) | wait
+
+// A whole game, which presses every button, and some while they're disabled.
+fn tour() -> List<Step> {
+  var steps: List<Step> = [
+    :press("Turn the sound off"), :press("Turn the sound on"), :press("How to play"),
+    :press("Back to the tea"), :press("Move on"), :press("Practice"), :pour(1500ms),
+    :press("Move on"), :wait, :wait, :press("Next cup"), :pour(1s), :press("Again"),
+    :press("Start over"), :press("Back to the test"), :pour(1500ms), :press("Move on"), :wait,
+  ]
+
+  for title in ["Celadon", "Oxblood", "Plum", "Shino"] {
+    steps.extend([:pour(7s), :press("Put it down"), :press("Try the {title} pot"), :wait])
+    if title == "Celadon" {
+      steps.extend([:press("Practice"), :press("Back to the test"), :wait])
+    }
+
+    steps.push(:press("Try the {title} pot"))
+  }
+
+  steps.extend([:pour(7s), :press("Put it down"), :press("Play again"), :wait])
+  for title in ["Cobalt", "Celadon", "Oxblood", "Plum", "Shino"] {
+    steps.extend([:press("Practice with the {title} pot"), :press("Back to the test"), :wait])
+  }
+
+  steps + [:press("Play again")]
+}
+
+// What the page shows after each step of the tour.
+fn screens_on_tour(press: fn(BrowserTab, Str)) -> List<Text> {
+  tab = Screen(1000, 600).open_game()
+  var screens = List<Text>()
+  for step in tour() {
+    match step {
+      :press(button) => press(tab, button)
+      :pour(time) => hold_space(tab, time)
+      :wait => wait(1s)
+    }
+
+    screens.push(tab.screen())
+  }
+
+  tab.store(:local, "best-score", none)
+  tab.close()
+  screens
+}
+
+test "every button does for a finger what it does for the mouse, whatever another finger does" {
+  set_time_limit(8m)
+  clicked = screens_on_tour((tab, button) => if tab.is_enabled(button) { tab.click(button) })
+
+  // A button that's added later has to join the tour.
+  for screen in clicked {
+    for rest in screen.split('[').list()[1..] {
+      button = rest.cut(']').0.replace(", disabled", "")
+      expect button == "Hold to pour" or tour().has(:press(button))
+    }
+  }
+
+  for other in Other.all {
+    tapped = screens_on_tour((tab, button) => touch_beside(tab, other, button, () => {}))
+    for index, step in tour() {
+      expect (other, step, tapped[index]) == (other, step, clicked[index])
+    }
+  }
+}
+
+test "Hold to pour pours the same, whatever another finger does" {
+  set_time_limit(2m)
+  tab = Screen(360, 640).open_game()
+  touch_beside(tab, each(Other.all), "Hold to pour", () => wait(1850ms))
+  wait(3s)
+  expect ledger(tab) == Drops { pot: 1692, air: 0, cups: 141, cloth: 17 }
+}
+
+type Slide = nowhere | along | off | off_and_back
+
+test "a finger presses a button just when it stays on it until it lifts, whatever another does" {
+  set_time_limit(2m)
+  (other, slide) = (each(Other.all), each(Slide.all))
+  tab = Screen(360, 640).open_game()
+  tab.tap("Practice")
+  button = "Back to the test"
+  touch_beside(tab, other, button, () => {
+    if slide == :along { tab.finger_move(button, 70.0, 25.0, finger: 2) }
+    if slide is :off | :off_and_back { tab.finger_move(button, 20.0, -30.0, finger: 2) }
+    if slide == :off_and_back { tab.finger_move(button, 20.0, 20.0, finger: 2) }
+    wait(1s)
+    expect tab.is_visible(button)
+  })
+
+  expect tab.is_visible("Pot 1 of 5") == (slide is :nowhere | :along)
+}
+
+test "a finger that scrolls a review by its button, or that's interrupted, presses nothing" {
+  set_time_limit(2m)
+  tab = Screen(360, 640).open_game()
+  hold_space(tab, 6s)
+  tab.tap("Put it down")
+  wait(1s)
+  button = "Try the Celadon pot"
+  touch(tab, button)
+  tab.cancel_touch()
+  tab.finger_down(button, 20.0, 42.0)
+  tab.finger_move(button, 20.0, 6.0)
+  tab.finger_up()
+  expect tab.bounding_box(css("main")).y < 0.0 and tab.is_visible("Pot 1 of 5")
+  tab.tap(button)
+  expect tab.is_visible("Pot 2 of 5")
 }
