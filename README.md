@@ -12,6 +12,8 @@ reshapes the spout.
 - A cup within 5 drops of its line is worth 100 points, and each further drop costs 2. Each drop on
   the cloth costs 1. No cup or pot goes below zero. The browser keeps your best score.
 - After each pot, the review stays up for at least a second, so that a late tap can't skip it.
+- A tap on a button works once, as that finger lifts, wherever your other fingers are. A finger that
+  slides off the button, even if it comes back, or that scrolls the page by it, presses nothing.
 
 A pot is **past saving** when the drops on its cloth are at least the points of the cups that have
 had their verdict, plus 100 for each cup that hasn't.
@@ -107,12 +109,18 @@ A fast stream needn't overshoot at every cup. A lighter pot or a reshaped spout 
 instead, and that's part of learning the pour.
 
 **A pour is the same on every screen.** A press counts from the tick in which it happened, wherever
-the frames fall. There are two exceptions. A stall of over a quarter of a second counts as just a
-quarter, and a press that the browser reports after a later frame counts from that frame.
+the frames fall. There are three exceptions. A stall of over a quarter of a second counts as just a
+quarter, and a press that the browser reports after a later frame counts from that frame. Once one
+finger has begun to scroll, another counts from when the page hears of it.
 
 - Proved: when a key or a button hands its event to the game, the press gets that event's time.
 - Only tested: the ticks that the game then plays, on generated presses and frame rates. No proof
-  stops a control from going around that, and changing the game with no time at all.
+  stops a control from going around that, and changing the game with no time at all. So is the
+  time that a finger's event is given.
+
+**A button does the same for a finger, whether or not another finger is down.** That's only tested.
+A whole game presses every button with the mouse, with one finger and with two, and has to show the
+same each time.
 
 ### Between pots
 
@@ -237,6 +245,7 @@ but nobody has listened to them.
   there is random.
 - site/src/picture/ draws on the canvas, and scene.stet puts the picture together.
 - site/src/play.stet has the state, and the files beside it have the views, the words and the sound.
+  Use button.stet's `Button` for any new button, since a plain one doesn't hear a second finger.
 
 The page uses Stet's look, icons and dialog. It leaves out widgets/shortcuts, which runs a command
 on a press and can't tell how long a key is held. It leaves out extra/data_table too, since its

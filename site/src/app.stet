@@ -1,6 +1,8 @@
 // The page's frame, and its keys.
 import icons { Icon }
+import ./button { Button }
 import ./controls { Controls }
+import ./fingers
 import ./help { Help }
 import ./play
 import ./review { Review }
@@ -44,8 +46,11 @@ view Page() {
     on.keydown={press(event)}
     on.keyup={release(event)}
     // A mouse allows sound when it goes down, and a finger when it comes up.
-    on.pointerdown={if not event.touch { sound.wake() }}
-    on.pointerup={sound.wake()}
+    on.pointerdown={if event.touch { fingers.note_time(event) } else { sound.wake() }}
+    on.pointerup={
+      fingers.note_time(event)
+      sound.wake()
+    }
   >
     <Header/>
     <Stage/>
@@ -74,27 +79,27 @@ view Header() {
       }
     </div>
     <div class="tools">
-      <button
+      <Button
         class="ghost icon"
         aria-label={if sound.is_on.value { "Turn the sound off" } else { "Turn the sound on" }}
-        on.click={sound.toggle()}
+        on.press={sound.toggle()}
       >
         if sound.is_on.value {
           <Icon name={icons.volume_2}/>
         } else {
           <Icon name={icons.volume_x}/>
         }
-      </button>
-      <button
+      </Button>
+      <Button
         class="ghost icon"
         aria-label="How to play"
-        on.click={
+        on.press={
           play.let_go_of_all()
           @shows_help = true
         }
       >
         <Icon name={icons.circle_question_mark}/>
-      </button>
+      </Button>
     </div>
   </header>
   if @shows_help { <Help on.close={@shows_help = false}/> }

@@ -1,5 +1,6 @@
 // What's under the picture while the player pours.
 import icons { Icon }
+import ./button { Button }
 import ./play
 import ./rules/score { cup_points, is_on_the_line }
 import ./stage { Holdable }
@@ -10,7 +11,7 @@ pub view Controls() {
     <div class="potter">
       <p class="remark" role="status">{words.remark(play.game)}</p>
       if play.game.round.can_put_down() {
-        <button on.click={play.act_by_pointer(:put_down, event)}>"Put it down"</button>
+        <Button on.press={play.act_by_pointer(:put_down, value)}>"Put it down"</Button>
         <small class="wide-only"><kbd>"D"</kbd></small>
       }
     </div>
@@ -23,9 +24,9 @@ pub view Controls() {
     </div>
     <Ledger/>
     if play.game.spout_to_practice(play.game.glaze()) is not none {
-      <button class="offer" on.click={play.begin_practice(play.game.glaze(), event)}>
+      <Button class="offer" on.press={play.begin_practice(play.game.glaze(), value)}>
         "Practice"
-      </button>
+      </Button>
     }
   </section>
 }
@@ -47,12 +48,12 @@ pub view PourButton() {
 }
 
 pub view MoveOn() {
-  <button
+  <Button
     disabled={not play.session.round().can_serve()}
-    on.click={play.act_by_pointer(:serve, event)}
+    on.press={play.act_by_pointer(:serve, value)}
   >
     "Move on" <Icon name={icons.arrow_right}/>
-  </button>
+  </Button>
 }
 
 pub view Scorecard() {

@@ -1,5 +1,6 @@
 // After the last pot, the potter sums up.
 import icons { Icon }
+import ./button { Button }
 import ./play
 import ./rules/lineup { Glaze }
 
@@ -23,9 +24,9 @@ pub view Finale() {
         "Your best is {play.best.value.with_commas()}."
       }
     </p>
-    <button class="primary" disabled={not play.can_go_on} on.click={play.play_again()}>
+    <Button class="primary" disabled={not play.can_go_on} on.press={play.play_again()}>
       <Icon name={icons.rotate_ccw}/> "Play again"
-    </button>
+    </Button>
   </div>
 }
 
@@ -33,13 +34,13 @@ pub view PotsToPractice() {
   <div class="pots">
     <h2>"Practice"</h2>
     for glaze in Glaze.all {
-      <button
+      <Button
         aria-label="Practice with the {glaze.title} pot"
         disabled={not play.can_go_on}
-        on.click={play.begin_practice(glaze, event)}
+        on.press={play.begin_practice(glaze, value)}
       >
         {glaze.title}
-      </button>
+      </Button>
     }
   </div>
 }

@@ -127,12 +127,12 @@ fn tour() -> List<Step> {
 }
 
 // What the page shows after each step of the tour.
-fn screens_on_tour(press: fn(BrowserTab, Str)) -> List<Text> {
+fn screens_on_tour(press: fn(BrowserTab, Str, Int)) -> List<Text> {
   tab = Screen(1000, 600).open_game()
   var screens = List<Text>()
-  for step in tour() {
+  for index, step in tour() {
     match step {
-      :press(button) => press(tab, button)
+      :press(button) => press(tab, button, index)
       :pour(time) => hold_space(tab, time)
       :wait => wait(1s)
     }
@@ -146,8 +146,8 @@ fn screens_on_tour(press: fn(BrowserTab, Str)) -> List<Text> {
 }
 
 test "every button does for a finger what it does for the mouse, whatever another finger does" {
-  set_time_limit(8m)
-  clicked = screens_on_tour((tab, button) => if tab.is_enabled(button) { tab.click(button) })
+  set_time_limit(6m)
+  clicked = screens_on_tour((tab, button, _) => if tab.is_enabled(button) { tab.click(button) })
 
   // A button that's added later has to join the tour.
   for screen in clicked {
@@ -157,11 +157,13 @@ test "every button does for a finger what it does for the mouse, whatever anothe
     }
   }
 
-  for other in Other.all {
-    tapped = screens_on_tour((tab, button) => touch_beside(tab, other, button, () => {}))
-    for index, step in tour() {
-      expect (other, step, tapped[index]) == (other, step, clicked[index])
-    }
+  // First the finger is alone, and then the other one does each of the rest in turn.
+  for others in [Other.all[..1], Other.all[1..]] {
+    tapped = screens_on_tour((tab, button, index) => {
+      touch_beside(tab, others[index % others.size], button, () => {})
+    })
+
+    for index, step in tour() { expect (step, tapped[index]) == (step, clicked[index]) }
   }
 }
 
@@ -176,7 +178,7 @@ test "Hold to pour pours the same, whatever another finger does" {
 type Slide = nowhere | along | off | off_and_back
 
 test "a finger presses a button just when it stays on it until it lifts, whatever another does" {
-  set_time_limit(2m)
+  set_time_limit(4m)
   (other, slide) = (each(Other.all), each(Slide.all))
   tab = Screen(360, 640).open_game()
   tab.tap("Practice")

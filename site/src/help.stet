@@ -1,5 +1,6 @@
 // The rules, in a dialog.
 import widgets/dialog
+import ./button { Button }
 import ./rules/game { pot_count }
 import ./rules/score { full_marks, points_a_missed_drop, tolerance }
 
@@ -34,7 +35,7 @@ pub view Help(on.close) {
       </li>
     </ul>
     <div class="way-back">
-      <button class="primary" on.click={on.close()}>"Back to the tea"</button>
+      <Button class="primary" on.press={on.close()}>"Back to the tea"</Button>
     </div>
   </dialog.Dialog>
 }

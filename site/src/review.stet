@@ -1,6 +1,7 @@
 // Between rounds, the potter reads the stains and reshapes the spout.
 import browser
 import icons { Icon }
+import ./button { Button }
 import ./controls { Scorecard }
 import ./finale { Finale, PotsToPractice }
 import ./picture/bench
@@ -135,12 +136,12 @@ view Reshaping(before: Spout, after: Spout, glaze: Glaze) {
       }
     </dl>
     <div class="ways-on">
-      <button disabled={not play.can_go_on} on.click={play.begin_practice(glaze, event)}>
+      <Button disabled={not play.can_go_on} on.press={play.begin_practice(glaze, value)}>
         "Practice"
-      </button>
-      <button class="primary" disabled={not play.can_go_on} on.click={play.next_pot()}>
+      </Button>
+      <Button class="primary" disabled={not play.can_go_on} on.press={play.next_pot()}>
         "Try the {glaze.title} pot" <Icon name={icons.arrow_right}/>
-      </button>
+      </Button>
     </div>
   </div>
 }

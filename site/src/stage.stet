@@ -1,5 +1,6 @@
 // The canvas, and the loop that moves the game on and draws it.
 import browser
+import ./fingers { as_pointer, touches_of }
 import ./picture/scene
 import ./play
 import ./sound
@@ -40,11 +41,33 @@ pub view Stage() {
   </Holdable>
 }
 
+fn listen_for_fingers(area: HTMLElement) {
+  area.on_touchstart(event => {
+    for touch in touches_of(area, event) {
+      play.act_by_pointer(:hold(:finger(touch.identifier)), as_pointer(event))
+    }
+  }, passive: true)
+
+  area.on_touchend(event => lift(event))
+  area.on_touchcancel(event => lift(event))
+}
+
+fn lift(event: TouchEvent) {
+  for touch in event.changed_touches {
+    play.act_by_pointer(:let_go(:finger(touch.identifier)), as_pointer(event))
+  }
+}
+
 // Pressing anywhere in this tilts the pot.
 pub view Holdable(children: view(), ...div) {
   <div
     ...
-    on.pointerdown={if event.button == 0 { play.act_by_pointer(:hold(:pointer(event.id)), event) }}
+    on.mount={listen_for_fingers(element)}
+    on.pointerdown={
+      if event.button == 0 and not event.touch {
+        play.act_by_pointer(:hold(:pointer(event.id)), event)
+      }
+    }
     // With this handler, the element hears a release that happens outside it.
     on.pointermove={}
     on.pointerup={play.act_by_pointer(:let_go(:pointer(event.id)), event)}

@@ -1,5 +1,6 @@
 // What's under the picture in practice.
 import icons { Icon }
+import ./button { Button }
 import ./controls { Ledger, MoveOn, PourButton }
 import ./play
 import ./rules/cloth { Spill }
@@ -21,20 +22,20 @@ pub view Tries(practice: Practice) {
     <Try practice={practice}/>
     <Ledger/>
     <div class="ways-back">
-      <button on.click={press(:switch(:again), event)}>"Again"</button>
-      <button on.click={press(:switch(:start_over), event)}>"Start over"</button>
-      <button on.click={play.act_by_pointer(:switch(:back_to_test), event)}>
+      <Button on.press={press(:switch(:again), value)}>"Again"</Button>
+      <Button on.press={press(:switch(:start_over), value)}>"Start over"</Button>
+      <Button on.press={play.act_by_pointer(:switch(:back_to_test), value)}>
         "Back to the test"
-      </button>
+      </Button>
     </div>
     <div class="buttons">
       <PourButton/>
       if not practice.is_waiting() {
         <MoveOn/>
       } else if practice.has_next_cup() {
-        <button disabled={not practice.can_go_on()} on.click={press(:next_cup, event)}>
+        <Button disabled={not practice.can_go_on()} on.press={press(:next_cup, value)}>
           "Next cup" <Icon name={icons.arrow_right}/>
-        </button>
+        </Button>
       } else {
         <p>
           if practice.round.tea.in_pot == 0 {

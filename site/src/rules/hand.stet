@@ -6,7 +6,7 @@ import ./session { Session, Switch }
 const longest_gap_ticks = ticks_a_second / 4
 
 // The pot tilts for as long as any of these is down, so a second finger doesn't interrupt a pour.
-pub type Grip = key(Text) | pointer(Int)
+pub type Grip = key(Text) | pointer(Int) | finger(Int)
 
 // A key that stays down goes on sending `repeat`.
 pub type Act =
