@@ -129,3 +129,18 @@ test "Practice is refused if the pot has tilted since the last frame, and the po
   hand.act(edit session, :switch(:practice(:cobalt)), 10.0)
   expect not session.is_practicing() and hand.is_held()
 }
+
+test "a stall counts as a quarter of a second, though a held Space repeats all through it" {
+  wakes = 1550 + each(1000, 2000)
+  var hand = Hand(), session = Session()
+  hand.act(edit session, :hold(:key(" ")), 0.0)
+  for time in 0..wakes + 3000 {
+    if time % 50 == 0 and not (1550 < time < wakes) { hand.play_until(edit session, F64(time)) }
+    if time == wakes + 50 { hand.act(edit session, :let_go(:key(" ")), F64(time)) }
+    if 500 <= time < wakes + 50 and (time - 500) % 33 == 0 {
+      hand.act(edit session, :repeat(:key(" ")), F64(time))
+    }
+  }
+
+  expect (session.round().cup().drops, session.round().tea.cloth.drops()) == (141, 17)
+}
