@@ -19,7 +19,7 @@ test "the same press gives the same pour, wherever it falls between two frames" 
   }
 }
 
-type Control = space | finger | move_on
+type Control = space | repeat | finger | move_on
 
 // A control goes down or up this many milliseconds after the one before.
 data Step { after: u8, control: Control, is_down: Bool }
@@ -28,6 +28,7 @@ fn act_of(step: Step) -> Act {
   grip: Grip = match step.control {
     :space => :key(" ")
     :finger => :pointer(1)
+    :repeat => return :repeat(:key(" "))
     :move_on => return :serve
   }
 
@@ -37,32 +38,32 @@ fn act_of(step: Step) -> Act {
 // Space is held for this long first, so that every step comes while there's tea to move.
 const opening = 1200
 
-// The game on a screen that draws every `frame` milliseconds.
-fn on_a_screen(steps: [Step], frame: Int, end: Int) -> Game {
-  var hand = Hand(), session = Session(), next_frame = 0, time = opening
+// The game on a screen that draws at these times, the last of which is the end.
+fn on_a_screen(steps: [Step], frames: [Int]) -> Game {
+  var hand = Hand(), session = Session(), done = 0, time = opening
   hand.act(edit session, :hold(:key(" ")), 0.0)
-  for step in steps {
-    time += step.after
-    while next_frame < time {
-      hand.play_until(edit session, F64(next_frame))
-      next_frame += frame
+  for frame in frames {
+    while steps.get(done) is some(step) and time + step.after <= frame {
+      time += step.after
+      done += 1
+      hand.act(edit session, act_of(step), F64(time))
     }
 
-    hand.act(edit session, act_of(step), F64(time))
+    hand.play_until(edit session, F64(frame))
   }
 
-  for late_frame in next_frame..end by frame { hand.play_until(edit session, F64(late_frame)) }
-  hand.play_until(edit session, F64(end))
   session.game
 }
 
-// The game with no screen: 120 ticks a second, each of which follows the steps before its end.
-fn tick_by_tick(steps: [Step], end: Int) -> Game {
+// The game with no screen: 120 ticks a second, each of which follows the steps before its end. It
+// leaves out those in `skipped`.
+fn tick_by_tick(steps: [Step], end: Int, skipped: (Int, Int) = (0, 0)) -> Game {
   var game = Game(), is_space_down = true, is_finger_down = false, done = 0, time = opening
   for tick in 1..=end * 120 / 1000 {
     while steps.get(done) is some(step) and (time + step.after) * 120 < tick * 1000 {
       match step.control {
         :space => is_space_down = step.is_down
+        :repeat => is_space_down = true
         :finger => is_finger_down = step.is_down
         :move_on => game.serve()
       }
@@ -71,10 +72,23 @@ fn tick_by_tick(steps: [Step], end: Int) -> Game {
       done += 1
     }
 
+    if skipped.0 * 120 < tick * 1000 <= skipped.1 * 120 { continue }
     game.tick(is_space_down or is_finger_down)
   }
 
   game
+}
+
+fn end_of(steps: [Step]) -> Int { opening + steps.sum(step => Int(step.after)) + 500 }
+
+fn frames_until(end: Int, frame: Int) -> List<Int> {
+  List.filled_by(end.ceil_div(frame), count => count * frame) + [end]
+}
+
+fn expect_same_pour(seen: Game, wanted: Game) {
+  expect (seen.round.tea.in_pot, seen.round.pot.tilt)
+    == (wanted.round.tea.in_pot, wanted.round.pot.tilt)
+  expect seen.round == wanted.round
 }
 
 type FrameLength = Int where 4 <= it <= 250
@@ -83,10 +97,26 @@ test "whenever the frames come, each press counts from its own tick" (
   steps: [Step],
   frame: FrameLength,
 ) {
-  end = opening + steps.sum(step => Int(step.after)) + 500
-  (seen, wanted) = (on_a_screen(steps, frame, end).round, tick_by_tick(steps, end).round)
-  expect (seen.tea.in_pot, seen.pot.tilt) == (wanted.tea.in_pot, wanted.pot.tilt)
-  expect seen == wanted
+  end = end_of(steps)
+  expect_same_pour(on_a_screen(steps, frames_until(end, frame)), tick_by_tick(steps, end))
+}
+
+type StallLength = Int where 250 <= it <= 3000
+
+test "whatever is pressed in a stall, just its first quarter of a second is played" (
+  steps: [Step],
+  frame: FrameLength,
+  delay: u8,
+  length: StallLength,
+) {
+  stalls = (opening + Int(delay)) / frame * frame
+  wakes = stalls + length
+  end = max(end_of(steps), wakes + 500)
+  frames = frames_until(stalls, frame) + frames_until(end - wakes, frame).map(time => wakes + time)
+  expect_same_pour(
+    on_a_screen(steps, frames),
+    tick_by_tick(steps, end, skipped: (stalls + 250, wakes)),
+  )
 }
 
 fn tilt_after(ticks: Int) -> F64 {
