@@ -109,14 +109,23 @@ A fast stream needn't overshoot at every cup. A lighter pot or a reshaped spout 
 instead, and that's part of learning the pour.
 
 **A pour is the same on every screen.** A press counts from the tick in which it happened, wherever
-the frames fall. There are three exceptions. A stall of over a quarter of a second counts as just a
-quarter, and a press that the browser reports after a later frame counts from that frame. Once one
-finger has begun to scroll, another counts from when the page hears of it.
+the frames fall. There are three exceptions: a stall, a press that the browser reports after a later
+frame, which counts from that frame, and a finger that comes down once another has begun to scroll,
+which counts from when the page hears of it.
 
 - Proved: when a key or a button hands its event to the game, the press gets that event's time.
 - Only tested: the ticks that the game then plays, on generated presses and frame rates. No proof
   stops a control from going around that, and changing the game with no time at all. So is the
   time that a finger's event is given.
+
+**A stall never moves the game on by more than a quarter of a second.** Just its first quarter is
+played. What you press or let go after that takes effect, in order, with no time between. A review's
+second goes by the clock, and isn't part of this.
+
+- Proved: from one frame to the next, time passes for at most 30 ticks, whatever is pressed and
+  whatever times the browser reports. Put it down and Next cup still do their work in no time.
+- Only tested: which ticks those are, on generated presses and stalls. A test of the page can't
+  press anything during a stall, so that's tested on the rules.
 
 **A button does the same for a finger, whether or not another finger is down.** That's only tested.
 A whole game presses every button with the mouse, with one finger and with two, and has to show the

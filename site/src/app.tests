@@ -1,5 +1,5 @@
 import test_tabs { BrowserTab, css, wait }
-import ./helpers { Drops, hold_space, ledger, numbers, open_game, play_round, remark, repeat_space }
+import ./helpers { Drops, hold_space, ledger, numbers, open_game, play_round, remark }
 
 with test_tabs
 
@@ -53,22 +53,6 @@ test "a finger that holds the picture for 1,850 ms pours 141 drops, wherever it 
   tab.finger_up()
   wait(3s)
   expect ledger(tab).cups == 141
-}
-
-test "a second with no frames pours for a quarter of one, though Space repeats" {
-  tab = open_game()
-  tab.key_down("space")
-  wait(500ms)
-  repeat_space(tab, 950ms)
-
-  // The frame at 1,500 ms is already due, and the next comes at 2,500.
-  tab.set_frame_rate(1)
-  repeat_space(tab, 1s)
-  tab.set_frame_rate(10)
-  repeat_space(tab, 150ms)
-  tab.key_up("space")
-  wait(3s)
-  expect ledger(tab) == Drops { pot: 1692, air: 0, cups: 141, cloth: 17 }
 }
 
 test "a short cup is scored by how short it is, less what was spilled" {

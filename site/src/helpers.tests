@@ -15,16 +15,6 @@ pub fn hold_space(tab: BrowserTab, time: Duration) {
   tab.key_up("space")
 }
 
-// Lets time pass while a Space that's down repeats, as it does on a keyboard.
-pub fn repeat_space(tab: BrowserTab, time: Duration) {
-  for _ in 0..time.ms() / 33 {
-    wait(33ms)
-    tab.key_repeat("space")
-  }
-
-  wait(Duration.from_ms(time.ms() % 33))
-}
-
 pub fn hold_button(tab: BrowserTab, time: Duration) {
   tab.finger_down("Hold to pour", 20.0, 20.0)
   wait(time)

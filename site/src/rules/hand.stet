@@ -2,7 +2,7 @@
 import ./pot { ticks_a_second }
 import ./session { Session, Switch }
 
-// A hidden tab gets no frames, so a longer gap than this counts as this much.
+// A page that's hidden or stalled gets no frames. Only this much is played of a gap between two.
 const longest_gap_ticks = ticks_a_second / 4
 
 // The pot tilts for as long as any of these is down, so a second finger doesn't interrupt a pour.
@@ -19,7 +19,18 @@ pub type Act =
   | switch(Switch)
 
 // Times are in milliseconds, on the clock that frames and events share.
-pub type Hand { grips: Set<Grip>, latest_tick: Int = 0, needs_fresh_key: Bool = false }
+pub type Hand {
+  grips: Set<Grip>,
+  // The time of the latest frame, and of the latest frame or act.
+  frame_tick: Int = 0,
+  latest_tick: Int = 0,
+  needs_fresh_key: Bool = false,
+}
+  claim @frame_tick <= @latest_tick
+  claim every pub method except [play_until] { @frame_tick == old @frame_tick }
+
+// How many ticks have been played since the latest frame. A quarter of a second has 30.
+spec fn Hand.unseen_ticks(self) -> Int { min(@latest_tick - @frame_tick, 30) }
 
 pub fn Hand.new() -> Hand { Hand { grips: Set<Grip>() } }
 
@@ -41,7 +52,10 @@ pub fn Hand.act(edit self, edit session: Session, act: Act, time: F64) {
   // No other press puts a pot down.
   claim (Session.put_down called) == (act is :put_down)
 
-  @play_until(edit session, time)
+  // However many acts there are between two frames, they share one quarter of a second.
+  claim Session.tick.calls.size == @unseen_ticks() - old @unseen_ticks()
+
+  @catch_up(edit session, tick_at(time))
   match act {
     :hold(grip) => {
       _ = @grips.add(grip)
@@ -59,10 +73,21 @@ pub fn Hand.act(edit self, edit session: Session, act: Act, time: F64) {
   }
 }
 
+// Plays up to a frame. Nothing else ends a stall.
+pub fn Hand.play_until(edit self, edit session: Session, frame_time: F64) {
+  claim old @unseen_ticks() + Session.tick.calls.size <= 30
+
+  tick = tick_at(frame_time)
+  @catch_up(edit session, tick)
+  @frame_tick = max(@frame_tick, tick)
+}
+
 // An event can be older than the latest frame, and then there's nothing left to play.
-pub fn Hand.play_until(edit self, edit session: Session, time: F64) {
-  tick = (time * F64(ticks_a_second) / 1000.0).floor().to_int_clamped()
-  if tick <= @latest_tick { return }
-  for _ in 0..min(tick - @latest_tick, longest_gap_ticks) { session.tick(@is_held()) }
-  @latest_tick = tick
+fn Hand.catch_up(edit self, edit session: Session, tick: Int) {
+  for _ in @latest_tick..min(tick, @frame_tick + longest_gap_ticks) { session.tick(@is_held()) }
+  @latest_tick = max(@latest_tick, tick)
+}
+
+fn tick_at(time: F64) -> Int {
+  (time * F64(ticks_a_second) / 1000.0).floor().to_int_clamped()
 }
