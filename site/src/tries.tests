@@ -338,3 +338,45 @@ test "random clicks and keys don't break practice" {
   pour(tab, 1500ms)
   tab.run_random_steps(30)
 }
+
+test "a double tap on the help's button tilts the pot, and Practice comes back" {
+  set_time_limit(2m)
+  tab = Screen(360, 640).open_game()
+  tab.tap("How to play")
+  (button, page) = (tab.bounding_box("Back to the tea"), tab.bounding_box(css("main")))
+  tab.tap("Back to the tea")
+  tab.finger_down(css("main"), button.x + 60.0 - page.x, button.y + 20.0 - page.y)
+  wait(80ms)
+  expect not tab.is_visible("Practice")
+  tab.finger_up()
+  wait(2s)
+  expect ledger(tab) == full_pot and tab.is_visible("Practice")
+
+  tab.tap("Practice")
+  tab.tap("Back to the test")
+  hold_button(tab, 1850ms)
+  wait(3s)
+  expect ledger(tab) == Drops { pot: 1692, air: 0, cups: 141, cloth: 17 }
+}
+
+test "Practice is gone once a drop has left the pot" {
+  tab = open_game()
+  hold_space(tab, 600ms)
+  wait(3s)
+  expect ledger(tab) == Drops { pot: 1842, air: 0, cups: 0, cloth: 8 }
+  expect not tab.is_visible("Practice")
+}
+
+test "Space on Practice tilts the pot, the button comes back as it was, and Enter presses it" {
+  set_time_limit(2m)
+  tab = each(Screen(360, 640), Screen(844, 390), Screen(800, 700)).open_game()
+  others = css("header, #scene, .remark, .scorecard, .ledger, .buttons button")
+  (before, button) = (tab.bounding_boxes(others), tab.bounding_box("Practice"))
+  tab.focus("Practice")
+  hold_space(tab, 100ms)
+  expect not tab.is_visible("Practice") and tab.bounding_boxes(others) == before
+  wait(2s)
+  expect tab.bounding_box("Practice") == button and tab.bounding_boxes(others) == before
+  tab.press("enter")
+  expect header(tab) == ["Practice", "Cobalt pot"]
+}
