@@ -81,10 +81,14 @@ pub fn Game.next_spout(self) -> Spout {
 
 // The spout that a pot can be practiced with now. It's none if that pot isn't on offer.
 pub fn Game.spout_to_practice(self, glaze: Glaze) -> Spout? {
-  // After the game it's any pot, in a review the new one, and otherwise this one until it tilts.
+  // After the game it's any pot, and in a review the new one. Otherwise it's this one, while it's
+  // upright and at rest with all its tea.
   claim (result is not none)
     == if @round.stage != :over {
-      Int(glaze) == @earlier.size and not @round.has_tilted
+      Int(glaze) == @earlier.size
+        and @round.pot.tilt == 0.0
+        and @round.pot.has_stopped()
+        and @round.tea.in_pot == 1850
     } else {
       Int(glaze) == @earlier.size + 1 or @earlier.size == 4
     }

@@ -43,6 +43,24 @@ test "a pot is on offer in the review before it, and then until it first tilts" 
   }
 }
 
+type Tap = Int where 0 <= it <= 70
+
+test "however a pot is tapped, it's on offer once it has settled, unless tea has left it" (
+  taps: [(Tap, Tap)],
+) {
+  var session = Session()
+  for (held, pause) in taps {
+    for tick in 0..held + pause {
+      session.tick(tick < held)
+      round = session.round()
+      if round.pot.tilt > 0.0 or round.tea.in_pot < 1850 { expect on_offer(session) == [] }
+    }
+  }
+
+  run(edit session, false, 360)
+  expect (on_offer(session) == [:cobalt]) == (session.round().tea.in_pot == 1850)
+}
+
 test "practice starts just as that pot's test does, before the test and after the game" {
   var ended = after_pots(5)
   expect on_offer(ended) == Glaze.all
