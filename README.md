@@ -30,9 +30,11 @@ had their verdict, plus 100 for each cup that hasn't.
 
 That scored game is "the test". **Practice** lets you try a pot without it counting.
 
-- It's offered at each pot's first cup until the pot first tilts, in a review for the new pot, and
-  after the last pot for any of that game's five. In a review it waits the same second as the way
-  on.
+- In a pot's test, it's offered just when the pot is upright and at rest, and no tea has left it. So
+  it goes while the pot tilts, comes back if that poured nothing, and is gone once a drop has left.
+  Nothing else moves. When it has the focus, Space tilts the pot and Enter presses it.
+- It's also offered in a review for the new pot, and after the last pot for any of that game's five.
+  There it waits the same second as the way on.
 - It starts with that pot's own glaze, spout and cups, a full pot and a clean cloth. It has no
   review and no reshaping, and none of it is saved.
 - A try is one cup, poured and finished as in the test. Then the potter waits, and nothing pours.
@@ -206,15 +208,20 @@ review that's under 480 pixels wide, each kind has a line of its own.
 **Nothing in practice changes the test.**
 
 - Proved: nothing that's done in practice, or to go in or out of it, changes the test's tea, stains,
-  scores or next spout. A pot is on offer just in the review before it, in its own test until it
-  first tilts, and after the game. Practice begins as a new pot does in the test, with that pot's
-  own spout.
+  scores or next spout. Practice begins as a new pot does in the test, with that pot's own spout.
 - Only tested: the best score stays, nothing is saved, a review waits its second, and the page shows
   the test as it was left.
 
+**You never lose a pot's Practice without pouring from it.**
+
+- Proved: a pot is on offer just in the review before it, in its own test while it's upright and at
+  rest with all 1,850 drops, and after the game.
+- Only tested: a pot that's let go does come back to rest, which is tried with every spout.
+
 **The same presses pour the same tea in practice as in the test,** however many tries were thrown
 away. Next cup takes no time, so a press just after it counts in full, where the test would still be
-carrying the pot.
+carrying the pot. A tilt that pours nothing is one of those presses: it can leave part of a drop at
+the lip, which then goes with the next pour.
 
 - Proved: Again and Start over bring back exactly what was there when the pot arrived or practice
   began, down to its fractions of a drop. A try follows the rules of pouring, tick by tick.

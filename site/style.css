@@ -110,7 +110,7 @@ h1 { margin: 0 auto 0 0; font-size: 1.6rem; font-weight: 600; font-style: italic
 
 /* Practice */
 
-/* This lies on the cloth, so that the picture doesn't jump when it goes at the first tilt. */
+/* This lies on the cloth, so that the picture doesn't jump when it comes or goes. */
 .offer { position: absolute; bottom: calc(100% + 0.4rem); left: 50%; translate: -50% }
 .offer, .ways-back button, .review button:not(.primary) { border-color: var(--rule); background: var(--panel) }
 

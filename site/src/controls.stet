@@ -7,6 +7,9 @@ import ./stage { Holdable }
 import ./words
 
 pub view Controls() {
+  // If Practice had the focus when a tilt took it away, it comes back with it.
+  var is_offer_focused = false
+
   <section class="controls" aria-label="Pouring">
     <div class="potter">
       <p class="remark" role="status">{words.remark(play.game)}</p>
@@ -24,7 +27,13 @@ pub view Controls() {
     </div>
     <Ledger/>
     if play.game.spout_to_practice(play.game.glaze()) is not none {
-      <Button class="offer" on.press={play.begin_practice(play.game.glaze(), value)}>
+      <Button
+        class="offer"
+        autofocus={@is_offer_focused}
+        on.focus={@is_offer_focused = true}
+        on.blur={@is_offer_focused = false}
+        on.press={play.begin_practice(play.game.glaze(), value)}
+      >
         "Practice"
       </Button>
     }

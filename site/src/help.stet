@@ -29,9 +29,9 @@ pub view Help(on.close) {
       </li>
       <li>"Between pots, the potter reshapes the spout to cure whatever spilled the most."</li>
       <li>
-        <b>"Practice"</b> " with a pot before you first tilt it, or after the last, and nothing "
-        "counts. A gauge shows the stream's speed, and R tries a cup again. A try's net is its "
-        "points less its spills."
+        <b>"Practice"</b> " with a pot while it's upright and no tea has left it, or after the "
+        "last, and nothing counts. A gauge shows the stream's speed, and R tries a cup again. A "
+        "try's net is its points less its spills."
       </li>
     </ul>
     <div class="way-back">

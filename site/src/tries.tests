@@ -135,7 +135,7 @@ test "a short cup can be topped up in practice, and has no net until it's finish
   expect place(tab) == ["Cup 1 of 5"] and tab.is_disabled("Move on")
 }
 
-test "going back in mid-pour leaves the test untouched, and it offers practice until it tilts" {
+test "going back in mid-pour leaves the test untouched, and it offers practice unless it tilts" {
   tab = open_practice()
   tab.key_down("space")
   wait(1500ms)
@@ -152,7 +152,7 @@ test "going back in mid-pour leaves the test untouched, and it offers practice u
   hold_space(tab, 100ms)
   expect not tab.is_visible("Practice") and tab.bounding_box(css("#scene")) == picture
   wait(2s)
-  expect not tab.is_visible("Practice")
+  expect tab.is_visible("Practice") and tab.bounding_box(css("#scene")) == picture
 }
 
 // The game after the rough round, in practice with the next pot.

@@ -22,7 +22,6 @@ pub type Round {
   pub readonly pot: Pot,
   pub readonly cup_index: Size = 0,
   pub readonly stage: Stage = :pouring,
-  pub readonly has_tilted: Bool = false,
   in_pot_on_arrival: Int = pot_drops,
   // These carry fractions of a drop from one tick to the next.
   drops_due: F64 = 0.0,
@@ -44,12 +43,17 @@ pub fn Round.new(spout: Spout, take cups: List<Cup>) -> Round {
     and result.tea.air.is_empty()
     and result.tea.cloth.stains.is_empty()
   claim identical(result.tea.cups, old cups) and result.cup_index == 0
-  claim result.stage == :pouring and not result.has_tilted
+  claim result.stage == :pouring and result.is_ready()
 
   Round { pot: Pot(spout, cups[0].x - standoff), tea: Tea(pot_drops, cups) }
 }
 
 pub fn Round.cup(self) -> Cup { @tea.cups[@cup_index] }
+
+// Whether the pot is upright and at rest, and no tea has left it.
+pub fn Round.is_ready(self) -> Bool {
+  @pot.tilt == 0.0 and @pot.has_stopped() and @tea.in_pot == pot_drops
+}
 
 // How many drops have left the pot at this cup, wherever they ended up.
 pub fn Round.poured_here(self) -> Int { @in_pot_on_arrival - @tea.in_pot }
@@ -132,7 +136,6 @@ pub proof fn a_pot_past_saving_never_scores(offered: Round, later: Round) {
 pub fn Round.tick(edit self, is_held: Bool) {
   claim @tea.brewed == old @tea.brewed
   claim @pot.spout == old @pot.spout
-  claim @has_tilted == (old @has_tilted or @pot.tilt > 0.0)
 
   // Dribbles come only from the share that clings at this speed, and shortfalls and overshoots only
   // from the rest.
@@ -152,7 +155,6 @@ pub fn Round.tick(edit self, is_held: Bool) {
   claim if old @stage == :over { @stage == :over and identical(@tea, old @tea) }
 
   @pot.swing(is_held and @stage == :pouring, @tea.in_pot)
-  if @pot.tilt > 0.0 { @has_tilted = true }
 
   // A pot that was put down in mid-pour still has tea at its lip, and keeps it.
   if @stage == :over { return }

@@ -1,6 +1,6 @@
 import ./cloth { Cloth, Spill, Stain }
 import ./cup { Cup }
-import ./helpers { Player, spout_after, spouts_after }
+import ./helpers { Player, every_spout, spout_after, spouts_after }
 import ./lineup { Glaze, cups_for }
 import ./score { cup_points, is_filled }
 import ./spout { Spout }
@@ -295,6 +295,23 @@ test "however far any spout is tipped at any cup, no tea goes near the cup befor
           expect round.tea.air.all(drop => drop.at.x > served.x + served.style.mouth + 10.0)
         }
       }
+    }
+  }
+}
+
+test "with every spout, a tilt that pours nothing leaves the pot ready again, and it stays so" {
+  set_time_limit(2m)
+  for spout in every_spout() {
+    for held in [0, 1, 10, 30, 40, 45, 50, 60] {
+      var round = Round(spout, cups_for(:cobalt)), has_settled = false
+      for _ in 0..held { round.tick(true) }
+      for _ in 0..120 {
+        round.tick(false)
+        expect round.is_ready() or not has_settled
+        has_settled = round.is_ready()
+      }
+
+      expect has_settled == (round.tea.in_pot == 1850) and (has_settled or held > 10)
     }
   }
 }

@@ -27,7 +27,7 @@ fn run(edit session: Session, is_held: Bool, ticks: Int) {
   for _ in 0..ticks { session.tick(is_held) }
 }
 
-test "a pot is on offer in the review before it, and then until it first tilts" {
+test "a pot is on offer in the review before it, and then while it rests with all its tea" {
   for count, glaze in Glaze.all {
     var session = after_pots(count)
     expect on_offer(session) == [glaze]
@@ -39,7 +39,7 @@ test "a pot is on offer in the review before it, and then until it first tilts" 
     run(edit session, true, 1)
     expect on_offer(session) == []
     run(edit session, false, 100)
-    expect on_offer(session) == [] and session.round().tea.in_pot == 1850
+    expect on_offer(session) == [glaze] and session.round().tea.in_pot == 1850
   }
 }
 
