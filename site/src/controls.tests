@@ -2,7 +2,7 @@
 import test_tabs { BoundingBox, BrowserTab, becomes_true, css, wait }
 import ./helpers {
   Drops, Screen, are_in_view, hold_button, hold_space, ledger, numbers, open_game, phones,
-  play_round, pour, remark,
+  play_round, pour, remark, repeat_space,
 }
 
 with test_tabs
@@ -220,4 +220,20 @@ test "in any window, the button is in view, off the picture, and moves nothing" 
     expect_offer_in_view(tab, screen)
     expect places(tab) == before[index]
   }
+}
+
+test "a Space that's still held and repeating doesn't pour the next pot, and a fresh one does" {
+  set_time_limit(3m)
+  tab = Screen(1280, 800).open_game(has_touch: false)
+  tab.key_down("space")
+  repeat_space(tab, 9s)
+  tab.press("d")
+  repeat_space(tab, 2s)
+  tab.click("Try the Celadon pot")
+  repeat_space(tab, 3s)
+  expect ledger(tab).pot == 1850 and tab.is_visible("Practice")
+
+  tab.key_up("space")
+  hold_space(tab, 1s)
+  expect ledger(tab).pot < 1850
 }

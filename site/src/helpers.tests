@@ -15,6 +15,15 @@ pub fn hold_space(tab: BrowserTab, time: Duration) {
   tab.key_up("space")
 }
 
+// Lets time pass while a Space that's down repeats. A keyboard is quicker, but each repeat costs a
+// test several frames.
+pub fn repeat_space(tab: BrowserTab, time: Duration) {
+  for _ in 0..time.ms() / 500 {
+    wait(500ms)
+    tab.key_repeat("space")
+  }
+}
+
 pub fn hold_button(tab: BrowserTab, time: Duration) {
   tab.finger_down("Hold to pour", 20.0, 20.0)
   wait(time)
