@@ -12,6 +12,7 @@ reshapes the spout.
 - A cup within 5 drops of its line is worth 100 points, and each further drop costs 2. Each drop on
   the cloth costs 1. No cup or pot goes below zero. The browser keeps your best score.
 - After each pot, the review stays up for at least a second, so that a late tap can't skip it.
+- A new pot stays upright until you press afresh, whatever you're still holding.
 - A tap on a button works once, as that finger lifts, wherever your other fingers are. A finger that
   slides off the button, even if it comes back, or that scrolls the page by it, presses nothing.
 
@@ -216,7 +217,8 @@ review that's under 480 pixels wide, each kind has a line of its own.
 
 - Proved: a pot is on offer just in the review before it, in its own test while it's upright and at
   rest with all 1,850 drops, and after the game.
-- Only tested: a pot that's let go does come back to rest, which is tried with every spout.
+- Only tested: a pot that's let go does come back to rest, which is tried with every spout. A new pot
+  waits for a fresh press, which is tried with each key, the mouse and a finger, at every pot.
 
 **The same presses pour the same tea in practice as in the test,** however many tries were thrown
 away. Next cup takes no time, so a press just after it counts in full, where the test would still be

@@ -55,10 +55,9 @@ pub fn play_again() {
   begin_pot()
 }
 
-// If the last pot ran dry while the button was held, the button went before it was let go. So each
-// pot starts with nothing held.
+// Whatever is still held was meant for the last pot.
 fn begin_pot() {
-  let_go_of_all()
+  @hand.let_go_until_pressed()
   @can_go_on = false
 }
 

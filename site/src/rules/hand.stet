@@ -24,7 +24,7 @@ pub type Hand {
   // The time of the latest frame, and of the latest frame or act.
   frame_tick: Int = 0,
   latest_tick: Int = 0,
-  needs_fresh_key: Bool = false,
+  needs_fresh_key: Bool = true,
 }
   claim @frame_tick <= @latest_tick
   claim every pub method except [play_until] { @frame_tick == old @frame_tick }
@@ -39,6 +39,14 @@ pub fn Hand.is_held(self) -> Bool { not @grips.is_empty() }
 pub fn Hand.is_holding(self, grip: Grip) -> Bool { @grips.has(grip) }
 
 pub fn Hand.let_go_of_all(edit self) { @grips = Set<Grip>() }
+
+// After this, a key that's still down doesn't take hold again by its repeats.
+pub fn Hand.let_go_until_pressed(edit self) {
+  claim not @is_held() and @needs_fresh_key
+
+  @let_go_of_all()
+  @needs_fresh_key = true
+}
 
 // The ticks before an act are played first, so a pour doesn't depend on when the frames come.
 pub fn Hand.act(edit self, edit session: Session, act: Act, time: F64) {
@@ -66,10 +74,7 @@ pub fn Hand.act(edit self, edit session: Session, act: Act, time: F64) {
     :serve => session.serve()
     :put_down => session.put_down()
     :next_cup => session.next_cup()
-    :switch(switch) => if session.switch(switch) {
-      @let_go_of_all()
-      @needs_fresh_key = true
-    }
+    :switch(switch) => if session.switch(switch) { @let_go_until_pressed() }
   }
 }
 
