@@ -243,3 +243,18 @@ test "in any window, a review has the essentials in view, and the rest in reach"
     tab.press("enter")
   }
 }
+
+fn scrolled(tab: BrowserTab) -> F64 { -tab.bounding_box(css("main")).y }
+
+test "after a click on the picture, a late Space doesn't scroll a review, and Enter goes on" {
+  set_time_limit(2m)
+  tab = open_game()
+  hold_space(tab, 9s)
+  tab.press("d")
+  tab.click(css("#scene"))
+  tab.press("space")
+  wait(2s)
+  expect scrolled(tab) == 0.0
+  tab.press("enter")
+  expect tab.is_visible("Pot 2 of 5")
+}
