@@ -258,3 +258,61 @@ test "after a click on the picture, a late Space doesn't scroll a review, and En
   tab.press("enter")
   expect tab.is_visible("Pot 2 of 5")
 }
+
+type Click = mouse | finger | mouse_still_down
+
+// What a review opens on, apart from its buttons.
+const scenery: List<Text> = ["h1", ".standing", "#scene", ".remark", "#bench", ".changes"]
+
+fn click_scenery(tab: BrowserTab, part: Str, click: Click) {
+  match click {
+    :mouse => tab.click(css(part))
+    :finger => tab.tap(css(part))
+    :mouse_still_down => {
+      tab.hover(css(part))
+      tab.pointer_down()
+    }
+  }
+}
+
+test "whatever is clicked that isn't a button, a review's Space and Enter do as they did" {
+  set_time_limit(6m)
+  (part, click) = (each(scenery), each(Click.all))
+  tab = Screen(640, 600).open_game(has_touch: false)
+  tab.key_down("space")
+  wait(6s)
+  tab.press("d")
+  click_scenery(tab, part, click)
+
+  // Space doesn't scroll while it's held from the pour, or in the first second. Then it does.
+  tab.key_repeat("space")
+  tab.key_up("space")
+  for key in ["space", "enter"] { tab.press(key) }
+  wait(1s)
+  expect scrolled(tab) == 0.0 and tab.is_visible("Pot 1 of 5")
+  tab.press("space")
+  wait(500ms)
+  expect scrolled(tab) > 0.0
+  tab.press("enter")
+  expect tab.is_visible("Pot 2 of 5")
+}
+
+test "in a review, a button keeps Space and Enter through a click on anything else" {
+  set_time_limit(4m)
+  tab = Screen(640, 600).open_game(has_touch: false)
+  hold_space(tab, 6s)
+  tab.press("d")
+  wait(1s)
+  tab.focus("Turn the sound off")
+  for part in scenery {
+    for click in [Click.mouse, Click.finger] {
+      click_scenery(tab, part, click)
+      tab.press("space")
+      expect tab.is_visible("Turn the sound on")
+      tab.press("enter")
+      expect tab.is_visible("Turn the sound off")
+    }
+  }
+
+  expect scrolled(tab) == 0.0 and tab.is_visible("Pot 1 of 5")
+}
