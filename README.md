@@ -163,9 +163,13 @@ source that was cured.
 
 **A review opens on the stains, the potter's words and the way on,** with no scrolling. Between
 pots, Practice is in view too, and after the last pot so is the game's total. On a small screen, the
-other figures and the five pots to practice with follow below. Space doesn't scroll a review in its
-first second, or while it's still held from the pour. Each finished pot shows whole on the rack,
-with its score, and a source of spills has a bar just when it has drops. The help opens at its top.
+other figures and the five pots to practice with follow below. Each finished pot shows whole on the
+rack, with its score, and a source of spills has a bar just when it has drops. The help opens at its
+top.
+
+Space doesn't scroll a review in its first second, or while it's still held from the pour. After
+that second, Enter goes on to the next pot. A button that has the focus takes both keys instead. A
+click on anything that isn't a button changes none of this.
 
 All of that is only tested. The review is tried in windows from 360×520 and 480×320 up, both with a
 touch screen and without.

@@ -17,7 +17,8 @@ claim never uses Hand.act except [play.act_by_key, play.act_by_pointer]
 
 fn press(event: KeyEvent) {
   sound.wake()
-  if not play.is_pouring or event.ctrl or event.alt or event.meta { return }
+  if not play.is_pouring { return review.press(event) }
+  if event.ctrl or event.alt or event.meta { return }
   match event.key {
     " " if event.repeat => play.act_by_key(:repeat(:key(event.key)), event)
     " " => play.act_by_key(:hold(:key(event.key)), event)
@@ -45,6 +46,7 @@ view Page() {
     class="dark"
     on.keydown={press(event)}
     on.keyup={release(event)}
+    on.mousedown={if not play.is_pouring { review.keep_focus() }}
     // A mouse allows sound when it goes down, and a finger when it comes up.
     on.pointerdown={if event.touch { fingers.note_time(event) } else { sound.wake() }}
     on.pointerup={
