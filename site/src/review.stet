@@ -45,12 +45,12 @@ pub fn press(event: KeyEvent) {
 }
 
 // A button keeps its keys through a click on anything but another button. The focus is put back
-// afterward, since preventing the click would also stop it from selecting text.
+// when the click ends, since doing so any sooner would stop a drag from selecting text.
 pub action keep_focus() {
   skip if running
 
   button = focused_button() else return
-  _ = await Window.next_frame()
+  await Window.wait_for(["mouseup"])
   if focused_button() is none { button.focus(prevent_scroll: true) }
 }
 

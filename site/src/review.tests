@@ -305,13 +305,12 @@ test "in a review, a button keeps Space and Enter through a click on anything el
   wait(1s)
   tab.focus("Turn the sound off")
   for part in scenery {
-    for click in Click.all {
+    for click in [Click.mouse, Click.finger] {
       click_scenery(tab, part, click)
       tab.press("space")
       expect tab.is_visible("Turn the sound on")
       tab.press("enter")
       expect tab.is_visible("Turn the sound off")
-      if click == :mouse_still_down { tab.pointer_up() }
     }
   }
 
