@@ -24,6 +24,8 @@ main {
   font-variant-numeric: tabular-nums;
 }
 
+.by-finger :focus-visible { outline: none }
+
 main > header { display: flex; align-items: center; gap: 1.5rem; padding: 0.6rem 1.5rem }
 h1 { margin: 0 auto 0 0; font-size: 1.6rem; font-weight: 600; font-style: italic }
 

@@ -42,14 +42,22 @@ fn release(event: KeyEvent) {
 }
 
 view Page() {
+  // A Button's tap makes no click, so the browser can't tell that the focus needs no ring.
+  var is_by_finger = false
+
   <main
     class="dark"
-    on.keydown={press(event)}
+    class.by-finger={@is_by_finger}
+    on.keydown={
+      @is_by_finger = false
+      press(event)
+    }
     on.keyup={release(event)}
     on.mousedown={if not play.is_pouring { review.keep_focus() }}
     // A mouse allows sound when it goes down, and a finger when it comes up.
     on.pointerdown={if event.touch { fingers.note_time(event) } else { sound.wake() }}
     on.pointerup={
+      @is_by_finger = event.touch
       fingers.note_time(event)
       sound.wake()
     }

@@ -210,3 +210,12 @@ test "a finger that scrolls a review by its button, or that's interrupted, press
   tab.tap(button)
   expect tab.is_visible("Pot 2 of 5")
 }
+
+test "a tap leaves no ring round the focus, and a key brings it back" {
+  tab = Screen(360, 640).open_game()
+  ringed = css("main:not(.by-finger) :focus-visible")
+  tab.tap("Practice")
+  expect tab.is_focused("Hold to pour") and tab.count(ringed) == 0
+  tab.press("shift+tab")
+  expect tab.count(ringed) == 1
+}
