@@ -117,18 +117,19 @@ frame, which counts from that frame, and a finger that comes down once another h
 which counts from when the page hears of it.
 
 - Proved: when a key or a button hands its event to the game, the press gets that event's time.
-- Only tested: the ticks that the game then plays, on generated presses and frame rates. No proof
-  stops a control from going around that, and changing the game with no time at all. So is the
-  time that a finger's event is given.
+- Only tested: the time that a finger's event is given, and the ticks that the game then plays, on
+  generated presses and frame rates. No proof stops a control from going around that, and changing
+  the game with no time at all.
 
 **A stall never moves the game on by more than a quarter of a second.** Just its first quarter is
 played. What you press or let go after that takes effect, in order, with no time between. A review's
 second goes by the clock, and isn't part of this.
 
-- Proved: from one frame to the next, time passes for at most 30 ticks, whatever is pressed and
-  whatever times the browser reports. Put it down and Next cup still do their work in no time.
+- Proved: from one frame that the rules are told of to the next, they play at most 30 ticks,
+  whatever is pressed and whatever times the browser reports. That leaves out what Put it down and
+  Next cup do in no time.
 - Only tested: which ticks those are, on generated presses and stalls. A test of the page can't
-  press anything during a stall, so that's tested on the rules.
+  press anything during a stall, so a page that really freezes has only been tried by hand.
 
 **A button does the same for a finger, whether or not another finger is down.** That's only tested.
 A whole game presses every button with the mouse, with one finger and with two, and has to show the
@@ -221,8 +222,9 @@ review that's under 480 pixels wide, each kind has a line of its own.
 
 - Proved: a pot is on offer just in the review before it, in its own test while it's upright and at
   rest with all 1,850 drops, and after the game.
-- Only tested: a pot that's let go does come back to rest, which is tried with every spout. A new pot
-  waits for a fresh press, which is tried with each key, the mouse and a finger, at every pot.
+- Only tested: a pot that has poured nothing does come back to rest, which is tried with every
+  spout. A new pot waits for a fresh press, which is tried at every pot with Space, Enter, the mouse
+  and a finger.
 
 **The same presses pour the same tea in practice as in the test,** however many tries were thrown
 away. Next cup takes no time, so a press just after it counts in full, where the test would still be
