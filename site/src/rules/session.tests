@@ -53,7 +53,11 @@ test "however a pot is tapped, it's on offer once it has settled, unless tea has
     for tick in 0..held + pause {
       session.tick(tick < held)
       round = session.round()
-      if round.pot.tilt > 0.0 or round.tea.in_pot < 1850 { expect on_offer(session) == [] }
+      if round.stage == :over {
+        expect on_offer(session) == [:celadon]
+      } else if round.pot.tilt > 0.0 or round.tea.in_pot < 1850 {
+        expect on_offer(session) == []
+      }
     }
   }
 
