@@ -179,7 +179,10 @@ test "opening the help lets go of the pot, and nothing pours behind it" {
   tab.key_down("space")
   tab.click("How to play")
   expect not is_tilting(tab) and tab.has_text(css("dialog"), "within 5 drops of the line")
-  expect tab.has_text(css("dialog"), "Practice with a pot while it's upright and no tea has left it")
+  expect tab.has_text(
+    css("dialog"),
+    "Practice with a pot while it's upright and no tea has left it",
+  )
   expect tab.has_text(css("dialog"), "too much to score, Put it down, or D, ends it at once.")
   tab.key_repeat("space")
   wait(2s)
