@@ -216,3 +216,51 @@ test "random clicks and keys don't break the page" {
   set_time_limit(2m)
   open_game().run_random_steps(40)
 }
+
+test "a pot that's poured well gets five cups on the line, with a word from the potter at each" {
+  set_time_limit(2m)
+  tab = open_game()
+  var said = List<Text>()
+  for (first, second) in [(1500, 1150), (1400, 1100), (1400, 950), (1400, 850), (1200, 1050)] {
+    said.push(remark(tab))
+    hold_space(tab, Duration.from_ms(first))
+    wait(200ms)
+    hold_space(tab, Duration.from_ms(second))
+    wait(6s)
+  }
+
+  expect said[2..] == [
+    "The pot's getting lighter. It'll tip faster now.",
+    "No more pale band. From here on, you judge it by eye.",
+    "Last cup. Steady.",
+  ]
+  expect tab.texts(css(".scorecard small")) == List.filled(5, "On the line")
+  expect numbers(tab, ".spills b") == [73, 0, 0, 0] and numbers(tab, ".sum dd") == [500, -73, 427]
+
+  review = tab.screen()
+  tab.press("shift+enter")
+  expect tab.screen() == review
+  tab.press("enter")
+  expect tab.is_visible("Pot 2 of 5")
+  expect remark(tab) == "Fresh from the kiln. Let's see how this one pours."
+}
+
+test "a Space that's still down takes hold again after the help, but not after Again" {
+  tab = open_game()
+  tab.key_down("space")
+  wait(100ms)
+  tab.click("How to play")
+  wait(2s)
+  tab.click("Back to the tea")
+  expect ledger(tab).pot == 1850 and not is_tilting(tab)
+  tab.key_repeat("space")
+  expect is_tilting(tab)
+  tab.key_up("space")
+
+  tab.click("Practice")
+  tab.key_down("space")
+  expect is_tilting(tab)
+  tab.click("Again")
+  tab.key_repeat("space")
+  expect not is_tilting(tab)
+}

@@ -1,5 +1,5 @@
 import test_tabs { BrowserTab, becomes_true, css, wait }
-import ./helpers { Drops, ledger, numbers, open_game, play_round }
+import ./helpers { Drops, hold_space, ledger, numbers, open_game, play_round, remark }
 
 with test_tabs
 
@@ -131,4 +131,31 @@ test "the first pot waits too, if a key has been held since before the page load
   press(tab, held)
   tab.reload()
   expect_pot_to_wait(tab, held)
+}
+
+test "a game with no points gets the potter's lowest praise, and no word of a best score" {
+  set_time_limit(2m)
+  tab = open_game()
+  for _ in 0..5 {
+    hold_space(tab, 7s)
+    tab.press("d")
+    wait(1500ms)
+    tab.press("enter")
+  }
+
+  expect numbers(tab, ".finale h2 b") == [0] and not tab.has_text(css(".finale"), "best")
+  expect remark(tab) == "Well, the cloth has had a good drink. Shall I put the kettle on again?"
+}
+
+test "after a middling game, the potter shares the blame" {
+  set_time_limit(4m)
+  tab = open_game()
+  tab.set_frame_rate(4)
+  for _ in 0..5 {
+    play_round(tab, 2100ms)
+    tab.press("enter")
+  }
+
+  expect numbers(tab, ".finale h2 b") == [703]
+  expect remark(tab) == "Some of that was the pots' fault. Not all of it."
 }

@@ -380,3 +380,32 @@ test "Space on Practice tilts the pot, the button comes back as it was, and Ente
   tab.press("enter")
   expect header(tab) == ["Practice", "Cobalt pot"]
 }
+
+// With no tilt before it, the same press gives 141 and 17.
+test "a tilt that pours nothing keeps Practice, and can leave part of a drop for the next pour" {
+  tab = open_game()
+  hold_space(tab, 400ms)
+  wait(3s)
+  expect ledger(tab) == full_pot and tab.is_visible("Practice")
+  hold_space(tab, 1850ms)
+  wait(3s)
+  expect ledger(tab) == Drops { pot: 1692, air: 0, cups: 140, cloth: 18 }
+}
+
+test "after the fifth cup or with an empty pot, the reason stands in place of Next cup" {
+  set_time_limit(2m)
+  tab = open_practice()
+  for _ in 0..5 {
+    pour(tab, 2100ms)
+    tab.press("right")
+  }
+
+  expect tab.texts(css(".buttons p")) == ["That was the last cup."]
+  expect not tab.is_visible("Next cup")
+  expect ledger(tab) == Drops { pot: 652, air: 0, cups: 1071, cloth: 127 }
+
+  tab.click("Start over")
+  hold_space(tab, 25s)
+  expect figures(tab) == ["80 over", "0 points", "Net -1,530"]
+  expect tab.texts(css(".buttons p")) == ["The pot is empty."] and not tab.is_visible("Next cup")
+}
