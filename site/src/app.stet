@@ -1,9 +1,10 @@
-// The page's frame, and its keys.
+// The page's frame.
 import icons { Icon }
 import ./button { Button }
 import ./controls { Controls }
 import ./fingers
 import ./help { Help }
+import ./input/keys
 import ./play
 import ./review { Review }
 import ./rules/game { pot_count }
@@ -15,32 +16,6 @@ import ./tries { Tries }
 // Every press reaches the game through these two, which give it its event's time.
 claim never uses Hand.act except [play.act_by_key, play.act_by_pointer]
 
-fn press(event: KeyEvent) {
-  sound.wake()
-  if not play.is_pouring { return review.press(event) }
-  if event.ctrl or event.alt or event.meta { return }
-  match event.key {
-    " " if event.repeat => play.act_by_key(:repeat(:key(event.key)), event)
-    " " => play.act_by_key(:hold(:key(event.key)), event)
-    "ArrowRight" if play.is_waiting and not event.repeat => play.act_by_key(:next_cup, event)
-    "ArrowRight" => play.act_by_key(:serve, event)
-    "d" | "D" if not play.session.is_practicing() and not event.repeat =>
-      play.act_by_key(:put_down, event)
-    "r" | "R" if play.session.is_practicing() and not event.repeat =>
-      play.act_by_key(:switch(:again), event)
-    else => return
-  }
-
-  // While the potter waits, nothing can pour, so a button that has the focus keeps its Space.
-  if not play.is_waiting or event.target_is_self { event.prevent_default() }
-}
-
-fn release(event: KeyEvent) {
-  // Some browsers would click whichever button has the focus, though the key was pressed to pour.
-  if play.hand.is_holding(:key(event.key)) and not play.is_waiting { event.prevent_default() }
-  play.act_by_key(:let_go(:key(event.key)), event)
-}
-
 view Page() {
   // A Button's tap makes no click, so the browser can't tell that the focus needs no ring.
   var is_by_finger = false
@@ -50,10 +25,10 @@ view Page() {
     class.by-finger={@is_by_finger}
     on.keydown={
       @is_by_finger = false
-      press(event)
+      keys.down(event)
     }
-    on.keyup={release(event)}
-    on.mousedown={if not play.is_pouring { review.keep_focus() }}
+    on.keyup={keys.up(event)}
+    on.mousedown={if not play.is_pouring { keys.keep_focus() }}
     // A mouse allows sound when it goes down, and a finger when it comes up.
     on.pointerdown={if event.touch { fingers.note_time(event) } else { sound.wake() }}
     on.pointerup={

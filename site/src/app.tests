@@ -130,6 +130,13 @@ test "Enter holds the button that has the focus" {
   expect not is_tilting(tab)
 }
 
+test "Enter holds nothing with Shift, or while another button has the focus" {
+  tab = open_game()
+  if each(false, true) { tab.key_down("shift") } else { tab.focus("Turn the sound off") }
+  tab.key_down("enter")
+  expect not is_tilting(tab)
+}
+
 test "a second finger doesn't interrupt a pour" {
   tab = open_game()
   tab.finger_down(css("#scene"), 100.0, 100.0)

@@ -49,7 +49,6 @@ pub view PourButton() {
       class.held={play.hand.is_held()}
       aria-disabled={play.is_waiting}
       autofocus
-      on.keydown.enter={if not event.repeat { play.act_by_key(:hold(:key(event.key)), event) }}
     >
       "Hold to pour"
     </button>

@@ -31,29 +31,6 @@ fn open(panel: HTMLElement) {
   Window.scroll("html", 0, 0)
 }
 
-fn focused_button() -> HTMLButtonElement? { document.active_element?.as<HTMLButtonElement>() }
-
-// The whole page sends its keys here during a review, since a click can take the focus out of it.
-pub fn press(event: KeyEvent) {
-  if focused_button() is not none or event.shift { return }
-  match event.key {
-    // Space would scroll too, if it's still held from the pour or is tapped late.
-    " " if event.repeat or not play.can_go_on => event.prevent_default()
-    "Enter" if not event.repeat and play.game.is_between_pots() => play.next_pot()
-    else => {}
-  }
-}
-
-// A button keeps its keys through a click on anything but another button. The focus is put back
-// when the click ends, since doing so any sooner would stop a drag from selecting text.
-pub action keep_focus() {
-  skip if running
-
-  button = focused_button() else return
-  await Window.wait_for(["mouseup"])
-  if focused_button() is none { button.focus(prevent_scroll: true) }
-}
-
 pub view Review() {
   <section class="review" aria-label="The stains" tabindex="-1" on.mount={open(element)}>
     <Result/>
