@@ -1,10 +1,9 @@
 // The page's frame.
 import icons { Icon }
-import ./button { Button }
 import ./controls { Controls }
-import ./fingers
 import ./help { Help }
 import ./input/keys
+import ./input/pointers { Button }
 import ./play
 import ./review { Review }
 import ./rules/game { pot_count }
@@ -17,25 +16,17 @@ import ./tries { Tries }
 claim never uses Hand.act except [play.act_by_key, play.act_by_pointer]
 
 view Page() {
-  // A Button's tap makes no click, so the browser can't tell that the focus needs no ring.
-  var is_by_finger = false
-
   <main
     class="dark"
-    class.by-finger={@is_by_finger}
+    class.by-finger={pointers.hides_focus_ring}
     on.keydown={
-      @is_by_finger = false
+      pointers.show_focus_ring()
       keys.down(event)
     }
     on.keyup={keys.up(event)}
     on.mousedown={if not play.is_pouring { keys.keep_focus() }}
-    // A mouse allows sound when it goes down, and a finger when it comes up.
-    on.pointerdown={if event.touch { fingers.note_time(event) } else { sound.wake() }}
-    on.pointerup={
-      @is_by_finger = event.touch
-      fingers.note_time(event)
-      sound.wake()
-    }
+    on.pointerdown={pointers.down(event)}
+    on.pointerup={pointers.up(event)}
   >
     <Header/>
     <Stage/>

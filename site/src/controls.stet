@@ -1,9 +1,8 @@
 // What's under the picture while the player pours.
 import icons { Icon }
-import ./button { Button }
+import ./input/pointers { Button, Holdable }
 import ./play
 import ./rules/score { cup_points, is_on_the_line }
-import ./stage { Holdable }
 import ./words
 
 pub view Controls() {

@@ -1,6 +1,6 @@
 // After the last pot, the potter sums up.
 import icons { Icon }
-import ./button { Button }
+import ./input/pointers { Button }
 import ./play
 import ./rules/lineup { Glaze }
 

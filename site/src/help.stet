@@ -1,6 +1,6 @@
 // The rules, in a dialog.
 import widgets/dialog
-import ./button { Button }
+import ./input/pointers { Button }
 import ./rules/game { pot_count }
 import ./rules/score { full_marks, points_a_missed_drop, tolerance }
 

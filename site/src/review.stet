@@ -1,9 +1,9 @@
 // Between rounds, the potter reads the stains and reshapes the spout.
 import browser
 import icons { Icon }
-import ./button { Button }
 import ./controls { Scorecard }
 import ./finale { Finale, PotsToPractice }
+import ./input/pointers { Button }
 import ./picture/bench
 import ./picture/paint { gently }
 import ./play

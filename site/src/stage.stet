@@ -1,6 +1,6 @@
-// The canvas, and the loop that moves the game on and draws it.
+// The canvas, which can be held, and the loop that moves the game on and draws it.
 import browser
-import ./fingers { as_pointer, touches_of }
+import ./input/pointers { Holdable }
 import ./picture/scene
 import ./play
 import ./sound
@@ -39,42 +39,4 @@ pub view Stage() {
       on.mount={await run(element)}
     ></canvas>
   </Holdable>
-}
-
-fn listen_for_fingers(area: HTMLElement) {
-  area.on_touchstart(event => {
-    for touch in touches_of(area, event) {
-      play.act_by_pointer(:hold(:finger(touch.identifier)), as_pointer(event))
-    }
-  }, passive: true)
-
-  area.on_touchend(event => lift(event))
-  area.on_touchcancel(event => lift(event))
-}
-
-fn lift(event: TouchEvent) {
-  for touch in event.changed_touches {
-    play.act_by_pointer(:let_go(:finger(touch.identifier)), as_pointer(event))
-  }
-}
-
-// Pressing anywhere in this tilts the pot.
-pub view Holdable(children: view(), ...div) {
-  <div
-    ...
-    on.mount={listen_for_fingers(element)}
-    on.pointerdown={
-      if event.button == 0 and not event.touch {
-        play.act_by_pointer(:hold(:pointer(event.id)), event)
-      }
-    }
-    // With this handler, the element hears a release that happens outside it.
-    on.pointermove={}
-    on.pointerup={play.act_by_pointer(:let_go(:pointer(event.id)), event)}
-    on.pointercancel={play.act_by_pointer(:let_go(:pointer(event.id)), event)}
-    // A long press on a phone would open a menu in the middle of a pour.
-    on.contextmenu.prevent={}
-  >
-    children()
-  </div>
 }

@@ -1,7 +1,7 @@
 // What's under the picture in practice.
 import icons { Icon }
-import ./button { Button }
 import ./controls { Ledger, MoveOn, PourButton }
+import ./input/pointers { Button }
 import ./play
 import ./rules/cloth { Spill }
 import ./rules/gauge { Flow, Reading, top_speed }
