@@ -12,7 +12,8 @@ import ./sound
 import ./stage { Stage }
 import ./tries { Tries }
 
-// Every press reaches the game through these two, which give it its event's time.
+// A press that's played among the ticks goes through these two, which give it its event's time.
+// play.stet has the few that need no time.
 claim never uses Hand.act except [play.act_by_key, play.act_by_pointer]
 
 view Page() {
@@ -70,7 +71,7 @@ view Header() {
         class="ghost icon"
         aria-label="How to play"
         on.press={
-          play.let_go_of_all()
+          play.let_go_until_repeat()
           @shows_help = true
         }
       >

@@ -1,4 +1,5 @@
-// The game that's being played, any practice, and what the player is holding.
+// The game that's being played, any practice, and what the player is holding. Only this file can
+// change them, so it has every way in which a press reaches the game.
 import storage
 import ./rules/hand { Act, Hand }
 import ./rules/lineup { Glaze }
@@ -14,8 +15,11 @@ pub live game = @session.game
 pub live is_pouring = @session.is_practicing() or @game.round.stage != :over
 pub live is_waiting = @session.practice is some(practice) and practice.is_waiting()
 
-// A press counts from its own time. These take the whole event, so a handler has no time to get
-// wrong.
+pub fn advance_to(frame_time: F64) { @hand.play_until(edit @session, frame_time) }
+
+// Presses that count from their own time
+
+// These two take the whole event, so a handler has no time to get wrong.
 pub fn act_by_key(what: Act, event: KeyEvent) {
   claim Hand.act called
   claim before Hand.act(_, _, _, time) { identical(time, event.time_stamp) }
@@ -30,10 +34,6 @@ pub fn act_by_pointer(what: Act, event: PointerEvent) {
   @hand.act(edit @session, what, event.time_stamp)
 }
 
-pub fn advance_to(frame_time: F64) { @hand.play_until(edit @session, frame_time) }
-
-pub fn let_go_of_all() { @hand.let_go_of_all() }
-
 pub fn begin_practice(glaze: Glaze, event: PointerEvent) {
   if not @is_pouring and not @can_go_on { return }
   act_by_pointer(:switch(:practice(glaze)), event)
@@ -42,6 +42,9 @@ pub fn begin_practice(glaze: Glaze, event: PointerEvent) {
   @can_go_on = false
 }
 
+// Presses that need no time
+
+// No tea moves in a review, so the two ways out of one have no ticks to play first.
 pub fn next_pot() {
   if not @can_go_on { return }
   @session.next_pot()
@@ -55,11 +58,16 @@ pub fn play_again() {
   begin_pot()
 }
 
-// Whatever is still held was meant for the last pot.
 fn begin_pot() {
   @hand.let_go_until_pressed()
   @can_go_on = false
 }
+
+// Opening the help or leaving the window isn't a move in a pour. It lets go as of the latest frame
+// or press.
+pub fn let_go_until_repeat() { @hand.let_go_until_repeat() }
+
+// What happens by itself
 
 // A round can end while the player is still tapping, and a review that's left is gone for good.
 task pause_on_review {
@@ -81,6 +89,6 @@ task keep_best_score {
 task let_go_on_leaving {
   loop {
     await Window.wait_for(["blur", "visibilitychange"])
-    let_go_of_all()
+    let_go_until_repeat()
   }
 }

@@ -38,13 +38,17 @@ pub fn Hand.is_held(self) -> Bool { not @grips.is_empty() }
 
 pub fn Hand.is_holding(self, grip: Grip) -> Bool { @grips.has(grip) }
 
-pub fn Hand.let_go_of_all(edit self) { @grips = Set<Grip>() }
+// For an interruption, such as the help or another window, in which a release could go unheard. The
+// same pot is still in front of the player, so a key that proves by a repeat that it's still down
+// takes hold again.
+pub fn Hand.let_go_until_repeat(edit self) { @grips = Set<Grip>() }
 
-// After this, a key that's still down doesn't take hold again by its repeats.
+// For a new pot or a new try. Whatever is still down was meant for the one before, so its repeats
+// don't take hold again.
 pub fn Hand.let_go_until_pressed(edit self) {
   claim not @is_held() and @needs_fresh_key
 
-  @let_go_of_all()
+  @let_go_until_repeat()
   @needs_fresh_key = true
 }
 
