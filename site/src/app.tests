@@ -1,5 +1,7 @@
 import test_tabs { BrowserTab, css, wait }
-import ./helpers { Drops, hold_space, ledger, numbers, open_game, play_round, remark }
+import ./helpers {
+  Drops, full_pot, hold_space, is_help_open, ledger, numbers, open_game, play_round, remark,
+}
 
 with test_tabs
 
@@ -8,13 +10,13 @@ fn is_tilting(tab: BrowserTab) -> Bool { tab.count(css("#pour.held")) == 1 }
 test "the page opens on a full pot, and says what to do" {
   tab = open_game()
   expect tab.texts(css(".ledger dt")) == ["In the pot", "In the air", "In cups", "On the cloth"]
-  expect ledger(tab) == Drops { pot: 1850, air: 0, cups: 0, cloth: 0 }
+  expect ledger(tab) == full_pot
   expect remark(tab).starts_with("Fill it to the red line.")
   expect tab.is_visible("Pot 1 of 5") and tab.is_disabled("Move on")
 }
 
 test "the ledger adds up all through a pour" {
-  tab = open_game()
+  tab = open_game(frames_a_second: 10)
   tab.key_down("space")
   var most_in_air = 0
   for step in 0..20 {
@@ -29,8 +31,7 @@ test "the ledger adds up all through a pour" {
 }
 
 fn ledger_after_a_pour(frames_a_second: Int) -> Drops {
-  tab = open_game()
-  tab.set_frame_rate(frames_a_second)
+  tab = open_game(frames_a_second: frames_a_second)
   wait(1s)
   hold_space(tab, 1600ms)
   wait(1600ms)
@@ -46,7 +47,7 @@ test "the same press gives the same pour on a screen whose frames aren't whole t
 }
 
 test "a finger that holds the picture for 1,850 ms pours 141 drops, wherever it falls in a frame" {
-  tab = open_game()
+  tab = open_game(frames_a_second: 10)
   wait(each(0ms, 10ms, 25ms, 60ms))
   tab.finger_down(css("#scene"), 100.0, 100.0)
   wait(1850ms)
@@ -56,7 +57,7 @@ test "a finger that holds the picture for 1,850 ms pours 141 drops, wherever it 
 }
 
 test "a short cup is scored by how short it is, less what was spilled" {
-  tab = open_game()
+  tab = open_game(frames_a_second: 10)
   for _ in 0..2 {
     hold_space(tab, 1600ms)
     wait(2500ms)
@@ -171,14 +172,13 @@ test "the sound stays off after a reload, and Space still pours after it's click
 test "a reload begins a new game" {
   set_time_limit(2m)
   tab = open_game()
-  tab.set_frame_rate(4)
   play_round(tab, 2s)
   tab.click("Try the Celadon pot")
   hold_space(tab, 1s)
   expect tab.is_visible("Pot 2 of 5") and ledger(tab).pot < 1850
   tab.reload()
   expect tab.is_visible("Pot 1 of 5") and numbers(tab, ".total b") == [0]
-  expect ledger(tab) == Drops { pot: 1850, air: 0, cups: 0, cloth: 0 }
+  expect ledger(tab) == full_pot
 }
 
 test "opening the help lets go of the pot, and nothing pours behind it" {
@@ -194,7 +194,7 @@ test "opening the help lets go of the pot, and nothing pours behind it" {
   tab.key_repeat("space")
   wait(2s)
   tab.click("Back to the tea")
-  expect tab.count(css("dialog")) == 0 and ledger(tab).pot == 1850
+  expect not is_help_open(tab) and ledger(tab).pot == 1850
 }
 
 // The page takes Space for pouring, which mustn't cost a button its keys where nothing can pour.
@@ -202,17 +202,16 @@ test "either key presses a button wherever it can't pour" {
   set_time_limit(2m)
   key = each("space", "enter")
   tab = open_game()
-  tab.set_frame_rate(4)
   tab.click("How to play")
   tab.press_in("Back to the tea", key)
   wait(1s)
-  expect tab.count(css("dialog")) == 0 and ledger(tab).pot == 1850
+  expect not is_help_open(tab) and ledger(tab).pot == 1850
 
   play_round(tab, 2s)
   tab.press_in("How to play", key)
-  expect tab.count(css("dialog")) == 1
+  expect is_help_open(tab)
   tab.press_in("Back to the tea", key)
-  expect tab.count(css("dialog")) == 0
+  expect not is_help_open(tab)
   tab.press_in("Turn the sound off", key)
   expect tab.is_visible("Turn the sound on")
   tab.press_in("Try the Celadon pot", key)

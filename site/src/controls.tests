@@ -1,7 +1,7 @@
 // Putting down a pot that's past saving.
 import test_tabs { BoundingBox, BrowserTab, becomes_true, css, wait }
 import ./helpers {
-  Drops, Screen, are_in_view, hold_button, hold_space, ledger, numbers, open_game, phones,
+  Screen, are_in_view, full_pot, hold_button, hold_space, ledger, numbers, open_game, phones,
   play_round, pour, remark, repeat_space,
 }
 
@@ -11,7 +11,6 @@ const past_saving = "This one's past saving."
 
 fn after_pours(presses: [Duration]) -> BrowserTab {
   tab = open_game()
-  tab.set_frame_rate(4)
   for press in presses { pour(tab, press) }
   tab
 }
@@ -48,7 +47,7 @@ test "after two bad cups the pot can be put down, and the next one starts afresh
   wait(1s)
   expect_d_to_do_nothing(tab)
   tab.click("Try the Celadon pot")
-  expect ledger(tab) == Drops { pot: 1850, air: 0, cups: 0, cloth: 0 } and not is_offered(tab)
+  expect ledger(tab) == full_pot and not is_offered(tab)
 }
 
 test "D puts it down too, and a cup that was being poured gets its verdict and points" {
@@ -178,7 +177,7 @@ fn expect_offer_in_view(tab: BrowserTab, screen: Screen) {
 test "on a phone, a finger can put a pot down, and the button moves nothing when it appears" {
   set_time_limit(2m)
   screen = each(Screen(360, 640), Screen(667, 375))
-  tab = screen.open_game()
+  tab = open_game(screen: screen, has_touch: true)
   before = places(tab)
   for is_lost in [false, true] {
     hold_button(tab, 2800ms)
@@ -205,7 +204,7 @@ const other_windows: List<Screen> = [
 // Here the potter's longest remark gives way to the offer.
 test "in any window, the button is in view, off the picture, and moves nothing" {
   set_time_limit(3m)
-  tab = Screen(640, 600).open_game(has_touch: each(false, true))
+  tab = open_game(has_touch: each(false, true))
   screens = phones + other_windows
   var before = List<List<BoundingBox>>()
   for screen in screens {
@@ -224,7 +223,7 @@ test "in any window, the button is in view, off the picture, and moves nothing" 
 
 test "a Space that's still held and repeating doesn't pour the next pot, and a fresh one does" {
   set_time_limit(3m)
-  tab = Screen(1280, 800).open_game(has_touch: false)
+  tab = open_game(screen: Screen(1280, 800))
   tab.key_down("space")
   repeat_space(tab, 9s)
   tab.press("d")

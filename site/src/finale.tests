@@ -1,12 +1,13 @@
 import test_tabs { BrowserTab, becomes_true, css, wait }
-import ./helpers { Drops, hold_space, ledger, numbers, open_game, play_round, remark }
+import ./helpers {
+  Screen, full_pot, hold_space, is_in_review, ledger, numbers, open_game, play_round, pour_pot_dry,
+  remark, touch_place,
+}
 
 with test_tabs
 
 // Returns the points that the review gave each pot.
 fn play_game(tab: BrowserTab) -> List<Int> {
-  // A whole game takes minutes, so this draws as few frames as it can.
-  tab.set_frame_rate(4)
   var points = List<Int>()
   for pot in 1..=5 {
     expect tab.is_visible("Pot {pot} of 5")
@@ -31,7 +32,7 @@ test "a whole game adds up its five pots, keeps the best score, and can be playe
 
   tab.click("Play again")
   expect tab.is_visible("Pot 1 of 5") and numbers(tab, ".total b") == [0]
-  expect ledger(tab) == Drops { pot: 1850, air: 0, cups: 0, cloth: 0 }
+  expect ledger(tab) == full_pot
 
   // The same presses tie the best score, which doesn't beat it.
   expect play_game(tab) == points and tab.texts(css(".best")) == ["Your best is {total}."]
@@ -47,31 +48,27 @@ test "a worse game leaves the best score alone" {
 
 // Taps each of the game's keys, and each button that has just come up.
 fn tap_everything(tab: BrowserTab) {
-  (page, buttons) = (tab.bounding_box(css("main")), tab.bounding_boxes(css(".review button")))
+  buttons = tab.bounding_boxes(css(".review button"))
   for key in ["space", "enter", "right"] { tab.press(key) }
   for button in buttons {
-    tab.finger_down(css("main"), button.x + 20.0 - page.x, button.y + 20.0 - page.y)
+    touch_place(tab, button)
     tab.finger_up()
   }
 }
 
 test "no tap leaves a review or the final score at once, and after a second its button does" {
   set_time_limit(3m)
-  tab = open_game()
-  tab.resize(768, 1024)
-  tab.set_frame_rate(4)
+  tab = open_game(screen: Screen(768, 1024))
   for pot in 1..=5 {
-    tab.key_down("space")
-    expect becomes_true(40s, () => tab.count(css(".review")) == 1)
-    tab.key_up("space")
+    pour_pot_dry(tab)
     for _ in 0..2 {
       tap_everything(tab)
-      expect tab.count(css(".review")) == 1 and tab.is_visible("Pot {pot} of 5")
+      expect is_in_review(tab) and tab.is_visible("Pot {pot} of 5")
       wait(500ms)
     }
 
     tab.click(css(".review .primary"))
-    expect tab.count(css(".review")) == 0 and tab.is_visible("Pot {pot % 5 + 1} of 5")
+    expect not is_in_review(tab) and tab.is_visible("Pot {pot % 5 + 1} of 5")
   }
 }
 
@@ -109,7 +106,6 @@ test "every new pot waits for a fresh press, whatever has been held since a pour
   set_time_limit(6m)
   held = each(Held.all)
   tab = open_game()
-  tab.set_frame_rate(4)
   for pot in 1..=6 {
     is_from_pour = pot % 2 == 1
     if is_from_pour { press(tab, held) } else { tab.key_down("space") }
@@ -150,7 +146,6 @@ test "a game with no points gets the potter's lowest praise, and no word of a be
 test "after a middling game, the potter shares the blame" {
   set_time_limit(4m)
   tab = open_game()
-  tab.set_frame_rate(4)
   for _ in 0..5 {
     play_round(tab, 2100ms)
     tab.press("enter")

@@ -1,21 +1,14 @@
 // Tapping a button while another finger is on the screen.
 import test_tabs { BrowserTab, css, wait }
-import ./helpers { Drops, Screen, hold_space, ledger, numbers }
+import ./helpers {
+  Drops, Screen, full_pot, hold_space, is_help_open, ledger, numbers, open_game, pour, touch_place,
+}
 
 with test_tabs
 
-const full_pot = Drops { pot: 1850, air: 0, cups: 0, cloth: 0 }
-
 fn hold_picture(tab: BrowserTab) { tab.finger_down(css("#scene"), 100.0, 100.0) }
 
-fn is_help_open(tab: BrowserTab) -> Bool { tab.count(css("dialog")) == 1 }
-
-// This goes by the button's place, so that it can touch one that's disabled.
-fn touch(tab: BrowserTab, button: Str) {
-  frame = css(if is_help_open(tab) { "dialog" } else { "main" })
-  (box, origin) = (tab.bounding_box(button), tab.bounding_box(frame))
-  tab.finger_down(frame, box.x + 20.0 - origin.x, box.y + 20.0 - origin.y, finger: 2)
-}
+fn touch(tab: BrowserTab, button: Str) { touch_place(tab, tab.bounding_box(button), finger: 2) }
 
 fn tap(tab: BrowserTab, button: Str) {
   touch(tab, button)
@@ -24,7 +17,7 @@ fn tap(tab: BrowserTab, button: Str) {
 
 test "a second finger puts the pot down as it lifts, and goes on to a pot that stays upright" {
   set_time_limit(2m)
-  tab = Screen(360, 640).open_game()
+  tab = open_game(screen: Screen(360, 640), has_touch: true)
   hold_picture(tab)
   wait(7400ms)
   touch(tab, "Put it down")
@@ -40,7 +33,7 @@ test "a second finger puts the pot down as it lifts, and goes on to a pot that s
 
 test "a thumb that overlaps the pour by 20 ms moves on, unless it slides off the button" {
   slides_off = each(false, true)
-  tab = Screen(667, 375).open_game()
+  tab = open_game(screen: Screen(667, 375), has_touch: true)
   hold_picture(tab)
   wait(1830ms)
   touch(tab, "Move on")
@@ -57,7 +50,7 @@ test "a thumb that overlaps the pour by 20 ms moves on, unless it slides off the
 
 test "a second finger takes any way back in mid-pour, and the first pours no more" {
   button = each("Again", "Start over", "Back to the test")
-  tab = Screen(360, 640).open_game()
+  tab = open_game(screen: Screen(360, 640), has_touch: true)
   tab.tap("Practice")
   hold_picture(tab)
   wait(2300ms)
@@ -68,7 +61,7 @@ test "a second finger takes any way back in mid-pour, and the first pours no mor
 }
 
 test "one tap of a second finger turns the sound off, and leaves it off" {
-  tab = Screen(360, 640).open_game()
+  tab = open_game(screen: Screen(360, 640), has_touch: true)
   hold_picture(tab)
   tap(tab, "Turn the sound off")
   wait(1s)
@@ -128,7 +121,7 @@ fn tour() -> List<Step> {
 
 // What the page shows after each step of the tour.
 fn screens_on_tour(press: fn(BrowserTab, Str, Int)) -> List<Text> {
-  tab = Screen(1000, 600).open_game()
+  tab = open_game(screen: Screen(1000, 600), has_touch: true)
   var screens = List<Text>()
   for index, step in tour() {
     match step {
@@ -169,7 +162,7 @@ test "every button does for a finger what it does for the mouse, whatever anothe
 
 test "Hold to pour pours the same, whatever another finger does" {
   set_time_limit(2m)
-  tab = Screen(360, 640).open_game()
+  tab = open_game(screen: Screen(360, 640), has_touch: true)
   touch_beside(tab, each(Other.all), "Hold to pour", () => wait(1850ms))
   wait(3s)
   expect ledger(tab) == Drops { pot: 1692, air: 0, cups: 141, cloth: 17 }
@@ -180,7 +173,7 @@ type Slide = nowhere | along | off | off_and_back
 test "a finger presses a button just when it stays on it until it lifts, whatever another does" {
   set_time_limit(4m)
   (other, slide) = (each(Other.all), each(Slide.all))
-  tab = Screen(360, 640).open_game()
+  tab = open_game(screen: Screen(360, 640), has_touch: true)
   tab.tap("Practice")
   button = "Back to the test"
   touch_beside(tab, other, button, () => {
@@ -196,7 +189,7 @@ test "a finger presses a button just when it stays on it until it lifts, whateve
 
 test "a finger that scrolls a review by its button, or that's interrupted, presses nothing" {
   set_time_limit(2m)
-  tab = Screen(360, 640).open_game()
+  tab = open_game(screen: Screen(360, 640), has_touch: true)
   hold_space(tab, 6s)
   tab.tap("Put it down")
   wait(1s)
@@ -212,7 +205,7 @@ test "a finger that scrolls a review by its button, or that's interrupted, press
 }
 
 test "a tap leaves no ring round the focus, and a key brings it back" {
-  tab = Screen(360, 640).open_game()
+  tab = open_game(screen: Screen(360, 640), has_touch: true)
   ringed = css("main:not(.by-finger) :focus-visible")
   tab.tap("Practice")
   expect tab.is_focused("Hold to pour") and tab.count(ringed) == 0

@@ -1,10 +1,10 @@
 import test_tabs { BrowserTab, css, wait }
-import ./helpers { Screen, is_inside, ledger, phones }
+import ./helpers { Screen, is_help_open, is_inside, ledger, open_game, phones }
 
 with test_tabs
 
 fn open_help(screen: Screen) -> BrowserTab {
-  tab = screen.open_game()
+  tab = open_game(screen: screen, has_touch: true)
   tab.click("How to play")
   wait(1s)
   tab
@@ -43,5 +43,5 @@ test "the help closes in every way, even where it's too long for the window, and
   }
 
   wait(1s)
-  expect tab.count(css("dialog")) == 0 and ledger(tab).pot == 1850
+  expect not is_help_open(tab) and ledger(tab).pot == 1850
 }

@@ -1,10 +1,18 @@
-import test_tabs { BoundingBox, BrowserTab, becomes_true, css, open_blank_tab, open_tab, wait }
+import test_tabs { BoundingBox, BrowserTab, becomes_true, css, open_blank_tab, wait }
 
-// A small window at ten frames a second keeps a test quick, and each frame is exactly twelve ticks.
-pub fn open_game() -> BrowserTab {
-  tab = open_tab("/")
-  tab.resize(640, 600)
-  tab.set_frame_rate(10)
+// A small window and few frames keep a test quick. At 4 or 10 a second, a frame is whole ticks.
+pub fn open_game(
+  screen: Screen = Screen(640, 600),
+  has_touch: Bool = false,
+  frames_a_second: Int = 4,
+) -> BrowserTab {
+  tab = open_blank_tab()
+
+  // A touch screen gets larger text and buttons, so it has less room.
+  if has_touch { tab.add_touch_screen() }
+  tab.resize(screen.width, screen.height)
+  tab.visit("/")
+  tab.set_frame_rate(frames_a_second)
   wait(500ms)
   tab
 }
@@ -30,11 +38,24 @@ pub fn hold_button(tab: BrowserTab, time: Duration) {
   tab.finger_up()
 }
 
+// Puts a finger where a button is or was, even if it's disabled or something else is there now.
+pub fn touch_place(tab: BrowserTab, button: BoundingBox, across: F64 = 20.0, finger: Int = 1) {
+  frame = css(if is_help_open(tab) { "dialog" } else { "main" })
+  origin = tab.bounding_box(frame)
+  tab.finger_down(frame, button.x + across - origin.x, button.y + 20.0 - origin.y, finger: finger)
+}
+
+pub fn is_help_open(tab: BrowserTab) -> Bool { tab.count(css("dialog")) == 1 }
+
+pub fn is_in_review(tab: BrowserTab) -> Bool { tab.count(css(".review")) == 1 }
+
 pub fn numbers(tab: BrowserTab, selector: Str) -> List<Int> {
   tab.texts(css(selector)).map(text => text.replace(",", "").to_int() else panic("not a number"))
 }
 
 pub data Drops { pot: Int, air: Int, cups: Int, cloth: Int }
+
+pub const full_pot = Drops { pot: 1850, air: 0, cups: 0, cloth: 0 }
 
 pub fn ledger(tab: BrowserTab) -> Drops {
   [pot, air, cups, cloth] = numbers(tab, ".ledger dd") else panic("the ledger has four places")
@@ -58,10 +79,15 @@ pub fn play_round(tab: BrowserTab, press: Duration) {
 // This leaves 91 dribbled, 0 fell short, 368 overshot and 153 ran over on the first pot's cloth.
 pub fn play_rough_round(tab: BrowserTab) { play_round(tab, 2800ms) }
 
+// A spout that's been pinched four times takes 34 seconds to run dry.
+pub fn wait_for_review(tab: BrowserTab, within: Duration = 40s) {
+  expect becomes_true(within, () => is_in_review(tab))
+}
+
 // Holds Space at the first cup until the pot is empty and its review has opened.
 pub fn pour_pot_dry(tab: BrowserTab) {
   tab.key_down("space")
-  expect becomes_true(40s, () => tab.count(css(".review")) == 1)
+  wait_for_review(tab)
   tab.key_up("space")
 }
 
@@ -73,17 +99,6 @@ pub const phones: List<Screen> = [
 ]
 
 pub fn Screen.new(width: Int, height: Int) -> Screen { Screen { width, height } }
-
-// A touch screen gets larger text and buttons, so it has less room.
-pub fn Screen.open_game(self, has_touch: Bool = true) -> BrowserTab {
-  tab = open_blank_tab()
-  if has_touch { tab.add_touch_screen() }
-  tab.resize(@width, @height)
-  tab.visit("/")
-  tab.set_frame_rate(4)
-  wait(500ms)
-  tab
-}
 
 pub fn Screen.shows(self, box: BoundingBox) -> Bool {
   is_inside(box, BoundingBox { x: 0.0, y: 0.0, width: F64(@width), height: F64(@height) })

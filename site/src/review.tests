@@ -1,7 +1,7 @@
-import test_tabs { BrowserTab, becomes_true, css, wait }
+import test_tabs { BrowserTab, css, wait }
 import ./helpers {
-  Drops, Screen, are_in_view, hold_space, ledger, numbers, open_game, phones, play_rough_round,
-  play_round, pour_pot_dry, remark,
+  Screen, are_in_view, full_pot, hold_space, ledger, numbers, open_game, phones, play_rough_round,
+  play_round, pour, pour_pot_dry, remark, touch_place, wait_for_review,
 }
 
 with test_tabs
@@ -11,12 +11,7 @@ fn changes(tab: BrowserTab) -> List<Text> { tab.texts(css(".changes dd")) }
 test "gentle pours get the lip pared, and the review's figures add up" {
   set_time_limit(2m)
   tab = open_game()
-  for press in [2000ms, 2000ms, 2100ms, 2100ms] {
-    hold_space(tab, press)
-    tab.press("right")
-    wait(4s)
-  }
-
+  for press in [2000ms, 2000ms, 2100ms, 2100ms] { pour(tab, press) }
   hold_space(tab, 2000ms)
   wait(2s)
   spilled = ledger(tab).cloth
@@ -32,7 +27,7 @@ test "gentle pours get the lip pared, and the review's figures add up" {
 
   tab.click("Try the Celadon pot")
   expect tab.is_visible("Pot 2 of 5") and numbers(tab, ".total b") == [cups - spilled]
-  expect ledger(tab) == Drops { pot: 1850, air: 0, cups: 0, cloth: 0 }
+  expect ledger(tab) == full_pot
   expect tab.is_focused("Hold to pour")
 }
 
@@ -55,7 +50,6 @@ test "hard pours get the spout bent, and a late tap doesn't skip the review" {
 test "a round that falls short gets the spout pulled out, and one that runs over gets it pinched" {
   set_time_limit(3m)
   tab = open_game()
-  tab.set_frame_rate(4)
 
   // Only a lip that's been pared twice lets go of tea that's slow enough to fall short.
   for _ in 0..2 {
@@ -99,7 +93,6 @@ test "a source with no drops has no bar" {
 test "a source has a bar that can be seen just when it has drops, and its row keeps its height" {
   set_time_limit(3m)
   tab = open_game()
-  tab.set_frame_rate(4)
   for press in [1500ms, 2800ms, 2s, 20s] {
     if press == 20s { pour_pot_dry(tab) } else { play_round(tab, press) }
     rows = tab.bounding_boxes(css(".spills li"))
@@ -129,19 +122,17 @@ test "a button that's held until the pot runs dry doesn't stay held for the next
 
 test "a tap that was meant for Hold to pour doesn't skip the review" {
   set_time_limit(2m)
-  tab = open_game()
-  tab.resize(768, 1024)
-  tab.set_frame_rate(4)
-  (pour, page) = (tab.bounding_box("Hold to pour"), tab.bounding_box(css("main")))
+  tab = open_game(screen: Screen(768, 1024))
+  button = tab.bounding_box("Hold to pour")
   tab.key_down("enter")
-  expect becomes_true(30s, () => tab.count(css(".review")) == 1)
+  wait_for_review(tab, within: 30s)
   tab.key_up("enter")
 
   if each("finger", "key") == "key" {
     tab.press("enter")
   } else {
     // On a tablet, the review's button comes up under this end of the other.
-    tab.finger_down(css("main"), pour.x + pour.width - 20.0 - page.x, pour.y + 20.0 - page.y)
+    touch_place(tab, button, across: button.width - 20.0)
     tab.finger_up()
   }
 
@@ -151,7 +142,7 @@ test "a tap that was meant for Hold to pour doesn't skip the review" {
 test "on a phone, the rough round's review opens on the picture, the potter's words and the way on" {
   set_time_limit(2m)
   screen = each(phones)
-  tab = screen.open_game()
+  tab = open_game(screen: screen, has_touch: true)
   play_rough_round(tab)
   expect remark(tab) == "Overshooting is the worst of it. I'll bend the spout down."
   for target in [css("#scene"), css(".remark"), "Try the Celadon pot", "Practice"] {
@@ -190,11 +181,11 @@ fn expect_the_rest_in_reach(tab: BrowserTab, screen: Screen) {
 test "on a phone, every review opens in view, however the last was left and whatever Space does" {
   set_time_limit(4m)
   screen = each(Screen(667, 375), Screen(360, 640))
-  tab = screen.open_game()
+  tab = open_game(screen: screen, has_touch: true)
   for pot in 1..=5 {
     expect are_in_view(tab, screen, [css("header"), css("#scene"), "Hold to pour"])
     tab.key_down("space")
-    expect becomes_true(40s, () => tab.count(css(".review")) == 1)
+    wait_for_review(tab)
 
     // Space is still down on the odd pots, and is tapped late on the others.
     if pot % 2 == 1 {
@@ -225,7 +216,7 @@ const other_windows: List<Screen> = [
 
 test "in any window, a review has the essentials in view, and the rest in reach" {
   set_time_limit(4m)
-  tab = Screen(640, 600).open_game(has_touch: each(false, true))
+  tab = open_game(has_touch: each(false, true))
   for pot in 1..=5 {
     pour_pot_dry(tab)
     wait(1s)
@@ -278,7 +269,7 @@ fn click_scenery(tab: BrowserTab, part: Str, click: Click) {
 test "whatever is clicked that isn't a button, a review's Space and Enter do as they did" {
   set_time_limit(6m)
   (part, click) = (each(scenery), each(Click.all))
-  tab = Screen(640, 600).open_game(has_touch: false)
+  tab = open_game()
   tab.key_down("space")
   wait(6s)
   tab.press("d")
@@ -299,7 +290,7 @@ test "whatever is clicked that isn't a button, a review's Space and Enter do as 
 
 test "in a review, a button keeps Space and Enter through a click on anything else" {
   set_time_limit(4m)
-  tab = Screen(640, 600).open_game(has_touch: false)
+  tab = open_game()
   hold_space(tab, 6s)
   tab.press("d")
   wait(1s)

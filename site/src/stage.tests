@@ -54,7 +54,7 @@ test "the line and the tea are drawn at the heights that the numbers give" {
 }
 
 test "the pale band reaches the level that the tea then rises to" {
-  tab = open_game()
+  tab = open_game(frames_a_second: 10)
   enlarge(tab)
   hold_space(tab, 1700ms)
   expect is_pale_band(color(tab, -25.0, -37.0)) and is_china(color(tab, -25.0, -41.0))
@@ -66,7 +66,6 @@ test "the pale band reaches the level that the tea then rises to" {
 test "the fourth cup has a pale band in practice, and then none in the test" {
   set_time_limit(2m)
   tab = open_game()
-  tab.set_frame_rate(4)
   tab.click("Practice")
   for is_practice in [true, false] {
     for _ in 0..3 {
@@ -98,7 +97,7 @@ fn is_tea_falling(tab: BrowserTab, from: Int, to: Int) -> Bool {
 
 test "a slow stream falls from behind the lip, and a faster one arcs toward the cup" {
   set_time_limit(2m)
-  tab = open_game()
+  tab = open_game(frames_a_second: 10)
   enlarge(tab)
   tab.key_down("space")
   wait(1400ms)
@@ -188,7 +187,6 @@ fn play_and_reshape(tab: BrowserTab, press: Duration) {
 test "a spout that's pared twice, pulled out and pinched is drawn so each time" {
   set_time_limit(4m)
   tab = open_game()
-  tab.set_frame_rate(4)
   expect_drawn(tab, Measured { lip: 9.0, bore: 20.0 })
   play_and_reshape(tab, 2s)
   expect_drawn(tab, Measured { lip: 5.4, bore: 22.0, reach: -7.0 })
@@ -203,7 +201,6 @@ test "a spout that's pared twice, pulled out and pinched is drawn so each time" 
 test "a spout that's bent, pinched and pared is drawn so each time" {
   set_time_limit(4m)
   tab = open_game()
-  tab.set_frame_rate(4)
   play_and_reshape(tab, 2500ms)
   expect_drawn(tab, Measured { lip: 9.0, bore: 20.0, droop: 6.0 })
   play_and_reshape(tab, 3s)
@@ -214,7 +211,7 @@ test "a spout that's bent, pinched and pared is drawn so each time" {
 
 test "the spout on the bench goes from its old shape to its new one" {
   set_time_limit(2m)
-  tab = open_game()
+  tab = open_game(frames_a_second: 10)
   for _ in 0..5 {
     wait(3s)
     hold_space(tab, 1500ms)
@@ -267,7 +264,7 @@ fn expect_whole_pots(tab: BrowserTab, count: Int) {
 
 test "on every phone, the rough round's pot shows whole on the rack, with its score" {
   set_time_limit(2m)
-  tab = Screen(640, 600).open_game()
+  tab = open_game(has_touch: true)
   play_rough_round(tab)
   for screen in phones {
     tab.resize(screen.width, screen.height)
@@ -278,7 +275,7 @@ test "on every phone, the rough round's pot shows whole on the rack, with its sc
 
 test "on every phone, five dry pots show whole on the rack, with their scores" {
   set_time_limit(3m)
-  tab = Screen(640, 600).open_game()
+  tab = open_game(has_touch: true)
   for _ in 0..5 {
     pour_pot_dry(tab)
     wait(1s)
@@ -294,7 +291,7 @@ test "on every phone, five dry pots show whole on the rack, with their scores" {
 
 test "pots that were put down show whole on the rack too, with their scores" {
   set_time_limit(3m)
-  tab = Screen(640, 600).open_game()
+  tab = open_game(has_touch: true)
   for _ in 0..5 {
     pour(tab, 6s)
     tab.press("d")
@@ -349,14 +346,14 @@ fn count_tags(tab: BrowserTab, screen: Screen) -> List<Int> {
 
 test "the rough round's nine tags are whole and apart" {
   set_time_limit(2m)
-  tab = Screen(640, 600).open_game()
+  tab = open_game(has_touch: true)
   play_rough_round(tab)
   for screen in phones { expect count_tags(tab, screen) == [5, 0, 2, 2] }
 }
 
 test "a review that's come back to shows its own stains at once" {
   set_time_limit(2m)
-  tab = Screen(640, 600).open_game()
+  tab = open_game(has_touch: true)
   play_rough_round(tab)
   tab.click("Practice")
   pour(tab, 2100ms)
@@ -367,7 +364,7 @@ test "a review that's come back to shows its own stains at once" {
 // On the laptop, the tags have words too.
 test "a dry pot's four tags are whole and apart" {
   set_time_limit(3m)
-  tab = Screen(640, 600).open_game()
+  tab = open_game(has_touch: true)
   for _ in 0..5 {
     pour_pot_dry(tab)
     wait(1s)
@@ -380,7 +377,7 @@ test "a dry pot's four tags are whole and apart" {
 // A tag is 22 pixels high, and the rough round's second overshoot is the only one in this picture.
 test "on a phone, the tag 177 shows whole on the second line while the third cup is poured" {
   set_time_limit(2m)
-  tab = each(Screen(360, 640), Screen(667, 375)).open_game()
+  tab = open_game(screen: each(Screen(360, 640), Screen(667, 375)), has_touch: true)
   for _ in 0..2 { pour(tab, 2800ms) }
   hold_space(tab, 1850ms)
   wait(4s)

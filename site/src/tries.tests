@@ -1,16 +1,13 @@
 import test_tabs { BrowserTab, becomes_true, css, wait }
 import ./helpers {
-  Drops, Screen, are_in_view, hold_button, hold_space, ledger, numbers, open_game, phones,
-  play_rough_round, play_round, pour, remark,
+  Drops, Screen, are_in_view, full_pot, hold_button, hold_space, is_in_review, ledger, numbers,
+  open_game, phones, play_rough_round, play_round, pour, remark, touch_place,
 }
 
 with test_tabs
 
-const full_pot = Drops { pot: 1850, air: 0, cups: 0, cloth: 0 }
-
-fn open_practice() -> BrowserTab {
-  tab = open_game()
-  tab.set_frame_rate(4)
+fn open_practice(frames_a_second: Int = 4) -> BrowserTab {
+  tab = open_game(frames_a_second: frames_a_second)
   tab.click("Practice")
   tab
 }
@@ -109,8 +106,7 @@ test "Next cup keeps a try, Again goes back to this cup, and Start over to the f
 }
 
 test "neither a late press nor a → that's still held skips a try's figures" {
-  tab = open_practice()
-  tab.set_frame_rate(10)
+  tab = open_practice(frames_a_second: 10)
   hold_space(tab, 1500ms)
   tab.key_down("right")
   expect becomes_true(3s, () => figures(tab) != [])
@@ -158,7 +154,6 @@ test "going back in mid-pour leaves the test untouched, and it offers practice u
 // The game after the rough round, in practice with the next pot.
 fn practice_after_rough_round() -> BrowserTab {
   tab = open_game()
-  tab.set_frame_rate(4)
   play_rough_round(tab)
   tab.click("Practice")
   tab
@@ -177,7 +172,7 @@ test "a review offers the new pot, which pours in practice as it then does in th
   }
 
   wait(2s)
-  expect place(tab)[0] == "Cup 5 of 5" and tab.count(css(".review")) == 0
+  expect place(tab)[0] == "Cup 5 of 5" and not is_in_review(tab)
   tab.click("Back to the test")
   expect numbers(tab, ".spills b") == [91, 0, 368, 153] and tab.is_visible("0° → 6°")
   expect header(tab) == ["Pot 1 of 5", "Score 0"]
@@ -219,7 +214,6 @@ test "a pot that's poured dry in practice is full after Again, and isn't reshape
 test "after the game, any of its pots can be practiced, and the best score stays as it was" {
   set_time_limit(4m)
   tab = open_game()
-  tab.set_frame_rate(4)
   for _ in 0..5 {
     play_round(tab, 2100ms)
     tab.press("enter")
@@ -290,7 +284,7 @@ fn expect_practice_in_view(tab: BrowserTab, screen: Screen) {
 test "on a phone, a finger can play three tries, with everything in view and a picture that stays put" {
   set_time_limit(2m)
   screen = each(Screen(360, 640), Screen(667, 375))
-  tab = screen.open_game()
+  tab = open_game(screen: screen, has_touch: true)
   expect are_in_view(tab, screen, ["Practice", "Hold to pour", css(".remark")])
   tab.tap("Practice")
   picture = tab.bounding_box(css("#scene"))
@@ -320,7 +314,7 @@ test "on a phone, a finger can play three tries, with everything in view and a p
 
 test "the longest figures, a dry pot's, are in view on every phone, and in larger windows" {
   set_time_limit(3m)
-  tab = Screen(640, 600).open_game(has_touch: each(false, true))
+  tab = open_game(has_touch: each(false, true))
   play_rough_round(tab)
   tab.click("Practice")
   tab.key_down("space")
@@ -341,11 +335,11 @@ test "random clicks and keys don't break practice" {
 
 test "a double tap on the help's button tilts the pot, and Practice comes back" {
   set_time_limit(2m)
-  tab = Screen(360, 640).open_game()
+  tab = open_game(screen: Screen(360, 640), has_touch: true)
   tab.tap("How to play")
-  (button, page) = (tab.bounding_box("Back to the tea"), tab.bounding_box(css("main")))
+  button = tab.bounding_box("Back to the tea")
   tab.tap("Back to the tea")
-  tab.finger_down(css("main"), button.x + 60.0 - page.x, button.y + 20.0 - page.y)
+  touch_place(tab, button, across: 60.0)
   wait(80ms)
   expect not tab.is_visible("Practice")
   tab.finger_up()
@@ -369,7 +363,10 @@ test "Practice is gone once a drop has left the pot" {
 
 test "Space on Practice tilts the pot, the button comes back as it was, and Enter presses it" {
   set_time_limit(2m)
-  tab = each(Screen(360, 640), Screen(844, 390), Screen(800, 700)).open_game()
+  tab = open_game(
+    screen: each(Screen(360, 640), Screen(844, 390), Screen(800, 700)),
+    has_touch: true,
+  )
   others = css("header, #scene, .remark, .scorecard, .ledger, .buttons button")
   (before, button) = (tab.bounding_boxes(others), tab.bounding_box("Practice"))
   tab.focus("Practice")
