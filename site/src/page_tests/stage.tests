@@ -1,14 +1,14 @@
 // These read pixels back from the canvas. The places are in the scene's units, and were worked out
 // by hand from the shapes of the cup, the bowl and the lip.
 import test_tabs { BrowserTab, TestColor, becomes_true, css, wait }
+import ../picture/camera
+import ../rules/cloth { Spill }
+import ../rules/game { Game }
+import ../rules/vector { Vector, heading }
+import ../words
 import ./helpers {
   Screen, hold_space, ledger, open_game, phones, play_rough_round, play_round, pour, pour_pot_dry,
 }
-import ./picture/camera
-import ./rules/cloth { Spill }
-import ./rules/game { Game }
-import ./rules/vector { Vector, heading }
-import ./words
 
 with test_tabs
 
