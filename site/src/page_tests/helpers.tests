@@ -91,6 +91,14 @@ pub fn pour_pot_dry(tab: BrowserTab) {
   tab.key_up("space")
 }
 
+pub fn pour_five_pots_dry(tab: BrowserTab) {
+  for _ in 0..5 {
+    pour_pot_dry(tab)
+    wait(1s)
+    tab.press("enter")
+  }
+}
+
 // The part of the page that a window of this size shows.
 pub data Screen { width: Int, height: Int }
 
