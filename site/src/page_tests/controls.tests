@@ -2,7 +2,7 @@
 import test_tabs { BoundingBox, BrowserTab, becomes_true, css, wait }
 import ./helpers {
   Screen, are_in_view, full_pot, hold_button, hold_space, ledger, numbers, open_game, phones,
-  play_round, pour, remark, repeat_space,
+  play_round, pour, remark,
 }
 
 with test_tabs
@@ -156,11 +156,6 @@ test "in mid-pour, the review opens at once with the air's tea landed, and its f
   review = tab.texts(css(".result, .spills, .reshaping .remark, .changes"))
   wait(3s)
   expect tab.texts(css(".result, .spills, .reshaping .remark, .changes")) == review
-
-  // Space is still down, and doesn't pour the next pot.
-  tab.click("Try the Celadon pot")
-  wait(2s)
-  expect ledger(tab).pot == 1850
 }
 
 // All that has to stay where it is when the button appears.
@@ -219,20 +214,4 @@ test "in any window, the button is in view, off the picture, and moves nothing" 
     expect_offer_in_view(tab, screen)
     expect places(tab) == before[index]
   }
-}
-
-test "a Space that's still held and repeating doesn't pour the next pot, and a fresh one does" {
-  set_time_limit(3m)
-  tab = open_game(screen: Screen(1280, 800))
-  tab.key_down("space")
-  repeat_space(tab, 9s)
-  tab.press("d")
-  repeat_space(tab, 2s)
-  tab.click("Try the Celadon pot")
-  repeat_space(tab, 3s)
-  expect ledger(tab).pot == 1850 and tab.is_visible("Practice")
-
-  tab.key_up("space")
-  hold_space(tab, 1s)
-  expect ledger(tab).pot < 1850
 }

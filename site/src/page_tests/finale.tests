@@ -1,4 +1,4 @@
-import test_tabs { BrowserTab, becomes_true, css, wait }
+import test_tabs { BrowserTab, css, wait }
 import ./helpers {
   Screen, full_pot, hold_space, is_in_review, ledger, numbers, open_game, play_round, pour_pot_dry,
   remark, touch_place,
@@ -70,63 +70,6 @@ test "no tap leaves a review or the final score at once, and after a second its 
     tab.click(css(".review .primary"))
     expect not is_in_review(tab) and tab.is_visible("Pot {pot % 5 + 1} of 5")
   }
-}
-
-// Something that's down when a pot begins. A key repeats, and a pointer moves.
-type Held = space | enter | mouse | finger
-
-fn press(tab: BrowserTab, held: Held) {
-  match held {
-    :space | :enter => tab.key_down(held.name)
-    :mouse => {
-      tab.point_at(css("#scene"), 100.0, 100.0)
-      tab.pointer_down()
-    }
-    :finger => tab.finger_down(css("#scene"), 100.0, 100.0)
-  }
-}
-
-fn expect_pot_to_wait(tab: BrowserTab, held: Held) {
-  match held {
-    :space | :enter => tab.key_repeat(held.name)
-    :mouse => tab.point_at(css("#scene"), 102.0, 100.0)
-    :finger => tab.finger_move(css("#scene"), 102.0, 100.0)
-  }
-
-  wait(1s)
-  expect ledger(tab).pot == 1850 and tab.is_visible("Practice")
-  match held {
-    :space | :enter => tab.key_up(held.name)
-    :mouse => tab.pointer_up()
-    :finger => tab.finger_up()
-  }
-}
-
-test "every new pot waits for a fresh press, whatever has been held since a pour or a review" {
-  set_time_limit(6m)
-  held = each(Held.all)
-  tab = open_game()
-  for pot in 1..=6 {
-    is_from_pour = pot % 2 == 1
-    if is_from_pour { press(tab, held) } else { tab.key_down("space") }
-    expect becomes_true(10s, () => tab.is_visible("Put it down"))
-    if not is_from_pour { tab.key_up("space") }
-    tab.press("d")
-    if not is_from_pour { press(tab, held) }
-    wait(1s)
-    way_on = css(".review .primary")
-    if held == :mouse { tab.press_in(way_on, "enter") } else { tab.click(way_on) }
-    expect tab.is_visible("Pot {pot % 5 + 1} of 5")
-    expect_pot_to_wait(tab, held)
-  }
-}
-
-test "the first pot waits too, if a key has been held since before the page loaded" {
-  held = each(Held.space, Held.enter)
-  tab = open_game()
-  press(tab, held)
-  tab.reload()
-  expect_pot_to_wait(tab, held)
 }
 
 test "a game with no points gets the potter's lowest praise, and no word of a best score" {

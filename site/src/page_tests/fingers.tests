@@ -1,4 +1,4 @@
-// Tapping a button while another finger is on the screen.
+// A button does the same for a finger, wherever the other fingers are.
 import test_tabs { BrowserTab, css, wait }
 import ./helpers {
   Drops, Screen, full_pot, hold_space, is_help_open, ledger, numbers, open_game, pour, touch_place,

@@ -1,3 +1,4 @@
+// The help.
 import test_tabs { BrowserTab, css, wait }
 import ./helpers { Screen, is_help_open, is_inside, ledger, open_game, phones }
 
@@ -12,6 +13,17 @@ fn open_help(screen: Screen) -> BrowserTab {
 
 fn help_shows(tab: BrowserTab, target: Str) -> Bool {
   is_inside(tab.bounding_box(target), tab.bounding_box(css("dialog")))
+}
+
+test "the help gives the rules of scoring, of Practice and of Put it down" {
+  tab = open_game()
+  tab.click("How to play")
+  expect tab.has_text(css("dialog"), "within 5 drops of the line")
+  expect tab.has_text(
+    css("dialog"),
+    "Practice with a pot while it's upright and no tea has left it",
+  )
+  expect tab.has_text(css("dialog"), "too much to score, Put it down, or D, ends it at once.")
 }
 
 test "on a phone on its side, the help opens at its heading and the goal" {

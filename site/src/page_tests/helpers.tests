@@ -17,6 +17,12 @@ pub fn open_game(
   tab
 }
 
+pub fn open_practice(frames_a_second: Int = 4) -> BrowserTab {
+  tab = open_game(frames_a_second: frames_a_second)
+  tab.click("Practice")
+  tab
+}
+
 pub fn hold_space(tab: BrowserTab, time: Duration) {
   tab.key_down("space")
   wait(time)
@@ -45,6 +51,8 @@ pub fn touch_place(tab: BrowserTab, button: BoundingBox, across: F64 = 20.0, fin
   tab.finger_down(frame, button.x + across - origin.x, button.y + 20.0 - origin.y, finger: finger)
 }
 
+pub fn is_tilting(tab: BrowserTab) -> Bool { tab.count(css("#pour.held")) == 1 }
+
 pub fn is_help_open(tab: BrowserTab) -> Bool { tab.count(css("dialog")) == 1 }
 
 pub fn is_in_review(tab: BrowserTab) -> Bool { tab.count(css(".review")) == 1 }
@@ -63,6 +71,14 @@ pub fn ledger(tab: BrowserTab) -> Drops {
 }
 
 pub fn remark(tab: BrowserTab) -> Text { tab.texts(css(".remark")).join("") }
+
+pub fn header(tab: BrowserTab) -> List<Text> { tab.texts(css(".standing p")) }
+
+// The cup that's being tried in practice, and the best net at it.
+pub fn try_place(tab: BrowserTab) -> List<Text> { tab.texts(css(".place > *")) }
+
+// A finished try's verdict, points and net.
+pub fn try_figures(tab: BrowserTab) -> List<Text> { tab.texts(css(".figures > *")) }
 
 // Holds Space, moves on at once, and waits four seconds.
 pub fn pour(tab: BrowserTab, press: Duration) {

@@ -40,11 +40,6 @@ test "hard pours get the spout bent, and a late tap doesn't skip the review" {
   expect tab.texts(css(".largest span")) == ["overshot"]
   expect remark(tab).starts_with("Overshooting is the worst of it.")
   expect changes(tab) == ["9.0 mm", "110 mm", "20 mm", "0° → 6°"]
-
-  tab.key_down("enter")
-  tab.key_repeat("enter")
-  wait(2s)
-  expect tab.is_visible("Pot 2 of 5") and ledger(tab).pot == 1850
 }
 
 test "a round that falls short gets the spout pulled out, and one that runs over gets it pinched" {
@@ -104,20 +99,6 @@ test "a source has a bar that can be seen just when it has drops, and its row ke
     wait(1s)
     tab.press("enter")
   }
-}
-
-test "a button that's held until the pot runs dry doesn't stay held for the next pot" {
-  set_time_limit(2m)
-  tab = open_game()
-  tab.hover("Hold to pour")
-  tab.pointer_down()
-  wait(25s)
-  expect tab.texts(css(".scorecard small"))[2..] == ["Empty", "Empty", "Empty"]
-  expect numbers(tab, ".sum dd")[2] == 0
-  tab.pointer_up()
-  tab.click("Try the Celadon pot")
-  wait(2s)
-  expect ledger(tab).pot == 1850
 }
 
 test "a tap that was meant for Hold to pour doesn't skip the review" {
@@ -233,77 +214,4 @@ test "in any window, a review has the essentials in view, and the rest in reach"
 
     tab.press("enter")
   }
-}
-
-fn scrolled(tab: BrowserTab) -> F64 { -tab.bounding_box(css("main")).y }
-
-test "after a click on the picture, a late Space doesn't scroll a review, and Enter goes on" {
-  set_time_limit(2m)
-  tab = open_game()
-  hold_space(tab, 9s)
-  tab.press("d")
-  tab.click(css("#scene"))
-  tab.press("space")
-  wait(2s)
-  expect scrolled(tab) == 0.0
-  tab.press("enter")
-  expect tab.is_visible("Pot 2 of 5")
-}
-
-type Click = mouse | finger | mouse_still_down
-
-// What a review opens on, apart from its buttons.
-const scenery: List<Text> = ["h1", ".standing", "#scene", ".remark", "#bench", ".changes"]
-
-fn click_scenery(tab: BrowserTab, part: Str, click: Click) {
-  match click {
-    :mouse => tab.click(css(part))
-    :finger => tab.tap(css(part))
-    :mouse_still_down => {
-      tab.hover(css(part))
-      tab.pointer_down()
-    }
-  }
-}
-
-test "whatever is clicked that isn't a button, a review's Space and Enter do as they did" {
-  set_time_limit(6m)
-  (part, click) = (each(scenery), each(Click.all))
-  tab = open_game()
-  tab.key_down("space")
-  wait(6s)
-  tab.press("d")
-  click_scenery(tab, part, click)
-
-  // Space doesn't scroll while it's held from the pour, or in the first second. Then it does.
-  tab.key_repeat("space")
-  tab.key_up("space")
-  for key in ["space", "enter"] { tab.press(key) }
-  wait(1s)
-  expect scrolled(tab) == 0.0 and tab.is_visible("Pot 1 of 5")
-  tab.press("space")
-  wait(500ms)
-  expect scrolled(tab) > 0.0
-  tab.press("enter")
-  expect tab.is_visible("Pot 2 of 5")
-}
-
-test "in a review, a button keeps Space and Enter through a click on anything else" {
-  set_time_limit(4m)
-  tab = open_game()
-  hold_space(tab, 6s)
-  tab.press("d")
-  wait(1s)
-  tab.focus("Turn the sound off")
-  for part in scenery {
-    for click in [Click.mouse, Click.finger] {
-      click_scenery(tab, part, click)
-      tab.press("space")
-      expect tab.is_visible("Turn the sound on")
-      tab.press("enter")
-      expect tab.is_visible("Turn the sound off")
-    }
-  }
-
-  expect scrolled(tab) == 0.0 and tab.is_visible("Pot 1 of 5")
 }

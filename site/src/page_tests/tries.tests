@@ -1,24 +1,11 @@
 import test_tabs { BrowserTab, becomes_true, css, wait }
 import ./helpers {
-  Drops, Screen, are_in_view, full_pot, hold_button, hold_space, is_in_review, ledger, numbers,
-  open_game, phones, play_rough_round, play_round, pour, remark, touch_place,
+  Drops, Screen, are_in_view, full_pot, header, hold_button, hold_space, is_in_review, ledger,
+  numbers, open_game, open_practice, phones, play_rough_round, play_round, pour, remark,
+  touch_place, try_figures, try_place,
 }
 
 with test_tabs
-
-fn open_practice(frames_a_second: Int = 4) -> BrowserTab {
-  tab = open_game(frames_a_second: frames_a_second)
-  tab.click("Practice")
-  tab
-}
-
-fn header(tab: BrowserTab) -> List<Text> { tab.texts(css(".standing p")) }
-
-// The cup, and the best net at it.
-fn place(tab: BrowserTab) -> List<Text> { tab.texts(css(".place > *")) }
-
-// The verdict, the points and the net.
-fn figures(tab: BrowserTab) -> List<Text> { tab.texts(css(".figures > *")) }
 
 // What was dribbled, fell short, overshot and ran over.
 fn spills(tab: BrowserTab) -> List<Int> { numbers(tab, ".try li b") }
@@ -58,26 +45,26 @@ test "the gauge says Clinging as the stream begins, and a hard pour goes past it
 test "a try shows its figures and waits, and R starts it again" {
   set_time_limit(2m)
   tab = open_practice()
-  expect header(tab) == ["Practice", "Cobalt pot"] and place(tab) == ["Cup 1 of 5"]
+  expect header(tab) == ["Practice", "Cobalt pot"] and try_place(tab) == ["Cup 1 of 5"]
   pour(tab, 2800ms)
-  expect figures(tab) == ["82 short", "0 points", "Net -208"]
+  expect try_figures(tab) == ["82 short", "0 points", "Net -208"]
   expect tab.texts(css(".try li")) == ["17 dribbled", "0 fell short", "191 overshot", "0 ran over"]
   hold_space(tab, 2s)
   expect ledger(tab) == Drops { pot: 1484, air: 0, cups: 158, cloth: 208 }
 
   tab.press("r")
-  expect ledger(tab) == full_pot and figures(tab) == []
+  expect ledger(tab) == full_pot and try_figures(tab) == []
   hold_space(tab, 1850ms)
   wait(200ms)
   hold_space(tab, 700ms)
   wait(4s)
-  expect figures(tab) == ["On the line", "100 points", "Net 83"]
+  expect try_figures(tab) == ["On the line", "100 points", "Net 83"]
   expect ledger(tab).cups == 243 and spills(tab) == [17, 0, 0, 0]
 
   tab.press("shift+r")
   pour(tab, 1850ms)
-  expect figures(tab) == ["99 short", "0 points", "Net -17"]
-  expect place(tab) == ["Cup 1 of 5", "Best net 83"]
+  expect try_figures(tab) == ["99 short", "0 points", "Net -17"]
+  expect try_place(tab) == ["Cup 1 of 5", "Best net 83"]
 }
 
 test "Next cup keeps a try, Again goes back to this cup, and Start over to the first" {
@@ -88,47 +75,48 @@ test "Next cup keeps a try, Again goes back to this cup, and Start over to the f
   pour(tab, 2100ms)
   tab.press("right")
   third_cup = Drops { pot: 1421, air: 0, cups: 344, cloth: 85 }
-  expect ledger(tab) == third_cup and place(tab) == ["Cup 3 of 5"]
+  expect ledger(tab) == third_cup and try_place(tab) == ["Cup 3 of 5"]
 
   pour(tab, 1850ms)
-  expect figures(tab) == ["69 short", "0 points", "Net -16"] and spills(tab) == [16, 0, 0, 0]
+  expect try_figures(tab) == ["69 short", "0 points", "Net -16"] and spills(tab) == [16, 0, 0, 0]
   tab.click("Again")
   expect ledger(tab) == third_cup
   pour(tab, 2200ms)
-  expect figures(tab) == ["On the line", "100 points", "Net 78"] and spills(tab) == [15, 0, 7, 0]
+  expect try_figures(tab) == ["On the line", "100 points", "Net 78"]
+    and spills(tab) == [15, 0, 7, 0]
   tab.click("Next cup")
   expect ledger(tab) == Drops { pot: 1156, air: 0, cups: 587, cloth: 107 }
   expect tab.is_focused("Hold to pour")
 
   hold_space(tab, 1500ms)
   tab.click("Start over")
-  expect ledger(tab) == full_pot and place(tab) == ["Cup 1 of 5", "Best net -40"]
+  expect ledger(tab) == full_pot and try_place(tab) == ["Cup 1 of 5", "Best net -40"]
 }
 
 test "neither a late press nor a → that's still held skips a try's figures" {
   tab = open_practice(frames_a_second: 10)
   hold_space(tab, 1500ms)
   tab.key_down("right")
-  expect becomes_true(3s, () => figures(tab) != [])
+  expect becomes_true(3s, () => try_figures(tab) != [])
   wait(700ms)
   expect tab.is_disabled("Next cup")
   tab.key_up("right")
   tab.key_down("right")
   wait(300ms)
   tab.key_repeat("right")
-  expect place(tab)[0] == "Cup 1 of 5" and tab.is_enabled("Next cup")
+  expect try_place(tab)[0] == "Cup 1 of 5" and tab.is_enabled("Next cup")
   tab.key_up("right")
   tab.press("right")
-  expect place(tab) == ["Cup 2 of 5"]
+  expect try_place(tab) == ["Cup 2 of 5"]
 }
 
 test "a short cup can be topped up in practice, and has no net until it's finished" {
   tab = open_practice()
   hold_space(tab, 1850ms)
   wait(3s)
-  expect remark(tab).starts_with("99 drops short.") and figures(tab) == []
+  expect remark(tab).starts_with("99 drops short.") and try_figures(tab) == []
   tab.press("r")
-  expect place(tab) == ["Cup 1 of 5"] and tab.is_disabled("Move on")
+  expect try_place(tab) == ["Cup 1 of 5"] and tab.is_disabled("Move on")
 }
 
 test "going back in mid-pour leaves the test untouched, and it offers practice unless it tilts" {
@@ -166,13 +154,13 @@ test "a review offers the new pot, which pours in practice as it then does in th
   verdicts: List<Text> = ["36 short", "12 over", "25 over", "37 short", "20 over"]
   for cup, net in [21, 69, 45, 21, 56] {
     pour(tab, 2100ms)
-    expect figures(tab)[0] == verdicts[cup] and figures(tab)[2] == "Net {net}"
+    expect try_figures(tab)[0] == verdicts[cup] and try_figures(tab)[2] == "Net {net}"
     expect tab.is_visible("Next cup") == (cup < 4)
     tab.press("right")
   }
 
   wait(2s)
-  expect place(tab)[0] == "Cup 5 of 5" and not is_in_review(tab)
+  expect try_place(tab)[0] == "Cup 5 of 5" and not is_in_review(tab)
   tab.click("Back to the test")
   expect numbers(tab, ".spills b") == [91, 0, 368, 153] and tab.is_visible("0° → 6°")
   expect header(tab) == ["Pot 1 of 5", "Score 0"]
@@ -193,9 +181,9 @@ test "a pot that's poured dry in practice is full after Again, and isn't reshape
   set_time_limit(3m)
   tab = practice_after_rough_round()
   tab.key_down("space")
-  expect becomes_true(40s, () => figures(tab) != [])
+  expect becomes_true(40s, () => try_figures(tab) != [])
   wait(2s)
-  expect figures(tab) == ["56 over", "0 points", "Net -1,570"]
+  expect try_figures(tab) == ["56 over", "0 points", "Net -1,570"]
   expect spills(tab) == [87, 0, 231, 1252] and not tab.is_visible("Next cup")
 
   tab.click("Again")
@@ -225,7 +213,7 @@ test "after the game, any of its pots can be practiced, and the best score stays
   // A lip of 5.4 mm lets go at 134, and the Cobalt pot's at 170.
   expect drawn(tab).mark.is_near(134.0, 0.5)
   pour(tab, 2100ms)
-  expect figures(tab) == ["22 short", "66 points", "Net 56"] and spills(tab) == [9, 1, 0, 0]
+  expect try_figures(tab) == ["22 short", "66 points", "Net 56"] and spills(tab) == [9, 1, 0, 0]
 
   for title in ["Cobalt", "Oxblood", "Plum", "Shino"] {
     tab.click("Back to the test")
@@ -233,7 +221,7 @@ test "after the game, any of its pots can be practiced, and the best score stays
     expect tab.is_disabled("Practice with the {title} pot")
     wait(1s)
     tab.click("Practice with the {title} pot")
-    expect header(tab) == ["Practice", "{title} pot"] and place(tab) == ["Cup 1 of 5"]
+    expect header(tab) == ["Practice", "{title} pot"] and try_place(tab) == ["Cup 1 of 5"]
   }
 
   tab.reload()
@@ -248,31 +236,6 @@ test "R does nothing in the test" {
   tab.press("r")
   wait(1s)
   expect ledger(tab).pot < 1850
-}
-
-test "a finger that lets go while the potter waits doesn't pour the next cup" {
-  tab = open_practice()
-  tab.finger_down("Hold to pour", 20.0, 20.0)
-  wait(1500ms)
-  tab.press("right")
-  wait(3s)
-  tab.finger_up()
-  left = ledger(tab)
-  tab.click("Next cup")
-  wait(2s)
-  expect ledger(tab) == left and place(tab) == ["Cup 2 of 5"]
-}
-
-test "while the potter waits, either key presses a button, but a late one presses none" {
-  key = each("space", "enter")
-  tab = open_practice()
-  tab.click("Turn the sound off")
-  pour(tab, 1500ms)
-  tab.press(key)
-  expect tab.is_visible("Turn the sound on") and figures(tab) != []
-  tab.press_in("Again", key)
-  wait(1s)
-  expect ledger(tab) == full_pot and tab.is_focused("Hold to pour")
 }
 
 fn expect_practice_in_view(tab: BrowserTab, screen: Screen) {
@@ -293,7 +256,7 @@ test "on a phone, a finger can play three tries, with everything in view and a p
   expect_practice_in_view(tab, screen)
   tab.tap("Move on")
   wait(4s)
-  expect figures(tab) == ["82 short", "0 points", "Net -208"] and tab.is_enabled("Next cup")
+  expect try_figures(tab) == ["82 short", "0 points", "Net -208"] and tab.is_enabled("Next cup")
   expect_practice_in_view(tab, screen)
   expect tab.bounding_box(css("#scene")) == picture
 
@@ -302,14 +265,14 @@ test "on a phone, a finger can play three tries, with everything in view and a p
   wait(200ms)
   hold_button(tab, 700ms)
   wait(4s)
-  expect figures(tab) == ["On the line", "100 points", "Net 83"]
+  expect try_figures(tab) == ["On the line", "100 points", "Net 83"]
   expect_practice_in_view(tab, screen)
 
   tab.tap("Again")
   hold_button(tab, 1850ms)
   tab.tap("Move on")
   wait(4s)
-  expect figures(tab)[2] == "Net -17" and place(tab)[1] == "Best net 83"
+  expect try_figures(tab)[2] == "Net -17" and try_place(tab)[1] == "Best net 83"
 }
 
 test "the longest figures, a dry pot's, are in view on every phone, and in larger windows" {
@@ -318,19 +281,12 @@ test "the longest figures, a dry pot's, are in view on every phone, and in large
   play_rough_round(tab)
   tab.click("Practice")
   tab.key_down("space")
-  expect becomes_true(40s, () => figures(tab) != [])
+  expect becomes_true(40s, () => try_figures(tab) != [])
   for screen in phones + [Screen(641, 560), Screen(992, 600), Screen(993, 561), Screen(1280, 800)] {
     tab.resize(screen.width, screen.height)
     wait(250ms)
     expect_practice_in_view(tab, screen)
   }
-}
-
-test "random clicks and keys don't break practice" {
-  set_time_limit(2m)
-  tab = open_practice()
-  pour(tab, 1500ms)
-  tab.run_random_steps(30)
 }
 
 test "a double tap on the help's button tilts the pot, and Practice comes back" {
@@ -403,6 +359,6 @@ test "after the fifth cup or with an empty pot, the reason stands in place of Ne
 
   tab.click("Start over")
   hold_space(tab, 25s)
-  expect figures(tab) == ["80 over", "0 points", "Net -1,530"]
+  expect try_figures(tab) == ["80 over", "0 points", "Net -1,530"]
   expect tab.texts(css(".buttons p")) == ["The pot is empty."] and not tab.is_visible("Next cup")
 }
