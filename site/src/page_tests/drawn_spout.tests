@@ -3,7 +3,7 @@ import test_tabs { BrowserTab, becomes_true, css, wait }
 import ../picture/camera
 import ../rules/game { Game }
 import ../rules/vector { Vector, heading }
-import ./helpers { hold_space, open_game, play_round }
+import ./helpers { hold_space, open_game, play_pots, play_round }
 import ./pixels { color, enlarge, is_dark }
 
 with test_tabs
@@ -69,33 +69,28 @@ fn probes(spout: Measured) -> List<(Vector, Bool)> {
   found
 }
 
-fn play_and_reshape(tab: BrowserTab, press: Duration) {
-  play_round(tab, press)
-  tab.press("enter")
-}
-
 test "a spout that's pared twice, pulled out and pinched is drawn so each time" {
   set_time_limit(4m)
   tab = open_game()
   expect_drawn(tab, Measured { lip: 9.0, bore: 20.0 })
-  play_and_reshape(tab, 2s)
+  play_pots(tab, 1, 2s)
   expect_drawn(tab, Measured { lip: 5.4, bore: 22.0, reach: -7.0 })
-  play_and_reshape(tab, 2s)
+  play_pots(tab, 1, 2s)
   expect_drawn(tab, Measured { lip: 3.2, bore: 24.0, reach: -14.0 })
-  play_and_reshape(tab, 2s)
+  play_pots(tab, 1, 2s)
   expect_drawn(tab, Measured { lip: 3.2, bore: 22.0 })
-  play_and_reshape(tab, 3s)
+  play_pots(tab, 1, 3s)
   expect_drawn(tab, Measured { lip: 3.6, bore: 19.0 })
 }
 
 test "a spout that's bent, pinched and pared is drawn so each time" {
   set_time_limit(4m)
   tab = open_game()
-  play_and_reshape(tab, 2500ms)
+  play_pots(tab, 1, 2500ms)
   expect_drawn(tab, Measured { lip: 9.0, bore: 20.0, droop: 6.0 })
-  play_and_reshape(tab, 3s)
+  play_pots(tab, 1, 3s)
   expect_drawn(tab, Measured { lip: 9.4, bore: 17.0, droop: 6.0 })
-  play_and_reshape(tab, 2s)
+  play_pots(tab, 1, 2s)
   expect_drawn(tab, Measured { lip: 5.6, bore: 19.0, reach: -7.0, droop: 6.0 })
 }
 

@@ -1,8 +1,6 @@
+// The end of a game: its total, the potter's judgment and the best score.
 import test_tabs { BrowserTab, css, wait }
-import ./helpers {
-  Screen, full_pot, hold_space, is_in_review, ledger, numbers, open_game, play_round, pour_pot_dry,
-  remark, touch_place,
-}
+import ./helpers { full_pot, hold_space, ledger, numbers, open_game, play_pots, play_round, remark }
 
 with test_tabs
 
@@ -46,32 +44,6 @@ test "a worse game leaves the best score alone" {
   expect tab.is_visible("Your best is 2,400.") and tab.stored(:local, "best-score") == some("2400")
 }
 
-// Taps each of the game's keys, and each button that has just come up.
-fn tap_everything(tab: BrowserTab) {
-  buttons = tab.bounding_boxes(css(".review button"))
-  for key in ["space", "enter", "right"] { tab.press(key) }
-  for button in buttons {
-    touch_place(tab, button)
-    tab.finger_up()
-  }
-}
-
-test "no tap leaves a review or the final score at once, and after a second its button does" {
-  set_time_limit(3m)
-  tab = open_game(screen: Screen(768, 1024))
-  for pot in 1..=5 {
-    pour_pot_dry(tab)
-    for _ in 0..2 {
-      tap_everything(tab)
-      expect is_in_review(tab) and tab.is_visible("Pot {pot} of 5")
-      wait(500ms)
-    }
-
-    tab.click(css(".review .primary"))
-    expect not is_in_review(tab) and tab.is_visible("Pot {pot % 5 + 1} of 5")
-  }
-}
-
 test "a game with no points gets the potter's lowest praise, and no word of a best score" {
   set_time_limit(2m)
   tab = open_game()
@@ -89,11 +61,7 @@ test "a game with no points gets the potter's lowest praise, and no word of a be
 test "after a middling game, the potter shares the blame" {
   set_time_limit(4m)
   tab = open_game()
-  for _ in 0..5 {
-    play_round(tab, 2100ms)
-    tab.press("enter")
-  }
-
+  play_pots(tab, 5, 2100ms)
   expect numbers(tab, ".finale h2 b") == [703]
   expect remark(tab) == "Some of that was the pots' fault. Not all of it."
 }

@@ -92,6 +92,14 @@ pub fn play_round(tab: BrowserTab, press: Duration) {
   for _ in 0..5 { pour(tab, press) }
 }
 
+// Plays a round with each of this many pots, and goes on from each review but the game's last.
+pub fn play_pots(tab: BrowserTab, count: Int, press: Duration) {
+  for _ in 0..count {
+    play_round(tab, press)
+    tab.press("enter")
+  }
+}
+
 // This leaves 91 dribbled, 0 fell short, 368 overshot and 153 ran over on the first pot's cloth.
 pub fn play_rough_round(tab: BrowserTab) { play_round(tab, 2800ms) }
 
@@ -113,6 +121,12 @@ pub fn pour_five_pots_dry(tab: BrowserTab) {
     wait(1s)
     tab.press("enter")
   }
+}
+
+// Holds Space in practice until the pot is empty and the try has its figures. Space stays down.
+pub fn pour_try_dry(tab: BrowserTab) {
+  tab.key_down("space")
+  expect becomes_true(40s, () => try_figures(tab) != [])
 }
 
 // The part of the page that a window of this size shows.

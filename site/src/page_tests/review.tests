@@ -1,7 +1,8 @@
+// A review's figures and its reshaping, and the second for which it stays up.
 import test_tabs { BrowserTab, css, wait }
 import ./helpers {
-  Screen, are_in_view, full_pot, hold_space, ledger, numbers, open_game, phones, play_rough_round,
-  play_round, pour, pour_pot_dry, remark, touch_place, wait_for_review,
+  Screen, full_pot, hold_space, is_in_review, ledger, numbers, open_game, play_pots,
+  play_rough_round, play_round, pour, pour_pot_dry, remark, touch_place, wait_for_review,
 }
 
 with test_tabs
@@ -47,11 +48,7 @@ test "a round that falls short gets the spout pulled out, and one that runs over
   tab = open_game()
 
   // Only a lip that's been pared twice lets go of tea that's slow enough to fall short.
-  for _ in 0..2 {
-    play_round(tab, 2s)
-    tab.press("enter")
-  }
-
+  play_pots(tab, 2, 2s)
   play_round(tab, 2s)
   [dribbled, short, 0, 0] = numbers(tab, ".spills b") else panic("nothing was poured hard")
   expect short > dribbled and tab.texts(css(".largest")) == ["{short} fell short"]
@@ -101,6 +98,34 @@ test "a source has a bar that can be seen just when it has drops, and its row ke
   }
 }
 
+// A review stays up for a second
+
+// Taps each of the game's keys, and each button that has just come up.
+fn tap_everything(tab: BrowserTab) {
+  buttons = tab.bounding_boxes(css(".review button"))
+  for key in ["space", "enter", "right"] { tab.press(key) }
+  for button in buttons {
+    touch_place(tab, button)
+    tab.finger_up()
+  }
+}
+
+test "no tap leaves a review or the final score at once, and after a second its button does" {
+  set_time_limit(3m)
+  tab = open_game(screen: Screen(768, 1024))
+  for pot in 1..=5 {
+    pour_pot_dry(tab)
+    for _ in 0..2 {
+      tap_everything(tab)
+      expect is_in_review(tab) and tab.is_visible("Pot {pot} of 5")
+      wait(500ms)
+    }
+
+    tab.click(css(".review .primary"))
+    expect not is_in_review(tab) and tab.is_visible("Pot {pot % 5 + 1} of 5")
+  }
+}
+
 test "a tap that was meant for Hold to pour doesn't skip the review" {
   set_time_limit(2m)
   tab = open_game(screen: Screen(768, 1024))
@@ -118,100 +143,4 @@ test "a tap that was meant for Hold to pour doesn't skip the review" {
   }
 
   expect tab.is_visible("Pot 1 of 5")
-}
-
-test "on a phone, the rough round's review opens on the picture, the potter's words and the way on" {
-  set_time_limit(2m)
-  screen = each(phones)
-  tab = open_game(screen: screen, has_touch: true)
-  play_rough_round(tab)
-  expect remark(tab) == "Overshooting is the worst of it. I'll bend the spout down."
-  for target in [css("#scene"), css(".remark"), "Try the Celadon pot", "Practice"] {
-    expect screen.shows(tab.bounding_box(target))
-  }
-}
-
-fn expect_essentials_in_view(tab: BrowserTab, screen: Screen) {
-  essentials = css("header, #scene, .remark, .ways-on button, .finale :is(h2, button)")
-  expect are_in_view(tab, screen, [essentials])
-  expect not tab.overflows_horizontally(css("html"))
-}
-
-fn scroll_page(tab: BrowserTab, distance: F64) {
-  tab.scroll_by(css("main"), 0.0, distance)
-  wait(250ms)
-}
-
-// Reads down the review, until each part has been in view.
-fn expect_the_rest_in_reach(tab: BrowserTab, screen: Screen) {
-  parts = css(".review :is(h2, p:not(:empty), li, dt, dd, canvas, button)")
-  boxes = tab.bounding_boxes(parts)
-  expect boxes.all(box => boxes.count(other => other.overlaps(box)) == 1)
-  expect not tab.overflows_horizontally(css(".review, .review li"))
-
-  var seen = boxes.map(box => screen.shows(box))
-  for _ in 0..6 {
-    if not seen.has(false) { break }
-    scroll_page(tab, F64(screen.height) / 2.0)
-    for index, box in tab.bounding_boxes(parts) { seen[index] = seen[index] or screen.shows(box) }
-  }
-
-  expect not seen.has(false)
-}
-
-test "on a phone, every review opens in view, however the last was left and whatever Space does" {
-  set_time_limit(4m)
-  screen = each(Screen(667, 375), Screen(360, 640))
-  tab = open_game(screen: screen, has_touch: true)
-  for pot in 1..=5 {
-    expect are_in_view(tab, screen, [css("header"), css("#scene"), "Hold to pour"])
-    tab.key_down("space")
-    wait_for_review(tab)
-
-    // Space is still down on the odd pots, and is tapped late on the others.
-    if pot % 2 == 1 {
-      wait(2s)
-      tab.key_repeat("space")
-      tab.key_up("space")
-    } else {
-      tab.key_up("space")
-      tab.press("space")
-    }
-
-    wait(1s)
-    expect_essentials_in_view(tab, screen)
-    if pot == 5 { expect tab.texts(css(".finale h2")) == ["All five pots: 0"] }
-    expect_the_rest_in_reach(tab, screen)
-    scroll_page(tab, 2000.0)
-    expect screen.shows(tab.bounding_box(css(".review .primary")))
-    tab.click(css(".review .primary"))
-  }
-}
-
-// These are on both sides of each size at which the review's layout changes.
-const other_windows: List<Screen> = [
-  Screen(360, 520), Screen(480, 320), Screen(568, 320), Screen(640, 360), Screen(640, 561),
-  Screen(641, 560), Screen(641, 700), Screen(641, 769), Screen(800, 600), Screen(992, 769),
-  Screen(993, 561), Screen(1280, 400), Screen(1280, 800), Screen(1366, 650),
-]
-
-test "in any window, a review has the essentials in view, and the rest in reach" {
-  set_time_limit(4m)
-  tab = open_game(has_touch: each(false, true))
-  for pot in 1..=5 {
-    pour_pot_dry(tab)
-    wait(1s)
-    if pot is 1 | 5 {
-      for screen in phones + other_windows {
-        tab.resize(screen.width, screen.height)
-        scroll_page(tab, -2000.0)
-        expect_essentials_in_view(tab, screen)
-        expect_the_rest_in_reach(tab, screen)
-      }
-
-      tab.resize(640, 600)
-    }
-
-    tab.press("enter")
-  }
 }

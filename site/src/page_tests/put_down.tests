@@ -2,7 +2,7 @@
 import test_tabs { BoundingBox, BrowserTab, becomes_true, css, wait }
 import ./helpers {
   Screen, are_in_view, full_pot, hold_button, hold_space, ledger, numbers, open_game, phones,
-  play_round, pour, remark,
+  play_pots, pour, remark,
 }
 
 with test_tabs
@@ -104,7 +104,7 @@ test "the offer can be ignored, and the pot then pours as it always did" {
 
 test "practice doesn't offer it" {
   set_time_limit(2m)
-  tab = after_pours([])
+  tab = open_game()
   tab.click("Practice")
   hold_space(tab, 9s)
   expect ledger(tab).cloth > 500 and not is_offered(tab)
@@ -116,12 +116,8 @@ test "practice doesn't offer it" {
 
 test "putting down the last pot ends the game, with its total and all five pots to practice with" {
   set_time_limit(4m)
-  tab = after_pours([])
-  for _ in 0..4 {
-    play_round(tab, 2100ms)
-    tab.press("enter")
-  }
-
+  tab = open_game()
+  play_pots(tab, 4, 2100ms)
   pour(tab, 5s)
   expect cups(tab) == ["62 24 over"] and ledger(tab).cloth == 793
   tab.click("Put it down")
@@ -138,7 +134,7 @@ test "putting down the last pot ends the game, with its total and all five pots 
 
 test "in mid-pour, the review opens at once with the air's tea landed, and its figures stay" {
   set_time_limit(2m)
-  tab = after_pours([])
+  tab = open_game()
   tab.key_down("d")
   tab.key_down("space")
   expect becomes_true(10s, () => is_offered(tab))

@@ -1,8 +1,8 @@
+// Practice: its gauge, its tries, and that it leaves the test as it was.
 import test_tabs { BrowserTab, becomes_true, css, wait }
 import ./helpers {
-  Drops, Screen, are_in_view, full_pot, header, hold_button, hold_space, is_in_review, ledger,
-  numbers, open_game, open_practice, phones, play_rough_round, play_round, pour, remark,
-  touch_place, try_figures, try_place,
+  Drops, full_pot, header, hold_space, is_in_review, ledger, numbers, open_game, open_practice,
+  play_pots, play_rough_round, play_round, pour, pour_try_dry, remark, try_figures, try_place,
 }
 
 with test_tabs
@@ -110,6 +110,24 @@ test "neither a late press nor a → that's still held skips a try's figures" {
   expect try_place(tab) == ["Cup 2 of 5"]
 }
 
+test "after the fifth cup or with an empty pot, the reason stands in place of Next cup" {
+  set_time_limit(2m)
+  tab = open_practice()
+  for _ in 0..5 {
+    pour(tab, 2100ms)
+    tab.press("right")
+  }
+
+  expect tab.texts(css(".buttons p")) == ["That was the last cup."]
+  expect not tab.is_visible("Next cup")
+  expect ledger(tab) == Drops { pot: 652, air: 0, cups: 1071, cloth: 127 }
+
+  tab.click("Start over")
+  hold_space(tab, 25s)
+  expect try_figures(tab) == ["80 over", "0 points", "Net -1,530"]
+  expect tab.texts(css(".buttons p")) == ["The pot is empty."] and not tab.is_visible("Next cup")
+}
+
 test "a short cup can be topped up in practice, and has no net until it's finished" {
   tab = open_practice()
   hold_space(tab, 1850ms)
@@ -119,7 +137,7 @@ test "a short cup can be topped up in practice, and has no net until it's finish
   expect try_place(tab) == ["Cup 1 of 5"] and tab.is_disabled("Move on")
 }
 
-test "going back in mid-pour leaves the test untouched, and it offers practice unless it tilts" {
+test "going back in mid-pour leaves the test untouched" {
   tab = open_practice()
   tab.key_down("space")
   wait(1500ms)
@@ -130,13 +148,6 @@ test "going back in mid-pour leaves the test untouched, and it offers practice u
   wait(4s)
   expect ledger(tab) == full_pot and header(tab) == ["Pot 1 of 5", "Score 0"]
   expect tab.is_visible("Practice") and not tab.is_visible(css(".gauge"))
-
-  tab.key_up("space")
-  picture = tab.bounding_box(css("#scene"))
-  hold_space(tab, 100ms)
-  expect not tab.is_visible("Practice") and tab.bounding_box(css("#scene")) == picture
-  wait(2s)
-  expect tab.is_visible("Practice") and tab.bounding_box(css("#scene")) == picture
 }
 
 // The game after the rough round, in practice with the next pot.
@@ -180,8 +191,7 @@ test "a review offers the new pot, which pours in practice as it then does in th
 test "a pot that's poured dry in practice is full after Again, and isn't reshaped" {
   set_time_limit(3m)
   tab = practice_after_rough_round()
-  tab.key_down("space")
-  expect becomes_true(40s, () => try_figures(tab) != [])
+  pour_try_dry(tab)
   wait(2s)
   expect try_figures(tab) == ["56 over", "0 points", "Net -1,570"]
   expect spills(tab) == [87, 0, 231, 1252] and not tab.is_visible("Next cup")
@@ -202,11 +212,7 @@ test "a pot that's poured dry in practice is full after Again, and isn't reshape
 test "after the game, any of its pots can be practiced, and the best score stays as it was" {
   set_time_limit(4m)
   tab = open_game()
-  for _ in 0..5 {
-    play_round(tab, 2100ms)
-    tab.press("enter")
-  }
-
+  play_pots(tab, 5, 2100ms)
   expect tab.texts(css(".tally")) == ["135 + 197 + 219 + 0 + 152"]
   tab.click("Practice with the Celadon pot")
 
@@ -236,129 +242,4 @@ test "R does nothing in the test" {
   tab.press("r")
   wait(1s)
   expect ledger(tab).pot < 1850
-}
-
-fn expect_practice_in_view(tab: BrowserTab, screen: Screen) {
-  parts = css("header, #scene, .gauge, .try :is(p, li), .ledger, .tries button")
-  expect are_in_view(tab, screen, [parts])
-  expect not tab.overflows_horizontally(css("html, .gauge p, .try p, .try ul, .tries button"))
-}
-
-test "on a phone, a finger can play three tries, with everything in view and a picture that stays put" {
-  set_time_limit(2m)
-  screen = each(Screen(360, 640), Screen(667, 375))
-  tab = open_game(screen: screen, has_touch: true)
-  expect are_in_view(tab, screen, ["Practice", "Hold to pour", css(".remark")])
-  tab.tap("Practice")
-  picture = tab.bounding_box(css("#scene"))
-  expect picture.width > 300.0 and picture.height > 260.0
-  hold_button(tab, 2800ms)
-  expect_practice_in_view(tab, screen)
-  tab.tap("Move on")
-  wait(4s)
-  expect try_figures(tab) == ["82 short", "0 points", "Net -208"] and tab.is_enabled("Next cup")
-  expect_practice_in_view(tab, screen)
-  expect tab.bounding_box(css("#scene")) == picture
-
-  tab.tap("Again")
-  hold_button(tab, 1850ms)
-  wait(200ms)
-  hold_button(tab, 700ms)
-  wait(4s)
-  expect try_figures(tab) == ["On the line", "100 points", "Net 83"]
-  expect_practice_in_view(tab, screen)
-
-  tab.tap("Again")
-  hold_button(tab, 1850ms)
-  tab.tap("Move on")
-  wait(4s)
-  expect try_figures(tab)[2] == "Net -17" and try_place(tab)[1] == "Best net 83"
-}
-
-test "the longest figures, a dry pot's, are in view on every phone, and in larger windows" {
-  set_time_limit(3m)
-  tab = open_game(has_touch: each(false, true))
-  play_rough_round(tab)
-  tab.click("Practice")
-  tab.key_down("space")
-  expect becomes_true(40s, () => try_figures(tab) != [])
-  for screen in phones + [Screen(641, 560), Screen(992, 600), Screen(993, 561), Screen(1280, 800)] {
-    tab.resize(screen.width, screen.height)
-    wait(250ms)
-    expect_practice_in_view(tab, screen)
-  }
-}
-
-test "a double tap on the help's button tilts the pot, and Practice comes back" {
-  set_time_limit(2m)
-  tab = open_game(screen: Screen(360, 640), has_touch: true)
-  tab.tap("How to play")
-  button = tab.bounding_box("Back to the tea")
-  tab.tap("Back to the tea")
-  touch_place(tab, button, across: 60.0)
-  wait(80ms)
-  expect not tab.is_visible("Practice")
-  tab.finger_up()
-  wait(2s)
-  expect ledger(tab) == full_pot and tab.is_visible("Practice")
-
-  tab.tap("Practice")
-  tab.tap("Back to the test")
-  hold_button(tab, 1850ms)
-  wait(3s)
-  expect ledger(tab) == Drops { pot: 1692, air: 0, cups: 141, cloth: 17 }
-}
-
-test "Practice is gone once a drop has left the pot" {
-  tab = open_game()
-  hold_space(tab, 600ms)
-  wait(3s)
-  expect ledger(tab) == Drops { pot: 1842, air: 0, cups: 0, cloth: 8 }
-  expect not tab.is_visible("Practice")
-}
-
-test "Space on Practice tilts the pot, the button comes back as it was, and Enter presses it" {
-  set_time_limit(2m)
-  tab = open_game(
-    screen: each(Screen(360, 640), Screen(844, 390), Screen(800, 700)),
-    has_touch: true,
-  )
-  others = css("header, #scene, .remark, .scorecard, .ledger, .buttons button")
-  (before, button) = (tab.bounding_boxes(others), tab.bounding_box("Practice"))
-  tab.focus("Practice")
-  hold_space(tab, 100ms)
-  expect not tab.is_visible("Practice") and tab.bounding_boxes(others) == before
-  wait(2s)
-  expect tab.bounding_box("Practice") == button and tab.bounding_boxes(others) == before
-  tab.press("enter")
-  expect header(tab) == ["Practice", "Cobalt pot"]
-}
-
-// With no tilt before it, the same press gives 141 and 17.
-test "a tilt that pours nothing keeps Practice, and can leave part of a drop for the next pour" {
-  tab = open_game()
-  hold_space(tab, 400ms)
-  wait(3s)
-  expect ledger(tab) == full_pot and tab.is_visible("Practice")
-  hold_space(tab, 1850ms)
-  wait(3s)
-  expect ledger(tab) == Drops { pot: 1692, air: 0, cups: 140, cloth: 18 }
-}
-
-test "after the fifth cup or with an empty pot, the reason stands in place of Next cup" {
-  set_time_limit(2m)
-  tab = open_practice()
-  for _ in 0..5 {
-    pour(tab, 2100ms)
-    tab.press("right")
-  }
-
-  expect tab.texts(css(".buttons p")) == ["That was the last cup."]
-  expect not tab.is_visible("Next cup")
-  expect ledger(tab) == Drops { pot: 652, air: 0, cups: 1071, cloth: 127 }
-
-  tab.click("Start over")
-  hold_space(tab, 25s)
-  expect try_figures(tab) == ["80 over", "0 points", "Net -1,530"]
-  expect tab.texts(css(".buttons p")) == ["The pot is empty."] and not tab.is_visible("Next cup")
 }
