@@ -1,6 +1,6 @@
 import ../rules/cloth { Cloth }
 import ../rules/game { Game }
-import ../rules/helpers { Player, every_spout }
+import ../rules/helpers { Player, every_spout, pour, ticks_in }
 import ./camera
 import ./helpers as shots { Height, Width, review_shot, shows }
 
@@ -121,12 +121,7 @@ fn said(game: Game) -> List<List<Text>> {
 
 test "the rough round's tags have its numbers" {
   var game = Game()
-  for _ in 0..5 {
-    for _ in 0..336 { game.tick(true) }
-    game.serve()
-    for _ in 0..480 { game.tick(false) }
-  }
-
+  for _ in 0..5 { pour(edit game, ticks_in(2800ms)) }
   expect said(game) == [["17", "15", "13", "14", "32"], [], ["191", "177"], ["113", "40"]]
 }
 

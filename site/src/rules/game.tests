@@ -1,5 +1,5 @@
 import ./cup { Style }
-import ./helpers { Player }
+import ./helpers { Player, run }
 import ./spout { Spout }
 
 fn finish_round(edit game: Game, player: Player) {
@@ -67,8 +67,8 @@ test "whatever is pressed, the drops add up and served cups stay as they were" (
   for move in moves {
     served = copy game.round.served()
     match move {
-      :hold(ticks) => for _ in 0..ticks { game.tick(true) }
-      :wait(ticks) => for _ in 0..ticks { game.tick(false) }
+      :hold(ticks) => run(edit game, true, ticks)
+      :wait(ticks) => run(edit game, false, ticks)
       :serve => game.serve()
       :put_down => game.put_down()
       :next_pot => {

@@ -1,10 +1,8 @@
 import ./drop { Drop }
-import ./helpers { spouts_after }
+import ./helpers { first_round, spouts_after }
 import ./lineup { Glaze, cups_for }
 import ./round { Round }
 import ./spout { Spout }
-
-fn first_round() -> Round { Round(Spout(), cups_for(:cobalt)) }
 
 // `gap` is how far from the nearer edge of the cup's mouth a drop passed its rim.
 data Flight { is_caught: Bool, gap: F64 }

@@ -1,7 +1,66 @@
 import ./cloth { Spill }
+import ./game { Game }
 import ./lineup { Glaze, cups_for }
+import ./practice { Practice }
 import ./round { Round }
+import ./session { Session }
 import ./spout { Spout, max_reshapings }
+
+// Its cups each take 240 drops to the line, and 320 to the brim.
+pub fn first_round() -> Round { Round(Spout(), cups_for(:cobalt)) }
+
+// Whatever a test can hold and move on.
+pub trait Pourable {
+  play_tick(edit self, is_held: Bool)
+  move_on(edit self)
+}
+
+Round is Pourable {
+  fn play_tick(edit self, is_held: Bool) { @tick(is_held) }
+  fn move_on(edit self) { @serve() }
+}
+
+Game is Pourable {
+  fn play_tick(edit self, is_held: Bool) { @tick(is_held) }
+  fn move_on(edit self) { @serve() }
+}
+
+Practice is Pourable {
+  fn play_tick(edit self, is_held: Bool) { @tick(is_held) }
+  fn move_on(edit self) { @serve() }
+}
+
+Session is Pourable {
+  fn play_tick(edit self, is_held: Bool) { @tick(is_held) }
+  fn move_on(edit self) { @serve() }
+}
+
+pub fn ticks_in(time: Duration) -> Int { time.ms() * 120 / 1000 }
+
+pub fn run<T: Pourable>(edit subject: T, is_held: Bool, ticks: Int) {
+  for _ in 0..ticks { subject.play_tick(is_held) }
+}
+
+fn hold_and_move_on<T: Pourable>(edit subject: T, ticks: Int) {
+  run(edit subject, true, ticks)
+  subject.move_on()
+}
+
+// Holds the pot, moves on at once, and waits four seconds.
+pub fn pour<T: Pourable>(edit subject: T, ticks: Int) {
+  hold_and_move_on(edit subject, ticks)
+  run(edit subject, false, ticks_in(4s))
+}
+
+// The same, but it waits only until the pot is at the next cup, or the round is over.
+pub fn pour_until_next_cup(edit round: Round, ticks: Int) {
+  hold_and_move_on(edit round, ticks)
+  wait_for_next_cup(edit round)
+}
+
+fn wait_for_next_cup(edit round: Round) {
+  while round.stage != :pouring and round.stage != :over { round.tick(false) }
+}
 
 // The spout after as many of these cures as a game has room for.
 pub fn spout_after(cures: [Spill]) -> Spout {
@@ -39,7 +98,7 @@ pub fn Player.pour_cup(self, edit round: Round) {
     round.tick(round.pot.speed() < @speed)
   }
 
-  while round.stage != :pouring and round.stage != :over { round.tick(false) }
+  wait_for_next_cup(edit round)
 }
 
 pub fn Player.play(self, spout: Spout, glaze: Glaze = :cobalt) -> Round {

@@ -1,22 +1,11 @@
 import ./cloth { Spill }
-import ./helpers { spout_after, spouts_after }
+import ./helpers { pour, pour_until_next_cup, run, spout_after, spouts_after, ticks_in }
 import ./lineup { Glaze, cups_for }
 import ./round { Round }
 import ./score { excess }
 import ./spout { Spout }
 
 fn cobalt() -> Practice { Practice(:cobalt, Spout()) }
-
-fn run(edit practice: Practice, is_held: Bool, milliseconds: Int) {
-  for _ in 0..milliseconds * 120 / 1000 { practice.tick(is_held) }
-}
-
-// Holds the pot, moves on at once, and waits four seconds.
-fn pour(edit practice: Practice, milliseconds: Int) {
-  run(edit practice, true, milliseconds)
-  practice.serve()
-  run(edit practice, false, 4000)
-}
 
 fn spills(practice: Practice) -> List<Int> { Spill.all.map(source => practice.spilled(source)) }
 
@@ -28,36 +17,36 @@ fn places(practice: Practice) -> (Int, Int, Int) {
 
 test "a try's net is its points less its spills, and the best one lasts" {
   var practice = cobalt()
-  pour(edit practice, 2800)
+  pour(edit practice, ticks_in(2800ms))
   expect excess(practice.round.cup()) == -82 and spills(practice) == [17, 0, 191, 0]
   expect practice.net() == some(-208) and practice.best() == some(-208)
 
   practice.again()
   expect places(practice) == (1850, 0, 0) and practice.net() is none
-  run(edit practice, true, 1850)
-  run(edit practice, false, 200)
-  run(edit practice, true, 700)
-  run(edit practice, false, 4000)
+  run(edit practice, true, ticks_in(1850ms))
+  run(edit practice, false, ticks_in(200ms))
+  run(edit practice, true, ticks_in(700ms))
+  run(edit practice, false, ticks_in(4s))
   expect practice.round.cup().drops == 243 and practice.net() == some(83)
 
   practice.again()
-  pour(edit practice, 1850)
+  pour(edit practice, ticks_in(1850ms))
   expect practice.net() == some(-17) and practice.best() == some(83)
 }
 
 test "a try at a later cup has its own spills and its own best, and starts with a lighter pot" {
   var practice = cobalt()
   for _ in 0..2 {
-    pour(edit practice, 2100)
+    pour(edit practice, ticks_in(2100ms))
     practice.next_cup()
   }
 
   expect places(practice) == (1421, 344, 85) and practice.best() is none
-  pour(edit practice, 1850)
+  pour(edit practice, ticks_in(1850ms))
   expect spills(practice) == [16, 0, 0, 0] and practice.net() == some(-16)
   practice.again()
   expect places(practice) == (1421, 344, 85)
-  pour(edit practice, 2200)
+  pour(edit practice, ticks_in(2200ms))
   expect spills(practice) == [15, 0, 7, 0] and practice.best() == some(78)
   practice.next_cup()
   expect places(practice) == (1156, 587, 107)
@@ -67,18 +56,18 @@ test "a try at a later cup has its own spills and its own best, and starts with 
 
 test "Next cup keeps the latest try, though an earlier one was better" {
   var practice = cobalt()
-  pour(edit practice, 2100)
+  pour(edit practice, ticks_in(2100ms))
   practice.again()
-  pour(edit practice, 2800)
+  pour(edit practice, ticks_in(2800ms))
   practice.next_cup()
   expect practice.round.cup_index == 1 and places(practice) == (1484, 158, 208)
 }
 
 test "a try that's thrown away before its last drops land has no net" {
   var practice = cobalt()
-  run(edit practice, true, 2100)
+  run(edit practice, true, ticks_in(2100ms))
   practice.serve()
-  run(edit practice, false, 300)
+  run(edit practice, false, ticks_in(300ms))
   expect practice.net() is none and not practice.round.tea.air.is_empty()
   practice.again()
   expect practice == cobalt()
@@ -86,7 +75,7 @@ test "a try that's thrown away before its last drops land has no net" {
 
 test "Next cup works a second after the verdict, and not a tick sooner" {
   var practice = cobalt()
-  run(edit practice, true, 2100)
+  run(edit practice, true, ticks_in(2100ms))
   practice.serve()
   while not practice.is_waiting() {
     practice.next_cup()
@@ -105,21 +94,14 @@ test "Next cup works a second after the verdict, and not a tick sooner" {
 
 test "after the fifth cup or with an empty pot, the potter waits for good, with the pot upright" {
   var practice = cobalt()
-  (press, last_cup) = each((2100, 4), (20_000, 0))
+  (press, last_cup) = each((2100ms, 4), (20s, 0))
   for _ in 0..8 {
-    pour(edit practice, press)
+    pour(edit practice, ticks_in(press))
     practice.next_cup()
   }
 
   expect practice.is_waiting() and not practice.has_next_cup()
   expect practice.round.cup_index == last_cup and practice.round.pot.tilt == 0.0
-}
-
-// The test's round after the same press, once the pot has arrived at the next cup.
-fn pour_in_the_test(edit round: Round, milliseconds: Int) {
-  for _ in 0..milliseconds * 120 / 1000 { round.tick(true) }
-  round.serve()
-  while round.stage != :pouring and round.stage != :over { round.tick(false) }
 }
 
 test "with every spout, a row of cups gets the test's tea, though each is tried twice" {
@@ -129,10 +111,10 @@ test "with every spout, a row of cups gets the test's tea, though each is tried 
       var practice = Practice(glaze, spout), round = Round(spout, cups_for(glaze))
       while round.stage != :over {
         expect practice.round == round
-        run(edit practice, true, 1234)
+        run(edit practice, true, ticks_in(1234ms))
         practice.again()
-        pour(edit practice, 2100)
-        pour_in_the_test(edit round, 2100)
+        pour(edit practice, ticks_in(2100ms))
+        pour_until_next_cup(edit round, ticks_in(2100ms))
         expect practice.round.tea == round.tea
         practice.next_cup()
       }

@@ -1,18 +1,13 @@
 import ./cloth { Cloth, Spill, Stain }
 import ./cup { Cup }
-import ./helpers { Player, every_spout, spout_after, spouts_after }
+import ./helpers {
+  Player, every_spout, first_round, pour, pour_until_next_cup, run, spout_after, spouts_after,
+}
 import ./lineup { Glaze, cups_for }
 import ./score { cup_points, is_filled }
 import ./spout { Spout }
 
-// Its cups each take 240 drops to the line, and 320 to the brim.
-fn first_round() -> Round { Round(Spout(), cups_for(:cobalt)) }
-
-fn run(edit round: Round, is_held: Bool, ticks: Int) {
-  for _ in 0..ticks { round.tick(is_held) }
-}
-
-fn pour_for(edit round: Round, ticks: Int) {
+fn hold_and_let_go(edit round: Round, ticks: Int) {
   run(edit round, true, ticks)
   run(edit round, false, 300)
 }
@@ -58,31 +53,31 @@ test "a pot isn't still while its swing would bring more tea to the lip" {
 
 test "a slow stream all goes on the cloth, and a fast one overshoots" {
   var slow = first_round(), fast = first_round()
-  pour_for(edit slow, 70)
-  pour_for(edit fast, 290)
+  hold_and_let_go(edit slow, 70)
+  hold_and_let_go(edit fast, 290)
   expect slow.tea.in_cups() == 0 and slow.tea.cloth.largest_source() == some(:dribble)
   expect fast.tea.cloth.largest_source() == some(:overshoot)
 }
 
 test "creeping up in short pours spills several times as much as one pour" {
   var bold = first_round(), timid = first_round()
-  pour_for(edit bold, 215)
-  while timid.cup().drops < bold.cup().drops { pour_for(edit timid, 120) }
+  hold_and_let_go(edit bold, 215)
+  while timid.cup().drops < bold.cup().drops { hold_and_let_go(edit timid, 120) }
   expect timid.tea.cloth.drops() > 5 * bold.tea.cloth.drops()
 }
 
 test "the same press pours differently once the pot is emptier" {
   var early = first_round(), late = first_round()
   for _ in 0..4 { Player { speed: 260 }.pour_cup(edit late) }
-  pour_for(edit early, 180)
-  pour_for(edit late, 180)
+  hold_and_let_go(edit early, 180)
+  hold_and_let_go(edit late, 180)
   expect late.cup().drops > early.cup().drops + 25
 }
 
 test "a short cup waits to be topped up or served, and an empty one can't be served" {
   var round = first_round()
   round.serve()
-  pour_for(edit round, 180)
+  hold_and_let_go(edit round, 180)
   expect round.stage == :pouring and round.served().is_empty()
   round.serve()
   run(edit round, false, 200)
@@ -96,7 +91,7 @@ test "a cup that's served in mid-pour gets what was on its way, and the button d
   round.serve()
   while round.cup_index == 0 { round.tick(true) }
   var let_go = first_round()
-  pour_for(edit let_go, 180)
+  hold_and_let_go(edit let_go, 180)
   expect round.tea.cups == let_go.tea.cups
 }
 
@@ -199,12 +194,7 @@ test "poured the same way again, a reshaped spout spills less from the source th
 // A whole round, with one press of the same length for each cup.
 fn cloth_after_presses(spout: Spout, glaze: Glaze, ticks: Int) -> Cloth {
   var round = Round(spout, cups_for(glaze))
-  while round.stage != :over {
-    run(edit round, true, ticks)
-    round.serve()
-    while round.stage != :pouring and round.stage != :over { round.tick(false) }
-  }
-
+  while round.stage != :over { pour_until_next_cup(edit round, ticks) }
   round.tea.cloth
 }
 
@@ -229,12 +219,7 @@ test "a whole round of the same presses spills less from the source that the pot
 // Holds the button for this many ticks at each cup in turn, and moves on.
 fn after_presses(presses: [Int]) -> Round {
   var round = first_round()
-  for ticks in presses {
-    run(edit round, true, ticks)
-    round.serve()
-    run(edit round, false, 480)
-  }
-
+  for ticks in presses { pour(edit round, ticks) }
   round
 }
 
@@ -304,7 +289,7 @@ test "with every spout, a tilt that pours nothing leaves the pot ready again, an
   for spout in every_spout() {
     for held in [0, 1, 10, 30, 40, 45, 50, 60] {
       var round = Round(spout, cups_for(:cobalt)), has_settled = false
-      for _ in 0..held { round.tick(true) }
+      run(edit round, true, held)
       for _ in 0..120 {
         round.tick(false)
         expect round.is_ready() or not has_settled

@@ -1,4 +1,5 @@
 import ./game { Game }
+import ./helpers { pour, run, ticks_in }
 import ./lineup { Glaze }
 
 // A game in which this many pots have been tested, with the last one's review still open.
@@ -6,11 +7,7 @@ fn after_pots(count: Int) -> Session {
   var game = Game()
   for _ in 0..count {
     game.next_pot()
-    for _ in 0..5 {
-      for _ in 0..252 { game.tick(true) }
-      game.serve()
-      for _ in 0..480 { game.tick(false) }
-    }
+    for _ in 0..5 { pour(edit game, ticks_in(2100ms)) }
   }
 
   Session { game }
@@ -21,10 +18,6 @@ fn on_offer(session: Session) -> List<Glaze> {
     var trial = copy session
     trial.switch(:practice(glaze))
   })
-}
-
-fn run(edit session: Session, is_held: Bool, ticks: Int) {
-  for _ in 0..ticks { session.tick(is_held) }
 }
 
 test "a pot is on offer in the review before it, and then while it rests with all its tea" {
