@@ -1,4 +1,5 @@
 import ./game { Game }
+import ./helpers { run }
 import ./session { Session, Switch }
 
 // What's in the first cup after Space is held for 1,850 milliseconds.
@@ -19,7 +20,7 @@ test "the same press gives the same pour, wherever it falls between two frames" 
   }
 }
 
-type Control = space | repeat | finger | move_on
+type Control = space | repeat | mouse | finger | move_on
 
 // A control goes down or up this many milliseconds after the one before.
 data Step { after: u8, control: Control, is_down: Bool }
@@ -27,7 +28,8 @@ data Step { after: u8, control: Control, is_down: Bool }
 fn act_of(step: Step) -> Act {
   grip: Grip = match step.control {
     :space => :key(" ")
-    :finger => :pointer(1)
+    :mouse => :pointer(1)
+    :finger => :finger(1)
     :repeat => return :repeat(:key(" "))
     :move_on => return :serve
   }
@@ -58,12 +60,14 @@ fn on_a_screen(steps: [Step], frames: [Int]) -> Game {
 // The game with no screen: 120 ticks a second, each of which follows the steps before its end. It
 // leaves out those in `skipped`.
 fn tick_by_tick(steps: [Step], end: Int, skipped: (Int, Int) = (0, 0)) -> Game {
-  var game = Game(), is_space_down = true, is_finger_down = false, done = 0, time = opening
+  var game = Game(), done = 0, time = opening
+  var is_space_down = true, is_mouse_down = false, is_finger_down = false
   for tick in 1..=end * 120 / 1000 {
     while steps.get(done) is some(step) and (time + step.after) * 120 < tick * 1000 {
       match step.control {
         :space => is_space_down = step.is_down
         :repeat => is_space_down = true
+        :mouse => is_mouse_down = step.is_down
         :finger => is_finger_down = step.is_down
         :move_on => game.serve()
       }
@@ -73,7 +77,7 @@ fn tick_by_tick(steps: [Step], end: Int, skipped: (Int, Int) = (0, 0)) -> Game {
     }
 
     if skipped.0 * 120 < tick * 1000 <= skipped.1 * 120 { continue }
-    game.tick(is_space_down or is_finger_down)
+    game.tick(is_space_down or is_mouse_down or is_finger_down)
   }
 
   game
@@ -121,7 +125,7 @@ test "whatever is pressed in a stall, just its first quarter of a second is play
 
 fn tilt_after(ticks: Int) -> F64 {
   var game = Game()
-  for _ in 0..ticks { game.tick(true) }
+  run(edit game, true, ticks)
   game.round.pot.tilt
 }
 
@@ -136,17 +140,19 @@ test "a long gap counts as a quarter of a second, and a late event plays no tick
   expect session.round().pot.tilt == tilt_after(42)
 }
 
-test "every switch lets go of keys and fingers, and a key has to be pressed afresh" {
+test "every switch lets go of keys, the mouse and fingers, and a key has to be pressed afresh" {
   var hand = Hand(), session = Session()
   switch: Switch = each(:practice(:cobalt), :again, :start_over, :back_to_test)
   if switch is not :practice(_) { hand.act(edit session, :switch(:practice(:cobalt)), 0.0) }
-  hand.act(edit session, :hold(:key(" ")), 0.0)
-  hand.act(edit session, :hold(:pointer(1)), 0.0)
+  for grip in [Grip.key(" "), :pointer(1), :finger(1)] { hand.act(edit session, :hold(grip), 0.0) }
   hand.act(edit session, :switch(switch), 0.0)
   expect not hand.is_held()
 
-  hand.act(edit session, :hold(:pointer(2)), 0.0)
-  hand.act(edit session, :let_go(:pointer(2)), 0.0)
+  for grip in [Grip.pointer(2), :finger(2)] {
+    hand.act(edit session, :hold(grip), 0.0)
+    hand.act(edit session, :let_go(grip), 0.0)
+  }
+
   hand.act(edit session, :repeat(:key(" ")), 0.0)
   expect not hand.is_held()
   hand.act(edit session, :hold(:key(" ")), 0.0)
