@@ -44,7 +44,7 @@ h1 { margin: 0 auto 0 0; font-size: 1.6rem; font-weight: 600; font-style: italic
 .help li b { color: var(--tea) }
 
 /* The focus starts on this button, so if it were out of view, the help would open scrolled to it. */
-.way-back { position: sticky; bottom: -1.5rem; margin-block: -0.5rem -1.5rem; padding-block: 0.5rem 1.5rem; background: inherit }
+.help-footer { position: sticky; bottom: -1.5rem; margin-block: -0.5rem -1.5rem; padding-block: 0.5rem 1.5rem; background: inherit }
 
 /* Pouring */
 
@@ -113,16 +113,16 @@ h1 { margin: 0 auto 0 0; font-size: 1.6rem; font-weight: 600; font-style: italic
 /* Practice */
 
 /* This lies on the cloth, so that the picture doesn't jump when it comes or goes. */
-.offer { position: absolute; bottom: calc(100% + 0.4rem); left: 50%; translate: -50% }
-.offer, .ways-back button, .review button:not(.primary) { border-color: var(--rule); background: var(--panel) }
+.practice-button { position: absolute; bottom: calc(100% + 0.4rem); left: 50%; translate: -50% }
+.practice-button, .practice-switches button, .review button:not(.primary) { border-color: var(--rule); background: var(--panel) }
 
-.tries { grid-template-areas: "try gauge ledger" "try buttons back"; row-gap: 0.5rem }
-.tries .ledger { grid-area: ledger }
-.tries .buttons { grid-area: buttons; grid-template-columns: 13rem 8rem }
+.practice-panel { grid-template-areas: "try gauge ledger" "try buttons switches"; row-gap: 0.5rem }
+.practice-panel .ledger { grid-area: ledger }
+.practice-panel .buttons { grid-area: buttons; grid-template-columns: 13rem 8rem }
 .buttons p { align-self: center; margin: 0; font-size: 0.85rem; line-height: 1.2; color: var(--faded) }
 #pour[aria-disabled="true"] { opacity: 0.4 }
-.ways-back { display: flex; grid-area: back; gap: 0.35rem }
-.ways-back button { flex: auto; padding-inline: 0.4rem; font-size: 0.9rem }
+.practice-switches { display: flex; grid-area: switches; gap: 0.35rem }
+.practice-switches button { flex: auto; padding-inline: 0.4rem; font-size: 0.9rem }
 
 .gauge { --mark: #f2837a; --shading: #4f9c7b; grid-area: gauge }
 .gauge p { display: flex; align-items: baseline; gap: 0.7rem; margin: 0 0 0.3rem; line-height: 1.2; white-space: nowrap }
@@ -190,8 +190,8 @@ h1 { margin: 0 auto 0 0; font-size: 1.6rem; font-weight: 600; font-style: italic
 .finale :is(.tally, .best) { color: var(--faded) }
 .finale button { margin-top: auto }
 .review button { height: 3rem; font-weight: 600 }
-.ways-on { display: flex; grid-column: 1 / -1; gap: 0.5rem }
-.ways-on .primary { flex: 1 }
+.next-pot-buttons { display: flex; grid-column: 1 / -1; gap: 0.5rem }
+.next-pot-buttons .primary { flex: 1 }
 .pots { display: flex; flex-wrap: wrap; grid-column: 1 / -1; align-items: center; gap: 0.35rem }
 .review .pots h2 { margin: 0 1rem 0 0 }
 .review .pots button { flex: auto; height: 2.75rem; padding-inline: 0.3rem; font-size: 0.9rem }
@@ -211,10 +211,10 @@ h1 { margin: 0 auto 0 0; font-size: 1.6rem; font-weight: 600; font-style: italic
   .reshaping, .finale { grid-column: 1 / -1 }
   .controls { grid-template-columns: 1fr 1fr; column-gap: 1.5rem }
   .buttons { grid-column: 1 / -1; grid-template-columns: 2fr 1fr; order: 1 }
-  .tries { grid-template-areas: "gauge gauge" "try ledger" "back buttons" }
-  .tries .buttons { grid-template-columns: 1fr 7.5rem }
-  .tries .buttons small { display: none }
-  .ways-back { align-self: center }
+  .practice-panel { grid-template-areas: "gauge gauge" "try ledger" "switches buttons" }
+  .practice-panel .buttons { grid-template-columns: 1fr 7.5rem }
+  .practice-panel .buttons small { display: none }
+  .practice-switches { align-self: center }
 }
 
 /* There's always room for two lines, so that the picture doesn't jump in the middle of a pour. */
@@ -239,19 +239,19 @@ h1 { margin: 0 auto 0 0; font-size: 1.6rem; font-weight: 600; font-style: italic
 /* A phone on its side has the controls beside the picture. */
 @media (max-height: 30rem) and (orientation: landscape) {
   main:has(.controls) { display: grid; grid-template: auto 1fr / 1fr 19rem }
-  main:has(.tries) { grid-template-columns: 1fr clamp(19rem, 52vw, 21.5rem) }
+  main:has(.practice-panel) { grid-template-columns: 1fr clamp(19rem, 52vw, 21.5rem) }
   main > header { grid-column: 1 / -1; padding-block: 0.2rem }
   .controls { grid-template-columns: 1fr; align-content: space-between; gap: 0.4rem; padding: 0 0.7rem 0.7rem }
   .controls .remark { font-size: 1rem }
   .buttons { grid-template-columns: 2fr 1fr }
   .controls :is(.buttons, .potter) small { display: none }
-  .offer { bottom: 0.4rem; left: calc(9.5rem - 50vw) }
+  .practice-button { bottom: 0.4rem; left: calc(9.5rem - 50vw) }
   .help { width: 46rem; max-width: 92vw; font-size: 0.875rem }
   .help li { margin-block: 0.2rem }
 }
 
 @media (max-width: 40rem), (max-height: 30rem) and (orientation: landscape) {
-  .tries { grid-template-areas: "gauge" "try" "ledger" "back" "buttons"; row-gap: 0.35rem }
+  .practice-panel { grid-template-areas: "gauge" "try" "ledger" "switches" "buttons"; row-gap: 0.35rem }
 }
 
 /* Where a whole review won't fit, the potter's words and the way on come right after the picture. */
@@ -269,9 +269,9 @@ h1 { margin: 0 auto 0 0; font-size: 1.6rem; font-weight: 600; font-style: italic
   .result, .spills { grid-row: 2 / 4 }
   .reshaping { display: contents }
   .reshaping .remark { grid-area: 1 / 1 / 2 / -2; margin-right: 6rem }
-  .ways-on { grid-area: 1 / -2; margin-left: -6.25rem }
-  .ways-on button { padding-inline: 0.5rem }
-  .ways-on button:not(.primary) { width: 5.75rem }
+  .next-pot-buttons { grid-area: 1 / -2; margin-left: -6.25rem }
+  .next-pot-buttons button { padding-inline: 0.5rem }
+  .next-pot-buttons button:not(.primary) { width: 5.75rem }
   .reshaping canvas { grid-area: 2 / -2; height: 6rem }
   .changes { grid-area: 3 / -2 }
   .finale { display: grid; grid-area: 1 / 1 / 2 / -1; grid-template-columns: auto 1fr 9rem; align-items: baseline; gap: 0 0.75rem }
@@ -287,7 +287,7 @@ h1 { margin: 0 auto 0 0; font-size: 1.6rem; font-weight: 600; font-style: italic
   .review { grid-template-columns: 1fr 12rem }
   .result { grid-area: 4 / 1 / 5 / -1 }
   .reshaping .remark { margin-right: 0 }
-  .ways-on { flex-direction: column-reverse; justify-content: start; gap: 0.25rem; margin-left: 0 }
-  .review .ways-on button { flex: none; width: auto; height: 2.5rem; min-height: 0 }
+  .next-pot-buttons { flex-direction: column-reverse; justify-content: start; gap: 0.25rem; margin-left: 0 }
+  .review .next-pot-buttons button { flex: none; width: auto; height: 2.5rem; min-height: 0 }
   .review:has(.finale) .spills { grid-column: 1 / -1 }
 }

@@ -5,12 +5,12 @@ import ./help { Help }
 import ./input/keys
 import ./input/pointers { Button }
 import ./play
+import ./practice_panel { PracticePanel }
 import ./review { Review }
 import ./rules/game { pot_count }
 import ./rules/hand { Hand }
 import ./sound
 import ./stage { Stage }
-import ./tries { Tries }
 
 // A press that's played among the ticks goes through these two, which give it its event's time.
 // play.stet has the few that need no time.
@@ -25,18 +25,18 @@ view Page() {
       keys.down(event)
     }
     on.keyup={keys.up(event)}
-    on.mousedown={if not play.is_pouring { keys.keep_focus() }}
+    on.mousedown={if play.is_in_review { keys.keep_focus() }}
     on.pointerdown={pointers.down(event)}
     on.pointerup={pointers.up(event)}
   >
     <Header/>
     <Stage/>
     if play.session.practice is some(practice) {
-      <Tries practice={practice}/>
-    } else if play.is_pouring {
-      <Controls/>
-    } else {
+      <PracticePanel practice={practice}/>
+    } else if play.is_in_review {
       <Review/>
+    } else {
+      <Controls/>
     }
   </main>
 }

@@ -7,7 +7,7 @@ import ./words
 
 pub view Controls() {
   // If Practice had the focus when a tilt took it away, it comes back with it.
-  var is_offer_focused = false
+  var is_practice_focused = false
 
   <section class="controls" aria-label="Pouring">
     <div class="potter">
@@ -27,10 +27,10 @@ pub view Controls() {
     <Ledger/>
     if play.game.spout_to_practice(play.game.glaze()) is not none {
       <Button
-        class="offer"
-        autofocus={@is_offer_focused}
-        on.focus={@is_offer_focused = true}
-        on.blur={@is_offer_focused = false}
+        class="practice-button"
+        autofocus={@is_practice_focused}
+        on.focus={@is_practice_focused = true}
+        on.blur={@is_practice_focused = false}
         on.press={play.begin_practice(play.game.glaze(), value)}
       >
         "Practice"

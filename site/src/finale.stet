@@ -24,7 +24,7 @@ pub view Finale() {
         "Your best is {play.best.value.with_commas()}."
       }
     </p>
-    <Button class="primary" disabled={not play.can_go_on} on.press={play.play_again()}>
+    <Button class="primary" disabled={not play.can_leave_review} on.press={play.play_again()}>
       <Icon name={icons.rotate_ccw}/> "Play again"
     </Button>
   </div>
@@ -36,7 +36,7 @@ pub view PotsToPractice() {
     for glaze in Glaze.all {
       <Button
         aria-label="Practice with the {glaze.title} pot"
-        disabled={not play.can_go_on}
+        disabled={not play.can_leave_review}
         on.press={play.begin_practice(glaze, value)}
       >
         {glaze.title}

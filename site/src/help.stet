@@ -34,7 +34,7 @@ pub view Help(on.close) {
         "try's net is its points less its spills."
       </li>
     </ul>
-    <div class="way-back">
+    <div class="help-footer">
       <Button class="primary" on.press={on.close()}>"Back to the tea"</Button>
     </div>
   </dialog.Dialog>

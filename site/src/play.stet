@@ -8,11 +8,13 @@ import ./rules/session { Session }
 pub var session = Session()
 pub var hand = Hand()
 pub var is_new_best = false
-pub var can_go_on = false
+
+// Whether the review that's open has been up for its second.
+pub var can_leave_review = false
 
 pub live best = storage.slot("best-score", 0)
 pub live game = @session.game
-pub live is_pouring = @session.is_practicing() or @game.round.stage != :over
+pub live is_in_review = not @session.is_practicing() and @game.round.stage == :over
 pub live is_waiting = @session.practice is some(practice) and practice.is_waiting()
 
 pub fn advance_to(frame_time: F64) { @hand.play_until(edit @session, frame_time) }
@@ -35,24 +37,24 @@ pub fn act_by_pointer(what: Act, event: PointerEvent) {
 }
 
 pub fn begin_practice(glaze: Glaze, event: PointerEvent) {
-  if not @is_pouring and not @can_go_on { return }
+  if @is_in_review and not @can_leave_review { return }
   act_by_pointer(:switch(:practice(glaze)), event)
 
   // A review that's come back to waits its second again.
-  @can_go_on = false
+  @can_leave_review = false
 }
 
 // Presses that need no time
 
 // No tea moves in a review, so the two ways out of one have no ticks to play first.
 pub fn next_pot() {
-  if not @can_go_on { return }
+  if not @can_leave_review { return }
   @session.next_pot()
   begin_pot()
 }
 
 pub fn play_again() {
-  if not @can_go_on { return }
+  if not @can_leave_review { return }
   @session.play_again()
   @is_new_best = false
   begin_pot()
@@ -60,7 +62,7 @@ pub fn play_again() {
 
 fn begin_pot() {
   @hand.let_go_until_pressed()
-  @can_go_on = false
+  @can_leave_review = false
 }
 
 // Opening the help or leaving the window isn't a move in a pour. It lets go as of the latest frame
@@ -71,10 +73,10 @@ pub fn let_go_until_repeat() { @hand.let_go_until_repeat() }
 
 // A round can end while the player is still tapping, and a review that's left is gone for good.
 task pause_on_review {
-  run while not @is_pouring
+  run while @is_in_review
 
   await sleep(1s)
-  @can_go_on = true
+  @can_leave_review = true
 }
 
 task keep_best_score {

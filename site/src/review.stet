@@ -121,11 +121,11 @@ view Reshaping(before: Spout, after: Spout, glaze: Glaze) {
         </div>
       }
     </dl>
-    <div class="ways-on">
-      <Button disabled={not play.can_go_on} on.press={play.begin_practice(glaze, value)}>
+    <div class="next-pot-buttons">
+      <Button disabled={not play.can_leave_review} on.press={play.begin_practice(glaze, value)}>
         "Practice"
       </Button>
-      <Button class="primary" disabled={not play.can_go_on} on.press={play.next_pot()}>
+      <Button class="primary" disabled={not play.can_leave_review} on.press={play.next_pot()}>
         "Try the {glaze.title} pot" <Icon name={icons.arrow_right}/>
       </Button>
     </div>

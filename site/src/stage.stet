@@ -26,12 +26,12 @@ fn run(canvas: HTMLCanvasElement) {
     // The test's camera stays where it was left.
     if play.session.is_practicing() { continue }
     step = if is_calm { 1.0 } else { seconds / pull_back_seconds }
-    pull_back = (pull_back + (if play.is_pouring { -step } else { step })).clamp(0.0, 1.0)
+    pull_back = (pull_back + (if play.is_in_review { step } else { -step })).clamp(0.0, 1.0)
   }
 }
 
 pub view Stage() {
-  <Holdable class={if play.is_pouring { "stage grip" } else { "stage" }}>
+  <Holdable class={if play.is_in_review { "stage" } else { "stage grip" }}>
     <canvas
       id="scene"
       role="img"

@@ -6,7 +6,7 @@ import ../sound
 
 pub fn down(event: KeyEvent) {
   sound.wake()
-  if play.is_pouring { down_at_table(event) } else { down_in_review(event) }
+  if play.is_in_review { down_in_review(event) } else { down_at_table(event) }
 }
 
 pub fn up(event: KeyEvent) {
@@ -43,7 +43,7 @@ fn down_in_review(event: KeyEvent) {
   if focused_button() is not none or event.shift { return }
   match event.key {
     // Space would scroll too, if it's still held from the pour or is tapped late.
-    " " if event.repeat or not play.can_go_on => event.prevent_default()
+    " " if event.repeat or not play.can_leave_review => event.prevent_default()
     "Enter" if not event.repeat and play.game.is_between_pots() => play.next_pot()
     else => {}
   }

@@ -24,9 +24,11 @@ test "the page fits a phone either way up, with the button in reach" {
 // Practice
 
 fn expect_practice_in_view(tab: BrowserTab, screen: Screen) {
-  parts = css("header, #scene, .gauge, .try :is(p, li), .ledger, .tries button")
+  parts = css("header, #scene, .gauge, .try :is(p, li), .ledger, .practice-panel button")
   expect are_in_view(tab, screen, [parts])
-  expect not tab.overflows_horizontally(css("html, .gauge p, .try p, .try ul, .tries button"))
+  expect not tab.overflows_horizontally(
+    css("html, .gauge p, .try p, .try ul, .practice-panel button")
+  )
 }
 
 test "on a phone, a finger can play three tries, with everything in view and a picture that stays put" {
@@ -87,7 +89,7 @@ test "on a phone, the rough round's review opens on the picture, the potter's wo
 }
 
 fn expect_essentials_in_view(tab: BrowserTab, screen: Screen) {
-  essentials = css("header, #scene, .remark, .ways-on button, .finale :is(h2, button)")
+  essentials = css("header, #scene, .remark, .next-pot-buttons button, .finale :is(h2, button)")
   expect are_in_view(tab, screen, [essentials])
   expect not tab.overflows_horizontally(css("html"))
 }

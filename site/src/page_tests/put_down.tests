@@ -15,7 +15,7 @@ fn after_pours(presses: [Duration]) -> BrowserTab {
   tab
 }
 
-fn is_offered(tab: BrowserTab) -> Bool {
+fn offers_put_down(tab: BrowserTab) -> Bool {
   has_button = tab.is_visible("Put it down")
   expect has_button == (remark(tab) == past_saving)
   has_button
@@ -35,19 +35,19 @@ fn expect_d_to_do_nothing(tab: BrowserTab) {
 test "after two bad cups the pot can be put down, and the next one starts afresh" {
   set_time_limit(2m)
   tab = after_pours([2800ms])
-  expect ledger(tab).cloth == 208 and not is_offered(tab)
+  expect ledger(tab).cloth == 208 and not offers_put_down(tab)
   expect_d_to_do_nothing(tab)
   pour(tab, 2800ms)
-  expect ledger(tab).cloth == 400 and is_offered(tab)
+  expect ledger(tab).cloth == 400 and offers_put_down(tab)
 
   tab.click("Put it down")
   expect cups(tab) == ["0 82 short", "78 16 short", "0 Empty", "0 Empty", "0 Empty"]
   expect spills(tab) == [32, 0, 368, 0] and numbers(tab, ".sum dd") == [78, -400, 0]
-  expect tab.is_visible("0° → 6°") and not is_offered(tab)
+  expect tab.is_visible("0° → 6°") and not offers_put_down(tab)
   wait(1s)
   expect_d_to_do_nothing(tab)
   tab.click("Try the Celadon pot")
-  expect ledger(tab) == full_pot and not is_offered(tab)
+  expect ledger(tab) == full_pot and not offers_put_down(tab)
 }
 
 test "D puts it down too, and a cup that was being poured gets its verdict and points" {
@@ -55,7 +55,7 @@ test "D puts it down too, and a cup that was being poured gets its verdict and p
   tab = after_pours([2800ms, 2800ms])
   hold_space(tab, 1850ms)
   wait(4s)
-  expect is_offered(tab)
+  expect offers_put_down(tab)
   tab.press(each("d", "shift+d"))
   expect cups(tab)[2..] == ["14 48 short", "0 Empty", "0 Empty"]
   expect spills(tab) == [45, 0, 368, 0] and numbers(tab, ".sum dd") == [92, -413, 0]
@@ -65,12 +65,12 @@ test "it's offered when the cloth just equals what could be earned, and not a dr
   set_time_limit(2m)
   level = after_pours([2850ms, 2700ms])
   expect numbers(level, ".served b") == [0, 84] and ledger(level).cloth == 384
-  expect is_offered(level)
+  expect offers_put_down(level)
   level.close()
 
   one_under = after_pours([2900ms, 2675ms])
   expect numbers(one_under, ".served b") == [0, 88] and ledger(one_under).cloth == 387
-  expect not is_offered(one_under)
+  expect not offers_put_down(one_under)
   expect_d_to_do_nothing(one_under)
 }
 
@@ -95,7 +95,7 @@ test "the offer can be ignored, and the pot then pours as it always did" {
   tab = after_pours([2800ms])
   for _ in 0..3 {
     pour(tab, 2800ms)
-    expect is_offered(tab)
+    expect offers_put_down(tab)
   }
 
   pour(tab, 2800ms)
@@ -107,10 +107,10 @@ test "practice doesn't offer it" {
   tab = open_game()
   tab.click("Practice")
   hold_space(tab, 9s)
-  expect ledger(tab).cloth > 500 and not is_offered(tab)
+  expect ledger(tab).cloth > 500 and not offers_put_down(tab)
   tab.press("right")
   wait(4s)
-  expect not is_offered(tab)
+  expect not offers_put_down(tab)
   expect_d_to_do_nothing(tab)
 }
 
@@ -137,7 +137,7 @@ test "in mid-pour, the review opens at once with the air's tea landed, and its f
   tab = open_game()
   tab.key_down("d")
   tab.key_down("space")
-  expect becomes_true(10s, () => is_offered(tab))
+  expect becomes_true(10s, () => offers_put_down(tab))
 
   // A D that's still held from before doesn't press it, and nor does the browser's own shortcut.
   tab.key_repeat("d")
@@ -159,8 +159,8 @@ const fixtures = "header, #scene, .scorecard, .ledger, .buttons button"
 
 fn places(tab: BrowserTab) -> List<BoundingBox> { tab.bounding_boxes(css(fixtures)) }
 
-fn expect_offer_in_view(tab: BrowserTab, screen: Screen) {
-  expect is_offered(tab)
+fn expect_put_down_in_view(tab: BrowserTab, screen: Screen) {
+  expect offers_put_down(tab)
   expect are_in_view(tab, screen, [css(fixtures), css(".remark"), "Put it down"])
   expect not tab.overflows_horizontally(css("html, .potter, .potter button"))
 }
@@ -174,16 +174,16 @@ test "on a phone, a finger can put a pot down, and the button moves nothing when
     hold_button(tab, 2800ms)
     tab.tap("Move on")
     wait(4s)
-    expect is_offered(tab) == is_lost and places(tab) == before
+    expect offers_put_down(tab) == is_lost and places(tab) == before
   }
 
-  expect_offer_in_view(tab, screen)
+  expect_put_down_in_view(tab, screen)
   tab.tap("Put it down")
   expect cups(tab) == ["0 82 short", "78 16 short", "0 Empty", "0 Empty", "0 Empty"]
   expect spills(tab) == [32, 0, 368, 0] and tab.is_visible("0° → 6°")
   wait(1s)
   tab.tap("Try the Celadon pot")
-  expect ledger(tab).pot == 1850 and not is_offered(tab)
+  expect ledger(tab).pot == 1850 and not offers_put_down(tab)
 }
 
 // These are on both sides of each size at which the controls' layout changes.
@@ -207,7 +207,7 @@ test "in any window, the button is in view, off the picture, and moves nothing" 
   pour(tab, 9s)
   for index, screen in screens {
     tab.resize(screen.width, screen.height)
-    expect_offer_in_view(tab, screen)
+    expect_put_down_in_view(tab, screen)
     expect places(tab) == before[index]
   }
 }

@@ -110,7 +110,7 @@ pub fn Game.spout_to_practice(self, glaze: Glaze) -> Spout? {
     return if glaze == @next_glaze() { @next_spout() } else { none }
   }
 
-  if glaze == @glaze() and @round.is_ready() { @round.pot.spout } else { none }
+  if glaze == @glaze() and @round.is_upright_and_full() { @round.pot.spout } else { none }
 }
 
 // Does nothing in the middle of a round, or after the last.

@@ -91,7 +91,7 @@ pub fn Practice.has_next_cup(self) -> Bool {
 }
 
 // A try's figures stay up for a second, so that a late press can't skip them.
-pub fn Practice.can_go_on(self) -> Bool {
+pub fn Practice.can_go_to_next_cup(self) -> Bool {
   claim result
     == (@verdict is some(verdict)
       and verdict.ticks_ago >= 120
@@ -144,14 +144,14 @@ pub fn Practice.serve(edit self) { @round.serve() }
 // This plays the ticks that the test has between two cups, from the verdict on, so it doesn't
 // matter how long the potter waited. They're played at once, so that the next press counts in full.
 pub fn Practice.next_cup(edit self) {
-  claim if old @can_go_on() {
+  claim if old @can_go_to_next_cup() {
     identical(@arrival, @round) and @verdict is none
   } else {
     identical(self, old self)
   }
 
   verdict = @verdict else return
-  if not @can_go_on() { return }
+  if not @can_go_to_next_cup() { return }
 
   var next = copy verdict.round
   while next.stage is :admiring(_) | :moving(_) { next.tick(false) }

@@ -172,7 +172,7 @@ test "whatever is thrown away, the tea is what the presses that were kept would 
         kept = [[]]
       }
       :next_cup => {
-        if practice.can_go_on() { kept.push([]) }
+        if practice.can_go_to_next_cup() { kept.push([]) }
         practice.next_cup()
       }
       else => for press in presses_of(move) {

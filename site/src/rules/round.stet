@@ -43,15 +43,15 @@ pub fn Round.new(spout: Spout, take cups: List<Cup>) -> Round {
     and result.tea.air.is_empty()
     and result.tea.cloth.stains.is_empty()
   claim identical(result.tea.cups, old cups) and result.cup_index == 0
-  claim result.stage == :pouring and result.is_ready()
+  claim result.stage == :pouring and result.is_upright_and_full()
 
   Round { pot: Pot(spout, cups[0].x - standoff), tea: Tea(pot_drops, cups) }
 }
 
 pub fn Round.cup(self) -> Cup { @tea.cups[@cup_index] }
 
-// Whether the pot is upright and at rest, and no tea has left it.
-pub fn Round.is_ready(self) -> Bool {
+// Whether the pot rests upright and no tea has left it, which is when it can be practiced with.
+pub fn Round.is_upright_and_full(self) -> Bool {
   @pot.tilt == 0.0 and @pot.has_stopped() and @tea.in_pot == pot_drops
 }
 
@@ -179,6 +179,7 @@ pub fn Round.forecast(self) -> Int {
   future.tea.cups[@cup_index].drops
 }
 
+// Whether no tea is on its way. The pot may be tilted, and have any amount left.
 pub fn Round.is_still(self) -> Bool { @pot.has_stopped() and @tea.air.is_empty() }
 
 // How far the drops that have clung since `earlier` exceed the lip's share of those that were

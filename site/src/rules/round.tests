@@ -284,7 +284,7 @@ test "however far any spout is tipped at any cup, no tea goes near the cup befor
   }
 }
 
-test "with every spout, a tilt that pours nothing leaves the pot ready again, and it stays so" {
+test "with every spout, a tilt that pours nothing leaves the pot upright and full, and it stays so" {
   set_time_limit(2m)
   for spout in every_spout() {
     for held in [0, 1, 10, 30, 40, 45, 50, 60] {
@@ -292,8 +292,8 @@ test "with every spout, a tilt that pours nothing leaves the pot ready again, an
       run(edit round, true, held)
       for _ in 0..120 {
         round.tick(false)
-        expect round.is_ready() or not has_settled
-        has_settled = round.is_ready()
+        expect round.is_upright_and_full() or not has_settled
+        has_settled = round.is_upright_and_full()
       }
 
       expect has_settled == (round.tea.in_pot == 1850) and (has_settled or held > 10)

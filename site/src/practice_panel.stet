@@ -10,18 +10,18 @@ import ./rules/practice { Practice }
 import ./rules/score { cup_points }
 import ./words
 
-pub view Tries(practice: Practice) {
+pub view PracticePanel(practice: Practice) {
   // After a button that begins a try, the focus goes back to where Enter pours.
   fn press(act: Act, event: PointerEvent) {
     play.act_by_pointer(act, event)
     Window.focus("pour")
   }
 
-  <section class="controls tries" aria-label="Practicing">
+  <section class="controls practice-panel" aria-label="Practicing">
     <Gauge reading={gauge.read(practice.round)}/>
     <Try practice={practice}/>
     <Ledger/>
-    <div class="ways-back">
+    <div class="practice-switches">
       <Button on.press={press(:switch(:again), value)}>"Again"</Button>
       <Button on.press={press(:switch(:start_over), value)}>"Start over"</Button>
       <Button on.press={play.act_by_pointer(:switch(:back_to_test), value)}>
@@ -33,7 +33,7 @@ pub view Tries(practice: Practice) {
       if not practice.is_waiting() {
         <MoveOn/>
       } else if practice.has_next_cup() {
-        <Button disabled={not practice.can_go_on()} on.press={press(:next_cup, value)}>
+        <Button disabled={not practice.can_go_to_next_cup()} on.press={press(:next_cup, value)}>
           "Next cup" <Icon name={icons.arrow_right}/>
         </Button>
       } else {
