@@ -122,13 +122,8 @@ pub fn Game.next_pot(edit self) {
     identical(self, old self)
   }
 
-  // The player gets the spout that the review showed, with a full pot and a clean cloth.
-  claim if old @is_between_pots() {
-    @round.pot.spout == old @next_spout()
-      and @round.tea.in_pot == 1850
-      and @round.tea.cloth.stains.is_empty()
-  }
-
+  // The player gets the spout that the review showed, in a new round, which has a full pot and a
+  // clean cloth.
   claim if old @is_between_pots() {
     identical(@round, Round(old @next_spout(), cups_for(old @next_glaze())))
   }

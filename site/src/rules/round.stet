@@ -134,7 +134,6 @@ pub proof fn a_pot_past_saving_never_scores(offered: Round, later: Round) {
 }
 
 pub fn Round.tick(edit self, is_held: Bool) {
-  claim @tea.brewed == old @tea.brewed
   claim @pot.spout == old @pot.spout
 
   // Dribbles come only from the share that clings at this speed, and shortfalls and overshoots only

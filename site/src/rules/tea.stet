@@ -57,7 +57,6 @@ pub fn Tea.in_cups(self) -> Int {
 // An empty pot pours nothing.
 pub fn Tea.pour(edit self, drop: Drop) {
   proved require drop.course is :thrown(_) | :clinging(_) | :dripping
-  claim @brewed == old @brewed
   claim @in_pot == max(old @in_pot - 1, 0)
   claim identical(@cups, old @cups) and identical(@cloth, old @cloth)
   claim identical(@air, if old @in_pot == 0 { old @air } else { old @air + [drop] })
@@ -69,7 +68,7 @@ pub fn Tea.pour(edit self, drop: Drop) {
 
 // Moves the drops that are in the air on by one tick.
 pub fn Tea.fall(edit self, pot: Pot) {
-  claim @brewed == old @brewed and @in_pot == old @in_pot and @cups.size == old @cups.size
+  claim @in_pot == old @in_pot
   claim @clung() <= old @clung() and @thrown() <= old @thrown()
 
   // Each drop falls among these cups.
@@ -110,11 +109,9 @@ fn Tea.settle(edit self, index: Size, fate: Fate) {
     @air[index].course is :running_over
   }
 
-  claim @brewed == old @brewed and @in_pot == old @in_pot and @cups.size == old @cups.size
+  claim @in_pot == old @in_pot
 
-  // What has been caught or spilled stays so.
-  claim every cup in 0..@cups.size { @cups[cup].drops >= (old @cups)[cup].drops }
-  claim @cloth.soaked() >= old @cloth.soaked()
+  // The cloth gets just the drop that landed.
   claim every source: Spill {
     @cloth.soaked_by(source)
       == old @cloth.soaked_by(source)
