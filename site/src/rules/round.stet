@@ -55,6 +55,9 @@ pub fn Round.is_upright_and_full(self) -> Bool {
   @pot.tilt == 0.0 and @pot.has_stopped() and @tea.in_pot == pot_drops
 }
 
+// Whether no tea is on its way. The pot may be tilted, and have any amount left.
+pub fn Round.is_still(self) -> Bool { @pot.has_stopped() and @tea.air.is_empty() }
+
 // How many drops have left the pot at this cup, wherever they ended up.
 pub fn Round.poured_here(self) -> Int { @in_pot_on_arrival - @tea.in_pot }
 
@@ -83,6 +86,130 @@ pub fn Round.serve(edit self) {
 
   if @can_serve() { @stage = :settling }
 }
+
+// The tick
+
+pub fn Round.tick(edit self, is_held: Bool) {
+  claim @pot.spout == old @pot.spout
+
+  // Dribbles come only from the share that clings at this speed, and shortfalls and overshoots only
+  // from the rest.
+  claim @excess_clung(old self) <= 0 and @excess_thrown(old self) <= 0
+
+  // A cup is finished just when the pot is empty, or the player has let go with it near or over its
+  // line.
+  claim if old @stage == :pouring {
+    is_finished = @tea.in_pot == 0 or (not is_held and @cup().drops >= @cup().line - 5)
+    @stage == (if is_finished { :settling } else { :pouring })
+  }
+
+  // It isn't judged while any tea is in the air.
+  claim if old @stage == :settling and @stage != :settling { @tea.air.is_empty() }
+
+  // The page goes on ticking behind a review, whose figures mustn't change.
+  claim if old @stage == :over { @stage == :over and identical(@tea, old @tea) }
+
+  @pot.swing(is_held and @stage == :pouring, @tea.in_pot)
+
+  // A pot that was put down in mid-pour still has tea at its lip, and keeps it.
+  if @stage == :over { return }
+  @release_drops()
+  @tea.fall(@pot)
+  @stage = @next_stage(is_held)
+  if @stage is :moving(ticks) { @carry_pot(ticks) }
+}
+
+fn Round.next_stage(self, is_held: Bool) -> Stage {
+  is_pot_empty = @tea.in_pot == 0
+  match @stage {
+    :pouring if is_pot_empty or (is_filled(@cup()) and not is_held) => :settling
+    :settling if @is_still() => :admiring(0)
+    :admiring(ticks) if ticks < admiring_ticks => :admiring(ticks + 1)
+    :admiring(_) if is_pot_empty or @cup_index == @tea.cups.size - 1 => :over
+    :admiring(_) => :moving(0)
+    :moving(ticks) => :moving(ticks + 1)
+    else => @stage
+  }
+}
+
+fn Round.carry_pot(edit self, ticks: Int) {
+  proved require @stage is :moving(_)
+
+  (from, to) = (@cup().x, @tea.cups[@cup_index + 1].x)
+  share = F64(ticks) / F64(moving_ticks)
+  @pot.x = from + (to - from) * share * share * (3.0 - 2.0 * share) - standoff
+  if ticks == moving_ticks {
+    @cup_index += 1
+    @in_pot_on_arrival = @tea.in_pot
+    @stage = :pouring
+  }
+}
+
+// A tick in which the potter waits at a served cup, and only lets the pot swing upright.
+pub fn Round.linger(edit self) {
+  claim identical(@tea, old @tea) and @stage == old @stage and @cup_index == old @cup_index
+  claim @pot.spout == old @pot.spout
+
+  @pot.swing(false, @tea.in_pot)
+}
+
+// How many drops the cup would end up with, if the button were let go now.
+pub fn Round.forecast(self) -> Int {
+  var future = copy self
+  while not future.is_still() { future.tick(false) }
+  future.tea.cups[@cup_index].drops
+}
+
+// The share that clings
+
+// Sends one tick's tea over the lip.
+fn Round.release_drops(edit self) {
+  claim identical(@pot, old @pot) and @stage == old @stage
+
+  // Just the lip's share of it clings, and the rest is thrown.
+  claim @excess_clung(old self) == 0 and @excess_thrown(old self) == 0
+
+  @drops_due += @pot.drops_a_second() * tick_seconds
+  while @drops_due >= 1.0 {
+    invariant @tea.keeps(old @tea) and identical(@pot, old @pot)
+    invariant @excess_clung(old self) == 0 and @excess_thrown(old self) == 0
+
+    @drops_due -= 1.0
+    if @tea.in_pot > 0 { @release_drop() }
+  }
+}
+
+// Clinging drops are spread evenly among the others, in the share that the lip decides.
+fn Round.release_drop(edit self) {
+  // A thrown drop is short or over by the cup that's being filled.
+  claim every drop in @tea.air[(old @tea.air.size)..] {
+    if drop.course is :thrown(cup_x) { identical(cup_x, @cup().x) }
+  }
+
+  @cling_due += @pot.cling_percent()
+  number = @tea.brewed - @tea.in_pot
+  if @cling_due >= 100 {
+    @cling_due -= 100
+    @tea.pour(clinging_to(@pot, number))
+  } else {
+    @tea.pour(thrown_from(@pot, number, @cup().x))
+  }
+}
+
+// How far the drops that have clung since `earlier` exceed the lip's share of those that were
+// poured, in hundredths of a drop. The fraction that's carried to the next drop counts as having
+// clung.
+spec fn Round.excess_clung(self, earlier: Round) -> Int {
+  share = (earlier.tea.in_pot - @tea.in_pot) * @pot.spout.cling_percent(@pot.speed())
+  100 * (@tea.clung() - earlier.tea.clung()) + (@cling_due - earlier.cling_due) - share
+}
+
+spec fn Round.excess_thrown(self, earlier: Round) -> Int {
+  rest = (earlier.tea.in_pot - @tea.in_pot) * (100 - @pot.spout.cling_percent(@pot.speed()))
+  100 * (@tea.thrown() - earlier.tea.thrown()) - (@cling_due - earlier.cling_due) - rest
+}
+
+// Putting a pot down
 
 // Whether the pot is past saving, and still has a cup with no verdict.
 pub fn Round.can_put_down(self) -> Bool {
@@ -130,126 +257,5 @@ pub proof fn a_pot_past_saving_never_scores(offered: Round, later: Round) {
   if later.follows(offered) {
     cloth.a_cloth_never_dries(offered.tea.cloth, later.tea.cloth)
     score.each_further_cup_adds_at_most_100(offered.served(), later.served())
-  }
-}
-
-pub fn Round.tick(edit self, is_held: Bool) {
-  claim @pot.spout == old @pot.spout
-
-  // Dribbles come only from the share that clings at this speed, and shortfalls and overshoots only
-  // from the rest.
-  claim @excess_clung(old self) <= 0 and @excess_thrown(old self) <= 0
-
-  // A cup is finished just when the pot is empty, or the player has let go with it near or over its
-  // line.
-  claim if old @stage == :pouring {
-    is_finished = @tea.in_pot == 0 or (not is_held and @cup().drops >= @cup().line - 5)
-    @stage == (if is_finished { :settling } else { :pouring })
-  }
-
-  // It isn't judged while any tea is in the air.
-  claim if old @stage == :settling and @stage != :settling { @tea.air.is_empty() }
-
-  // The page goes on ticking behind a review, whose figures mustn't change.
-  claim if old @stage == :over { @stage == :over and identical(@tea, old @tea) }
-
-  @pot.swing(is_held and @stage == :pouring, @tea.in_pot)
-
-  // A pot that was put down in mid-pour still has tea at its lip, and keeps it.
-  if @stage == :over { return }
-  @release_drops()
-  @tea.fall(@pot)
-  @stage = @next_stage(is_held)
-  if @stage is :moving(ticks) { @carry_pot(ticks) }
-}
-
-// A tick in which the potter waits at a served cup, and only lets the pot swing upright.
-pub fn Round.linger(edit self) {
-  claim identical(@tea, old @tea) and @stage == old @stage and @cup_index == old @cup_index
-  claim @pot.spout == old @pot.spout
-
-  @pot.swing(false, @tea.in_pot)
-}
-
-// How many drops the cup would end up with, if the button were let go now.
-pub fn Round.forecast(self) -> Int {
-  var future = copy self
-  while not future.is_still() { future.tick(false) }
-  future.tea.cups[@cup_index].drops
-}
-
-// Whether no tea is on its way. The pot may be tilted, and have any amount left.
-pub fn Round.is_still(self) -> Bool { @pot.has_stopped() and @tea.air.is_empty() }
-
-// How far the drops that have clung since `earlier` exceed the lip's share of those that were
-// poured, in hundredths of a drop. The fraction that's carried to the next drop counts as having
-// clung.
-spec fn Round.excess_clung(self, earlier: Round) -> Int {
-  share = (earlier.tea.in_pot - @tea.in_pot) * @pot.spout.cling_percent(@pot.speed())
-  100 * (@tea.clung() - earlier.tea.clung()) + (@cling_due - earlier.cling_due) - share
-}
-
-spec fn Round.excess_thrown(self, earlier: Round) -> Int {
-  rest = (earlier.tea.in_pot - @tea.in_pot) * (100 - @pot.spout.cling_percent(@pot.speed()))
-  100 * (@tea.thrown() - earlier.tea.thrown()) - (@cling_due - earlier.cling_due) - rest
-}
-
-// Sends one tick's tea over the lip.
-fn Round.release_drops(edit self) {
-  claim identical(@pot, old @pot) and @stage == old @stage
-
-  // Just the lip's share of it clings, and the rest is thrown.
-  claim @excess_clung(old self) == 0 and @excess_thrown(old self) == 0
-
-  @drops_due += @pot.drops_a_second() * tick_seconds
-  while @drops_due >= 1.0 {
-    invariant @tea.keeps(old @tea) and identical(@pot, old @pot)
-    invariant @excess_clung(old self) == 0 and @excess_thrown(old self) == 0
-
-    @drops_due -= 1.0
-    if @tea.in_pot > 0 { @release_drop() }
-  }
-}
-
-// Clinging drops are spread evenly among the others, in the share that the lip decides.
-fn Round.release_drop(edit self) {
-  // A thrown drop is short or over by the cup that's being filled.
-  claim every drop in @tea.air[(old @tea.air.size)..] {
-    if drop.course is :thrown(cup_x) { identical(cup_x, @cup().x) }
-  }
-
-  @cling_due += @pot.cling_percent()
-  number = @tea.brewed - @tea.in_pot
-  if @cling_due >= 100 {
-    @cling_due -= 100
-    @tea.pour(clinging_to(@pot, number))
-  } else {
-    @tea.pour(thrown_from(@pot, number, @cup().x))
-  }
-}
-
-fn Round.next_stage(self, is_held: Bool) -> Stage {
-  is_pot_empty = @tea.in_pot == 0
-  match @stage {
-    :pouring if is_pot_empty or (is_filled(@cup()) and not is_held) => :settling
-    :settling if @is_still() => :admiring(0)
-    :admiring(ticks) if ticks < admiring_ticks => :admiring(ticks + 1)
-    :admiring(_) if is_pot_empty or @cup_index == @tea.cups.size - 1 => :over
-    :admiring(_) => :moving(0)
-    :moving(ticks) => :moving(ticks + 1)
-    else => @stage
-  }
-}
-
-fn Round.carry_pot(edit self, ticks: Int) {
-  proved require @stage is :moving(_)
-
-  (from, to) = (@cup().x, @tea.cups[@cup_index + 1].x)
-  share = F64(ticks) / F64(moving_ticks)
-  @pot.x = from + (to - from) * share * share * (3.0 - 2.0 * share) - standoff
-  if ticks == moving_ticks {
-    @cup_index += 1
-    @in_pot_on_arrival = @tea.in_pot
-    @stage = :pouring
   }
 }

@@ -51,6 +51,23 @@ test "a pot isn't still while its swing would bring more tea to the lip" {
   expect early_cases > 0
 }
 
+test "with every spout, a tilt that pours nothing leaves the pot upright and full, and it stays so" {
+  set_time_limit(2m)
+  for spout in every_spout() {
+    for held in [0, 1, 10, 30, 40, 45, 50, 60] {
+      var round = Round(spout, cups_for(:cobalt)), has_settled = false
+      run(edit round, true, held)
+      for _ in 0..120 {
+        round.tick(false)
+        expect round.is_upright_and_full() or not has_settled
+        has_settled = round.is_upright_and_full()
+      }
+
+      expect has_settled == (round.tea.in_pot == 1850) and (has_settled or held > 10)
+    }
+  }
+}
+
 test "a slow stream all goes on the cloth, and a fast one overshoots" {
   var slow = first_round(), fast = first_round()
   hold_and_let_go(edit slow, 70)
@@ -280,23 +297,6 @@ test "however far any spout is tipped at any cup, no tea goes near the cup befor
           expect round.tea.air.all(drop => drop.at.x > served.x + served.style.mouth + 10.0)
         }
       }
-    }
-  }
-}
-
-test "with every spout, a tilt that pours nothing leaves the pot upright and full, and it stays so" {
-  set_time_limit(2m)
-  for spout in every_spout() {
-    for held in [0, 1, 10, 30, 40, 45, 50, 60] {
-      var round = Round(spout, cups_for(:cobalt)), has_settled = false
-      run(edit round, true, held)
-      for _ in 0..120 {
-        round.tick(false)
-        expect round.is_upright_and_full() or not has_settled
-        has_settled = round.is_upright_and_full()
-      }
-
-      expect has_settled == (round.tea.in_pot == 1850) and (has_settled or held > 10)
     }
   }
 }
