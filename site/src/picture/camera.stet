@@ -1,6 +1,7 @@
 // Which part of the scene shows on the canvas.
 import ../rules/round { Round }
 import ../rules/vector { Vector }
+import ./paint { label_height }
 
 // `corner` is the point of the scene at the canvas's top left, and `zoom` is pixels to a unit.
 // `tag_lines` is how many lines of tags go under the table.
@@ -9,6 +10,16 @@ pub data Camera { corner: Vector, zoom: F64, pixels: Vector, tag_lines: Int = 2 
 pub fn Camera.size(self) -> Vector { @pixels / @zoom }
 
 pub fn Camera.to_pixels(self, point: Vector) -> Vector { (point - @corner) * @zoom }
+
+// Tags hang in lines from this depth under the tabletop, just past the table's front edge. The
+// depth is in the scene's units. A line is in pixels, and has a label with a little space round it.
+const tag_depth = 44.0
+pub const tag_line_height = label_height + 3.0
+
+// The middle of a tag on the first line, in pixels. Its top is one pixel clear of `tag_depth`.
+pub fn Camera.tag_center(self, x: F64) -> Vector {
+  @to_pixels(Vector(x, tag_depth)) + Vector(0.0, 1.0 + label_height / 2.0)
+}
 
 // The least that has to show while pouring, and how much of that is below the tabletop.
 const close_size = Vector { x: 510.0, y: 570.0 }
@@ -22,25 +33,32 @@ fn following_pot(round: Round, pixels: Vector) -> Camera {
   Camera { corner: Vector(left, drape_height - size.y), zoom, pixels }
 }
 
-// In a small picture, this raises the table until both lines of tags show. They end 50 pixels below
-// a point that's 44 under the tabletop, and raising it shrinks the drape.
+// In a small picture, this raises the table until both lines of tags show. Raising it shrinks the
+// drape too, so it has to rise by a little more than what's missing.
 pub fn close_up(round: Round, pixels: Vector) -> Camera {
-  room = drape_height - 44.0
-  rise = max(50.0 - room * following_pot(round, pixels).zoom, 0.0) / (1.0 - room / close_size.y)
+  room = drape_height - tag_depth
+  missing = max(2.0 * tag_line_height - room * following_pot(round, pixels).zoom, 0.0)
+  rise = missing / (1.0 - room / close_size.y)
   Camera { ..following_pot(round, pixels - Vector(0.0, rise)), pixels }
 }
 
-// Tags start this far below the tabletop, and the rack's pots end this far above it.
-const tag_depth = 40.0
+// The rack's pots end this far above the tabletop.
 const rack_height = 306.0
+
+// However wide the canvas is, a review shows the whole drape, the rack and a strip of wall over it.
+const least_overview_height = drape_height + rack_height + 17.0
+
+// A review counts its room for tags from a little above where they hang, and adds a margin in
+// pixels. That makes up the difference, and keeps the last line off the picture's edge.
+const tag_room_depth = tag_depth - 4.0
+const tag_room_margin = 12.0
 
 // Below this zoom, each pot's points go above it, and take this many pixels.
 pub const small_zoom = 0.5
-const points_room = 26.0
+pub const points_room = label_height + 4.0
 
 // A picture that's narrower than this has no room for two kinds of tag on one line.
 const narrow_width = 480.0
-pub const tag_line_height = 25.0
 
 // Where the row begins and ends, with a margin for its stains.
 pub fn row_ends(round: Round) -> (F64, F64) {
@@ -53,14 +71,16 @@ pub fn overview(round: Round, pixels: Vector) -> Camera {
   (left, right) = row_ends(round)
   width = right - left
   tag_lines = if pixels.x < narrow_width { 4 } else { 2 }
-  (height, tag_room) = (tag_depth + rack_height, 12.0 + tag_line_height * F64(tag_lines))
-  var zoom = min(min(pixels.x / width, pixels.y / 435.0), (pixels.y - tag_room) / height)
+  tag_room = tag_room_margin + tag_line_height * F64(tag_lines)
+  height = tag_room_depth + rack_height
+  whole_scene = min(pixels.x / width, pixels.y / least_overview_height)
+  var zoom = min(whole_scene, (pixels.y - tag_room) / height)
   if zoom < small_zoom {
     zoom = min(zoom, (pixels.y - tag_room - points_room) / height)
   }
 
   size = pixels / zoom
-  below = max(drape_height, tag_depth + tag_room / zoom)
+  below = max(drape_height, tag_room_depth + tag_room / zoom)
   Camera { corner: Vector(left - (size.x - width) / 2.0, below - size.y), zoom, pixels, tag_lines }
 }
 

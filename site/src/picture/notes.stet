@@ -8,7 +8,7 @@ import ../rules/score { is_on_the_line }
 import ../rules/vector { Vector }
 import ../words
 import ./camera { Camera, tag_line_height }
-import ./paint { Pen, label, label_width }
+import ./paint { Pen, label, label_height, label_width }
 import ./spacing { Span }
 
 pub fn draw(pen: Pen, shot: Camera, round: Round) {
@@ -25,7 +25,7 @@ pub fn draw(pen: Pen, shot: Camera, round: Round) {
 fn has_room_for_words(shot: Camera) -> Bool { shot.zoom > 0.75 }
 
 fn draw_verdict(pen: Pen, shot: Camera, cup: Cup) {
-  at = shot.to_pixels(Vector(cup.x, cup.rim_y())) - Vector(0.0, 22.0)
+  at = shot.to_pixels(Vector(cup.x, cup.rim_y())) - Vector(0.0, label_height)
   label(pen, words.verdict(cup), at, if is_on_the_line(cup) { "#ffcf70" } else { "#f6efdf" })
 }
 
@@ -112,8 +112,7 @@ fn edges(shot: Camera, round: Round) -> (Int, Int) {
 // Where a tag would hang if it were the only one.
 fn pill_for(tag: Tag, shot: Camera, has_words: Bool, width_of: fn(Str) -> F64) -> Pill {
   text = if has_words { "{tag.drops} {words.name_of(tag.source).text}" } else { "{tag.drops}" }
-  center = shot.to_pixels(Vector(tag.x, 44.0)) + Vector(0.0, 12.0)
-  Pill { source: tag.source, text, center, width: width_of(text) }
+  Pill { source: tag.source, text, center: shot.tag_center(tag.x), width: width_of(text) }
 }
 
 // The pixels that a pill touches, and one more on each side.

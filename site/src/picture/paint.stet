@@ -57,10 +57,13 @@ pub fn stroke(pen: Pen, width: F64, color: Str) {
   pen.stroke()
 }
 
+// In pixels, at any zoom.
+pub const label_height = 22.0
+
 // Dark words on a colored pill. The pen should be in pixels, so that they're always legible.
 pub fn label(pen: Pen, text: Str, center: Vector, color: Str) {
-  size = Vector(label_width(pen, text), 22.0)
-  fill_box(pen, center - size / 2.0, size, 11.0, color)
+  size = Vector(label_width(pen, text), label_height)
+  fill_box(pen, center - size / 2.0, size, label_height / 2.0, color)
   pen.text_align = :center
   pen.text_baseline = :middle
   pen.fill_style = "#132326"

@@ -4,7 +4,7 @@ import ../rules/game { Game, pot_count }
 import ../rules/lineup { Glaze, cup_spacing }
 import ../rules/outline { Outline }
 import ../rules/vector { Vector }
-import ./camera { Camera, small_zoom }
+import ./camera { Camera, points_room, small_zoom }
 import ./paint { Pen, fill_box, label, layer }
 import ./teapot
 
@@ -41,6 +41,6 @@ pub fn draw_points(pen: Pen, shot: Camera, game: Game) {
 
 // A small picture has the points above the pots, so as not to hide them.
 fn points_at(shot: Camera, index: Int) -> Vector {
-  rise = if shot.zoom < small_zoom { 13.0 + 72.0 * shot.zoom } else { 0.0 }
+  rise = if shot.zoom < small_zoom { points_room / 2.0 + 72.0 * shot.zoom } else { 0.0 }
   shot.to_pixels(center_of(index)) - Vector(0.0, rise)
 }
