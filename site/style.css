@@ -1,3 +1,8 @@
+/*
+  The parts are the frame, the controls and the review. Each has its rules for a large window first,
+  and then its changes for smaller ones, of which a later one wins. Two columns take over from three
+  at 62rem, and one takes over at 40rem, which is a phone.
+*/
 @import "stet/look";
 
 @palette { color: #e8a24a; gray: cool }
@@ -12,6 +17,8 @@
   --faded: #b1c4bd;
   --tea: #e8a24a;
 }
+
+/* The frame */
 
 body { margin: 0; background: var(--wall) }
 
@@ -38,6 +45,20 @@ h1 { margin: 0 auto 0 0; font-size: 1.6rem; font-weight: 600; font-style: italic
 .total b, .mode b { font: 600 1.4rem var(--font-heading); color: var(--tea) }
 
 .tools { display: flex }
+
+.remark { margin: 0; font: italic 1.25rem/1.3 var(--font-heading) }
+.remark::before { content: "“"; color: var(--tea) }
+.remark::after { content: "”"; color: var(--tea) }
+
+@media (max-width: 40rem) {
+  main > header { gap: 0.5rem; padding: 0.3rem 0.2rem 0.3rem 0.8rem; font-size: 0.75rem }
+  h1 { font-size: 1rem; line-height: 1.1 }
+  .total b, .mode b { font-size: 1.1rem }
+  .remark { font-size: 1.05rem }
+}
+
+/* The help */
+
 .help { max-width: min(34rem, 92vw); border-color: var(--rule); background: var(--panel); color: var(--cream) }
 .help h2 { font: 600 1.5rem var(--font-heading) }
 .help li { margin-block: 0.5rem }
@@ -46,7 +67,7 @@ h1 { margin: 0 auto 0 0; font-size: 1.6rem; font-weight: 600; font-style: italic
 /* The focus starts on this button, so if it were out of view, the help would open scrolled to it. */
 .help-footer { position: sticky; bottom: -1.5rem; margin-block: -0.5rem -1.5rem; padding-block: 0.5rem 1.5rem; background: inherit }
 
-/* Pouring */
+/* The controls */
 
 .controls {
   position: relative;
@@ -60,9 +81,6 @@ h1 { margin: 0 auto 0 0; font-size: 1.6rem; font-weight: 600; font-style: italic
   padding: 0.8rem 1.5rem 0.9rem;
 }
 
-.remark { margin: 0; font: italic 1.25rem/1.3 var(--font-heading) }
-.remark::before { content: "“"; color: var(--tea) }
-.remark::after { content: "”"; color: var(--tea) }
 .controls .remark { text-align: center }
 .potter { display: flex; grid-column: 1 / -1; justify-content: center; align-items: center; gap: 0.6rem }
 
@@ -72,7 +90,7 @@ h1 { margin: 0 auto 0 0; font-size: 1.6rem; font-weight: 600; font-style: italic
 
 .buttons { display: grid; grid-template-columns: 13rem auto; gap: 0.35rem 0.6rem; text-align: center }
 .buttons button { width: 100%; height: 3.5rem; font-size: 1rem }
-.buttons > button, .potter button { border-color: var(--rule); background: var(--panel) }
+.buttons > button, .potter button, .practice-button, .practice-switches button { border-color: var(--rule); background: var(--panel) }
 .controls kbd { border-color: var(--rule); color: inherit }
 .buttons small, .potter small { color: var(--faded) }
 .grip, .grip button { touch-action: none; user-select: none; -webkit-user-select: none; cursor: pointer }
@@ -110,11 +128,10 @@ h1 { margin: 0 auto 0 0; font-size: 1.6rem; font-weight: 600; font-style: italic
 .ledger dt { font-size: 0.75rem; color: var(--faded); white-space: nowrap }
 .ledger dd { margin: 0; font: 600 1.25rem/1.2 var(--font-heading); color: var(--place) }
 
-/* Practice */
-
 /* This lies on the cloth, so that the picture doesn't jump when it comes or goes. */
 .practice-button { position: absolute; bottom: calc(100% + 0.4rem); left: 50%; translate: -50% }
-.practice-button, .practice-switches button, .review button:not(.primary) { border-color: var(--rule); background: var(--panel) }
+
+/* The controls in practice */
 
 .practice-panel { grid-template-areas: "try gauge ledger" "try buttons switches"; row-gap: 0.5rem }
 .practice-panel .ledger { grid-area: ledger }
@@ -149,7 +166,47 @@ h1 { margin: 0 auto 0 0; font-size: 1.6rem; font-weight: 600; font-style: italic
 .try .net b, .try .best-net b { color: var(--tea) }
 .controls .try .remark { grid-row: span 2; min-height: 0; font-size: 1rem; text-align: start }
 
-/* Between pots */
+/* The controls in smaller windows */
+
+@media (max-width: 62rem) {
+  .controls { grid-template-columns: 1fr 1fr; column-gap: 1.5rem }
+  .buttons { grid-column: 1 / -1; grid-template-columns: 2fr 1fr; order: 1 }
+  .practice-panel { grid-template-areas: "gauge gauge" "try ledger" "switches buttons" }
+  .practice-panel .buttons { grid-template-columns: 1fr 7.5rem }
+  .practice-panel .buttons small { display: none }
+  .practice-switches { align-self: center }
+}
+
+/* The potter's words may take two lines here. There's always room for both, so that the picture doesn't jump in mid-pour. */
+@media (max-width: 52rem) {
+  .controls .remark { align-content: center; min-height: 2.6em }
+}
+
+@media (max-width: 40rem) {
+  .controls { grid-template-columns: 1fr; padding-inline: 0.8rem }
+  .practice-panel { grid-template-areas: "gauge" "try" "ledger" "switches" "buttons"; row-gap: 0.35rem }
+}
+
+/* A phone on its side has the controls in one column, as an upright one does, but beside the picture. */
+@media (max-height: 30rem) and (orientation: landscape) {
+  main { --controls-width: 19rem }
+  main:has(.controls) { display: grid; grid-template: auto 1fr / 1fr var(--controls-width) }
+  main:has(.practice-panel) { grid-template-columns: 1fr clamp(var(--controls-width), 52vw, 21.5rem) }
+  main > header { grid-column: 1 / -1; padding-block: 0.2rem }
+  .help { width: 46rem; max-width: 92vw; font-size: 0.875rem }
+  .help li { margin-block: 0.2rem }
+
+  .controls { grid-template-columns: 1fr; align-content: space-between; gap: 0.4rem; padding: 0 0.7rem 0.7rem }
+  .controls .remark { align-content: center; min-height: 2.6em; font-size: 1rem }
+  .controls :is(.buttons, .potter) small { display: none }
+  .buttons { grid-template-columns: 2fr 1fr }
+  .practice-panel { grid-template-areas: "gauge" "try" "ledger" "switches" "buttons"; row-gap: 0.35rem }
+
+  /* The middle of the picture is half its width to the left of the controls. */
+  .practice-button { bottom: 0.4rem; left: calc((var(--controls-width) - 100vw) / 2) }
+}
+
+/* The review */
 
 .review {
   display: grid;
@@ -190,6 +247,7 @@ h1 { margin: 0 auto 0 0; font-size: 1.6rem; font-weight: 600; font-style: italic
 .finale :is(.tally, .best) { color: var(--faded) }
 .finale button { margin-top: auto }
 .review button { height: 3rem; font-weight: 600 }
+.review button:not(.primary) { border-color: var(--rule); background: var(--panel) }
 .next-pot-buttons { display: flex; grid-column: 1 / -1; gap: 0.5rem }
 .next-pot-buttons .primary { flex: 1 }
 .pots { display: flex; flex-wrap: wrap; grid-column: 1 / -1; align-items: center; gap: 0.35rem }
@@ -206,52 +264,20 @@ h1 { margin: 0 auto 0 0; font-size: 1.6rem; font-weight: 600; font-style: italic
   .review .pots h2 { margin-right: 0.2rem; font-size: 1rem }
 }
 
+/* The review in smaller windows */
+
 @media (max-width: 62rem) {
   .review { grid-template-columns: 1.5fr 1fr }
   .reshaping, .finale { grid-column: 1 / -1 }
-  .controls { grid-template-columns: 1fr 1fr; column-gap: 1.5rem }
-  .buttons { grid-column: 1 / -1; grid-template-columns: 2fr 1fr; order: 1 }
-  .practice-panel { grid-template-areas: "gauge gauge" "try ledger" "switches buttons" }
-  .practice-panel .buttons { grid-template-columns: 1fr 7.5rem }
-  .practice-panel .buttons small { display: none }
-  .practice-switches { align-self: center }
-}
-
-/* There's always room for two lines, so that the picture doesn't jump in the middle of a pour. */
-@media (max-width: 52rem), (max-height: 30rem) and (orientation: landscape) {
-  .controls .remark { align-content: center; min-height: 2.6em }
 }
 
 @media (max-width: 40rem) {
-  main > header { gap: 0.5rem; padding: 0.3rem 0.2rem 0.3rem 0.8rem; font-size: 0.75rem }
-  h1 { font-size: 1rem; line-height: 1.1 }
-  .total b, .mode b { font-size: 1.1rem }
-  .controls { grid-template-columns: 1fr; padding-inline: 0.8rem }
-  .remark { font-size: 1.05rem }
   .review { grid-template-columns: 1fr; gap: 1rem; padding: 0.8rem }
   .review h2 { margin-bottom: 0.4rem; font-size: 1.15rem }
   .spills ul { grid-template-columns: 1fr 1fr }
   .reshaping { grid-template-columns: 1fr 1.25fr; column-gap: 0.8rem }
   .reshaping canvas { height: 7rem }
   .review .pots h2 { width: 100% }
-}
-
-/* A phone on its side has the controls beside the picture. */
-@media (max-height: 30rem) and (orientation: landscape) {
-  main:has(.controls) { display: grid; grid-template: auto 1fr / 1fr 19rem }
-  main:has(.practice-panel) { grid-template-columns: 1fr clamp(19rem, 52vw, 21.5rem) }
-  main > header { grid-column: 1 / -1; padding-block: 0.2rem }
-  .controls { grid-template-columns: 1fr; align-content: space-between; gap: 0.4rem; padding: 0 0.7rem 0.7rem }
-  .controls .remark { font-size: 1rem }
-  .buttons { grid-template-columns: 2fr 1fr }
-  .controls :is(.buttons, .potter) small { display: none }
-  .practice-button { bottom: 0.4rem; left: calc(9.5rem - 50vw) }
-  .help { width: 46rem; max-width: 92vw; font-size: 0.875rem }
-  .help li { margin-block: 0.2rem }
-}
-
-@media (max-width: 40rem), (max-height: 30rem) and (orientation: landscape) {
-  .practice-panel { grid-template-areas: "gauge" "try" "ledger" "switches" "buttons"; row-gap: 0.35rem }
 }
 
 /* Where a whole review won't fit, the potter's words and the way on come right after the picture. */
@@ -267,27 +293,30 @@ h1 { margin: 0 auto 0 0; font-size: 1.6rem; font-weight: 600; font-style: italic
   .review h2 { margin-bottom: 0.4rem; font-size: 1.15rem }
   .review .remark { align-self: center; font-size: 1rem }
   .result, .spills { grid-row: 2 / 4 }
-  .reshaping { display: contents }
-  .reshaping .remark { grid-area: 1 / 1 / 2 / -2; margin-right: 6rem }
-  .next-pot-buttons { grid-area: 1 / -2; margin-left: -6.25rem }
+
+  /* Practice hangs out to the left of the last column, and the potter's words stop short of it. */
+  .reshaping { --practice-width: 5.75rem; display: contents }
+  .reshaping .remark { grid-area: 1 / 1 / 2 / -2; margin-right: calc(var(--practice-width) + 0.25rem) }
+  .next-pot-buttons { grid-area: 1 / -2; margin-left: calc(-0.5rem - var(--practice-width)) }
   .next-pot-buttons button { padding-inline: 0.5rem }
-  .next-pot-buttons button:not(.primary) { width: 5.75rem }
+  .next-pot-buttons button:not(.primary) { width: var(--practice-width) }
   .reshaping canvas { grid-area: 2 / -2; height: 6rem }
   .changes { grid-area: 3 / -2 }
+
   .finale { display: grid; grid-area: 1 / 1 / 2 / -1; grid-template-columns: auto 1fr 9rem; align-items: baseline; gap: 0 0.75rem }
   .finale h2 { margin: 0 }
   .finale h2 b { font-size: 1.4rem }
   .finale :is(.remark, .best) { grid-column: 1 / 3 }
   .finale button { grid-area: 1 / 3 / 3; align-self: center; margin: 0 }
   .review:has(.finale) .spills { grid-column: 2 / -1 }
-}
 
-/* The narrowest of those has no room for the cups' scores beside the rest. */
-@media (max-height: 35rem) and (orientation: landscape) and (max-width: 40rem) {
-  .review { grid-template-columns: 1fr 12rem }
-  .result { grid-area: 4 / 1 / 5 / -1 }
-  .reshaping .remark { margin-right: 0 }
-  .next-pot-buttons { flex-direction: column-reverse; justify-content: start; gap: 0.25rem; margin-left: 0 }
-  .review .next-pot-buttons button { flex: none; width: auto; height: 2.5rem; min-height: 0 }
-  .review:has(.finale) .spills { grid-column: 1 / -1 }
+  /* The narrowest of those has no room for the cups' scores beside the rest. */
+  @media (max-width: 40rem) {
+    .review { grid-template-columns: 1fr 12rem }
+    .result { grid-area: 4 / 1 / 5 / -1 }
+    .reshaping .remark { margin-right: 0 }
+    .next-pot-buttons { flex-direction: column-reverse; justify-content: start; gap: 0.25rem; margin-left: 0 }
+    .review .next-pot-buttons button { flex: none; width: auto; height: 2.5rem; min-height: 0 }
+    .review:has(.finale) .spills { grid-column: 1 / -1 }
+  }
 }
