@@ -43,8 +43,8 @@ pub fn Hand.is_holding(self, grip: Grip) -> Bool { @grips.has(grip) }
 // takes hold again.
 pub fn Hand.let_go_until_repeat(edit self) { @grips = Set<Grip>() }
 
-// For a new pot or a new try. Whatever is still down was meant for the one before, so its repeats
-// don't take hold again.
+// For a new pot, or a switch of practice. Whatever is still down was meant for the table before, so
+// its repeats don't take hold again.
 pub fn Hand.let_go_until_pressed(edit self) {
   claim not @is_held() and @needs_fresh_key
 
