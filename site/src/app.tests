@@ -1,6 +1,6 @@
-// Nothing that's pressed breaks the page.
+// Nothing that's pressed breaks the page. The tests of its rules are in page_tests/.
 import test_tabs
-import ./helpers { open_game, open_practice, pour }
+import ./page_tests/helpers { open_game, open_practice, pour }
 
 with test_tabs
 
